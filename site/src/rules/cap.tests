@@ -1,0 +1,30 @@
+fn between(names: Str, size: CapSize) -> Text {
+  pair = holders.listed(names)
+  millimeters(distance(pair[0], pair[1], size))
+}
+
+test "a distance follows the curve, and doesn't cut through the head" {
+  // A straight line from ear to ear would be 178.3 mm.
+  expect between("T7 T8", 56) == "280.0"
+  expect between("Fpz Oz", 60) == "300.0"
+  expect between("Cz C1", 56) == "35.0"
+  expect between("Fp1 Fpz", 56) == "28.0"
+  expect between("Fp1 Fpz", 44) == "22.0"
+  expect between("Cz Cz", 56) == "0.0"
+}
+
+test "a distance agrees with a tape laid over the scalp" (a: Holder, b: Holder, size: CapSize) {
+  (from, to) = (holders.position(a), holders.position(b))
+  if (from + to).length() < 1e-6 { return }  // A tape between opposite points has no one path.
+
+  steps = 4000
+  var tape = 0.0, last = from
+  for step in 1..=steps {
+    next = (from + (to - from) * (F64(step) / F64(steps))).unit()
+    tape += (next - last).length() * F64(size) * 100.0 / tau
+    last = next
+  }
+
+  expect (F64(distance(a, b, size)) - tape).abs() <= 0.51
+  expect distance(a, b, size) == distance(b, a, size)
+}
