@@ -95,7 +95,9 @@ pub fn opposite(holder: Holder) -> Holder {
   nearest(Vector { ..here, x: -here.x })
 }
 
-// For names that are written in the source, such as those of an example.
+// These two are for names that are written in the source, such as those of an example.
+pub fn called(word: Str) -> Holder { named(word) else panic("no holder has this name") }
+
 pub fn listed(names: Str) -> List<Holder> {
-  names.split(' ').list().map(word => named(word) else panic("no holder has this name"))
+  names.split(' ').list().filter(word => not word.is_empty()).map(word => called(word))
 }

@@ -1,6 +1,6 @@
 import ./sphere { angle_between }
 
-fn at(holder_name: Str) -> Vector { position(listed(holder_name)[0]) }
+fn at(holder_name: Str) -> Vector { position(called(holder_name)) }
 
 test "each holder has its own name, and lies on the scalp" {
   expect sites.size == count

@@ -1,0 +1,118 @@
+// Which holders have sensors in them.
+import ./holders { Holder }
+
+pub table Kind | letter: Str {
+  source       | "S"
+  detector     | "D"
+}
+
+pub fn Kind.other(self) -> Kind {
+  if self == :source { :detector } else { :source }
+}
+
+pub data Sensor { kind: Kind, holder: Holder }
+
+pub data Occupied { holder: Holder }
+
+// The sensors, in the order that numbers them. Only this file can change the list, and every
+// function in it has to keep the claim true.
+pub type Layout { pub readonly sensors: List<Sensor> }
+  // Each holder takes at most one sensor.
+  claim every later in 0..@sensors.size {
+    every earlier in 0..later { @sensors[earlier].holder != @sensors[later].holder }
+  }
+
+pub fn Layout.new() -> Layout { Layout { sensors: [] } }
+
+pub fn Layout.is_free(self, holder: Holder) -> Bool {
+  @sensors.all(sensor => sensor.holder != holder)
+}
+
+pub fn Layout.kind_at(self, holder: Holder) -> Kind? {
+  @sensors.first_where(sensor => sensor.holder == holder)?.kind
+}
+
+// The holders of the sources or of the detectors, in the order of their numbers.
+pub fn Layout.holders_of(self, kind: Kind) -> List<Holder> {
+  @sensors.filter(sensor => sensor.kind == kind).map(sensor => sensor.holder)
+}
+
+// Sources and detectors are each numbered from 1, with no gaps, as an instrument's sockets are.
+pub fn Layout.number_at(self, holder: Holder) -> Int? {
+  kind = try @kind_at(holder)
+  (try @holders_of(kind).find(holder)) + 1
+}
+
+// A label such as "S3". It's empty for a holder that has no sensor.
+pub fn Layout.label_at(self, holder: Holder) -> Text {
+  match (@kind_at(holder), @number_at(holder)) {
+    (some(kind), some(number)) => "{kind.letter}{number}"
+    else => ""
+  }
+}
+
+pub fn Layout.place(edit self, sensor: Sensor) {
+  claim succeeds == (old self).is_free(sensor.holder)
+  claim @sensors == if succeeds { old @sensors + [sensor] } else { old @sensors }
+
+  if not @is_free(sensor.holder) { fail Occupied { holder: sensor.holder } }
+  @sensors.push(sensor)
+}
+
+pub fn Layout.remove(edit self, holder: Holder) {
+  claim @is_free(holder)
+  claim every sensor in old @sensors { sensor.holder == holder or @sensors.has(sensor) }
+  claim every sensor in @sensors { (old @sensors).has(sensor) }
+
+  index = @sensors.find_where(sensor => sensor.holder == holder) else return
+  @sensors.remove(index)
+}
+
+// The sensor keeps its number. It never displaces another.
+pub fn Layout.move(edit self, from: Holder, to: Holder) {
+  claim succeeds == (from == to or (old self).is_free(to))
+  claim @sensors.size == old @sensors.size
+  claim every i, sensor in old @sensors {
+    @sensors[i]
+      == if succeeds and sensor.holder == from { Sensor { ..sensor, holder: to } } else { sensor }
+  }
+
+  if from != to and not @is_free(to) { fail Occupied { holder: to } }
+  index = @sensors.find_where(sensor => sensor.holder == from) else return
+  @sensors[index].holder = to
+}
+
+// Puts a sensor of the other kind in this one's place. It takes the next number of its kind.
+pub fn Layout.exchange(edit self, holder: Holder) {
+  kind = @kind_at(holder) else return
+  @remove(holder)
+  @sensors.push(Sensor { kind: kind.other(), holder })
+}
+
+// Gives each sensor a twin on the other side of the head, wherever that holder is free.
+pub fn Layout.mirror(edit self) {
+  for sensor in copy @sensors {
+    twin = Sensor { ..sensor, holder: holders.opposite(sensor.holder) }
+    if @is_free(twin.holder) { @sensors.push(twin) }
+  }
+}
+
+// Numbers the sensors in the holders' reading order.
+pub fn Layout.renumber(edit self) {
+  claim is_permutation(@sensors, old @sensors)
+
+  @sensors.sort_by(sensor => sensor.holder)
+}
+
+// Builds a layout from holders' names, as in `Layout.of("C3 C4", "C1 C2")`.
+pub fn Layout.of(sources: Str, detectors: Str) -> Layout {
+  var layout = Layout()
+  sensors = holders.listed(sources).map(holder => Sensor { kind: :source, holder })
+    + holders.listed(detectors).map(holder => Sensor { kind: :detector, holder })
+
+  for sensor in sensors {
+    layout.place(sensor) catch _ { panic("a holder is named twice") }
+  }
+
+  layout
+}
