@@ -1,0 +1,94 @@
+// Which pairs of sensors make measuring channels.
+import ./cap { CapSize }
+import ./holders { Holder }
+import ./layout { Layout, Sensor }
+import ./limits { Limits }
+
+pub data Pair { source: Holder, detector: Holder }
+
+pub fn Pair.length(self, size: CapSize) -> cap.Tenths { cap.distance(@source, @detector, size) }
+
+pub fn Pair.has(self, holder: Holder) -> Bool { @source == holder or @detector == holder }
+
+spec fn has_no_repeats(pairs: [Pair]) -> Bool {
+  every later in 0..pairs.size {
+    every earlier in 0..later { pairs[earlier] != pairs[later] }
+  }
+}
+
+// Every source with every detector, in the order of the sources' numbers and then the detectors'.
+pub fn all_pairs(layout: Layout) -> List<Pair> {
+  claim every pair: Pair {
+    result.has(pair)
+      == (layout.sensors.has(Sensor { kind: :source, holder: pair.source })
+        and layout.sensors.has(Sensor { kind: :detector, holder: pair.detector }))
+  }
+
+  claim has_no_repeats(result)
+
+  var pairs = List<Pair>()
+  for i, source in layout.sensors {
+    invariant every pair in pairs {
+      any k in 0..i { layout.sensors[k].holder == pair.source }
+    }
+
+    invariant has_no_repeats(pairs)
+
+    if source.kind != :source { continue }
+    for j, detector in layout.sensors {
+      invariant every pair in pairs {
+        (any k in 0..i { layout.sensors[k].holder == pair.source })
+          or (pair.source == source.holder
+            and any k in 0..j { layout.sensors[k].holder == pair.detector })
+      }
+
+      invariant has_no_repeats(pairs)
+
+      if detector.kind != :detector { continue }
+      pairs.push(Pair { source: source.holder, detector: detector.holder })
+    }
+  }
+
+  pairs
+}
+
+// The channels of a cap of this size. A channel's number is its place in this list, from 1.
+pub fn find(layout: Layout, limits: Limits, size: CapSize) -> List<Pair> {
+  // Every channel joins one source to one detector at the right distance, and every such pair is a
+  // channel.
+  claim every pair: Pair {
+    result.has(pair)
+      == (layout.sensors.has(Sensor { kind: :source, holder: pair.source })
+        and layout.sensors.has(Sensor { kind: :detector, holder: pair.detector })
+        and limits.shortest * 10
+          <= cap.distance(pair.source, pair.detector, size)
+          <= limits.longest * 10)
+  }
+
+  // Nothing is measured twice, and no holder is joined to itself.
+  claim has_no_repeats(result)
+
+  claim every channel in result { channel.source != channel.detector }
+
+  all_pairs(layout).filter(pair => limits.fit(pair.length(size)) == :usable)
+}
+
+// The pairs that are so close that the light hardly enters the brain, and may dazzle the detector.
+pub fn too_close(layout: Layout, limits: Limits, size: CapSize) -> List<Pair> {
+  all_pairs(layout).filter(pair => limits.fit(pair.length(size)) == :too_close)
+}
+
+// The sensors that take part in no channel.
+pub fn idle(layout: Layout, channels: [Pair]) -> List<Sensor> {
+  layout.sensors.filter(sensor => not channels.any(channel => channel.has(sensor.holder)))
+}
+
+// The cap sizes at which a pair is usable, from the smallest.
+pub fn usable_sizes(pair: Pair, limits: Limits) -> List<CapSize> {
+  cap.sizes.filter(size => limits.fit(pair.length(size)) == :usable)
+}
+
+// A label such as "S1–D3".
+pub fn Pair.label(self, layout: Layout) -> Text {
+  "{layout.label_at(@source)}–{layout.label_at(@detector)}"
+}
