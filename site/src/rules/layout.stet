@@ -34,6 +34,11 @@ pub fn Layout.kind_at(self, holder: Holder) -> Kind? {
 
 // The holders of the sources or of the detectors, in the order of their numbers.
 pub fn Layout.holders_of(self, kind: Kind) -> List<Holder> {
+  claim every holder: Holder { result.has(holder) == @sensors.has(Sensor { kind, holder }) }
+  claim every later in 0..result.size {
+    every earlier in 0..later { result[earlier] != result[later] }
+  }
+
   @sensors.filter(sensor => sensor.kind == kind).map(sensor => sensor.holder)
 }
 

@@ -1,0 +1,110 @@
+// Which sources can flash at the same moment. A detector can't tell two sources' light apart, so
+// sources that reach the same detector have to take turns.
+import ./cap { CapSize }
+import ./channels
+import ./coloring
+import ./holders { Holder }
+import ./layout { Layout, Sensor }
+import ./limits { Limits }
+
+// Light also reaches a detector that's too close to make a channel, or a little too far.
+pub fn reaches(source: Holder, detector: Holder, limits: Limits, size: CapSize) -> Bool {
+  cap.distance(source, detector, size) <= limits.reach * 10
+}
+
+// A source, and the detectors that its light reaches.
+data Beam { source: Holder, detectors: List<Holder> }
+
+fn Beam.clashes_with(self, other: Beam) -> Bool {
+  @detectors.any(detector => other.detectors.has(detector))
+}
+
+fn beams(layout: Layout, limits: Limits, size: CapSize) -> List<Beam> {
+  claim every beam in result {
+    every sensor in layout.sensors {
+      if sensor.kind == :detector and reaches(beam.source, sensor.holder, limits, size) {
+        beam.detectors.has(sensor.holder)
+      }
+    }
+  }
+
+  claim result.map(beam => beam.source) == layout.holders_of(:source)
+
+  detectors = layout.holders_of(:detector)
+  layout.holders_of(:source).map(source => Beam {
+    source,
+    detectors: detectors.filter(detector => reaches(source, detector, limits, size)),
+  })
+}
+
+// Sorts the sources into groups that flash one after another.
+pub fn groups(layout: Layout, limits: Limits, size: CapSize) -> List<List<Holder>> {
+  // Two sources that reach the same detector are never in the same group.
+  claim every group in result {
+    every a in group {
+      every b in group {
+        every sensor in layout.sensors {
+          a == b
+            or sensor.kind != :detector
+            or cap.distance(a, sensor.holder, size) > limits.reach * 10
+            or cap.distance(b, sensor.holder, size) > limits.reach * 10
+        }
+      }
+    }
+  }
+
+  // The groups hold all the sources and nothing else, and no source is in two of them.
+  claim every holder: Holder {
+    (any group in result { group.has(holder) })
+      == layout.sensors.has(Sensor { kind: :source, holder })
+  }
+
+  claim every later in 0..result.size {
+    every earlier in 0..later {
+      every source in result[earlier] { not result[later].has(source) }
+    }
+  }
+
+  lit = beams(layout, limits, size)
+  colors = coloring.color(lit.map(a => lit.map(b => a.clashes_with(b))))
+  by_color(lit.map(beam => beam.source), colors)
+}
+
+fn by_color(sources: [Holder], colors: [Size]) -> List<List<Holder>> {
+  proved require sources.size == colors.size
+  claim every color, group in result {
+    every source in group {
+      any i in 0..sources.size { sources[i] == source and colors[i] == color }
+    }
+  }
+
+  claim every i, source in sources { colors[i] < result.size and result[colors[i]].has(source) }
+
+  var found = List<List<Holder>>.filled((colors.max() else -1) + 1, [])
+  for i, source in sources { found[colors[i]].push(source) }
+  found
+}
+
+// No grouping can do with fewer groups than this, since the sources that reach one detector all
+// need a turn of their own.
+pub fn fewest_possible(layout: Layout, limits: Limits, size: CapSize) -> Int {
+  sources = layout.holders_of(:source)
+  crowds = layout.holders_of(:detector)
+    .map(detector => sources.count(source => reaches(source, detector, limits, size)))
+
+  max(crowds.max() else 0, min(sources.size, 1))
+}
+
+// Whatever the limits are, no other source in a channel's group makes a channel with its detector,
+// or sits even closer to it.
+pub proof fn no_channel_is_confused(layout: Layout, limits: Limits, size: CapSize) {
+  claim every channel in channels.find(layout, limits, size) {
+    every group in groups(layout, limits, size) {
+      every other in group {
+        other == channel.source
+          or not group.has(channel.source)
+          or cap.distance(other, channel.detector, size) > limits.longest * 10
+      }
+    }
+  }
+}
