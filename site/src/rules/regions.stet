@@ -1,0 +1,102 @@
+// The regions of interest, each of which is a polygon on the flat map.
+import ./holders
+import ./scalp { Point }
+import ./sphere { Vector }
+
+pub const most_corners = 400
+
+// Corners are kept in tenths of a degree, which is finer than a hand can draw.
+pub type Coordinate = Int where -1300 <= it <= 1300
+pub data Corner { x: Coordinate, y: Coordinate }
+
+pub data Outline { corners: List<Corner> } where 3 <= corners.size <= most_corners
+
+fn corner_at(spot: Vector) -> Corner {
+  point = scalp.flatten(scalp.onto_cap(spot)) * 10.0
+  Corner {
+    x: point.x.round().to_int_clamped(-1300, 1300),
+    y: point.y.round().to_int_clamped(-1300, 1300),
+  }
+}
+
+fn Corner.point(self) -> Point { Point { x: F64(@x), y: F64(@y) } * 0.1 }
+
+// Closes a path that someone drew. It's none if that encloses too little of the cap to measure.
+pub fn Outline.around(path: [Vector]) -> Outline? {
+  var corners = List<Corner>()
+  stride = path.size / most_corners + 1
+  for i, spot in path {
+    if i % stride == 0 { corners.push(corner_at(spot)) }
+  }
+
+  if not (3 <= corners.size <= most_corners) { return none }
+  outline = Outline { corners }
+  if scalp.spots().count(spot => outline.contains(spot)) < 4 { return none }
+  outline
+}
+
+// A rounded outline inside the polygon that has these holders at its corners.
+pub fn Outline.through(names: Str) -> Outline {
+  var path = holders.listed(names).map(holder => holders.position(holder))
+  for _ in 0..3 { path = with_corners_cut(path) }
+  Outline { corners: path.map(spot => corner_at(spot)) }
+}
+
+fn with_corners_cut(path: [Vector]) -> List<Vector> {
+  var cut = List<Vector>()
+  for i, from in path {
+    to = path[(i + 1) % path.size]
+    cut.push((from * 3.0 + to).unit())
+    cut.push((from + to * 3.0).unit())
+  }
+
+  cut
+}
+
+// A place is inside if the outline winds around it, so a stroke that overshoots its start, or goes
+// round twice, leaves no hole.
+pub fn Outline.contains(self, spot: Vector) -> Bool {
+  here = scalp.flatten(spot)
+  var winding = 0, from = @corners[@corners.size - 1].point() - here
+  for corner in @corners {
+    to = corner.point() - here
+    side = from.x * to.y - from.y * to.x
+    if from.y <= 0.0 < to.y and side > 0.0 { winding += 1 }
+    if to.y <= 0.0 < from.y and side < 0.0 { winding -= 1 }
+    from = to
+  }
+
+  winding != 0
+}
+
+// The outline on the scalp, in steps that are short enough to draw as straight lines.
+pub fn Outline.path(self) -> List<Vector> {
+  var path = List<Vector>()
+  for i, corner in @corners {
+    (from, to) = (corner.point(), @corners[(i + 1) % @corners.size].point())
+    steps = ((to - from).length() / 3.0).ceil().to_int_clamped(1, 200)
+    for step in 0..steps {
+      path.push(scalp.unflatten(from + (to - from) * (F64(step) / F64(steps))))
+    }
+  }
+
+  path
+}
+
+pub fn Outline.mirrored(self) -> Outline {
+  Outline { corners: @corners.map(corner => Corner { ..corner, x: -corner.x }) }
+}
+
+// Regions that studies often target. They're rough guides on the scalp, and not an atlas.
+pub table Preset | label: Str              | corners: Str {
+  prefrontal     | "Prefrontal"            | "AF7 Fp1 Fpz Fp2 AF8 F6 F4 Fz F3 F5"
+  left_motor     | "Left motor"            | "FC5 FC3 FC1 C1 CP1 CP3 CP5 C5"
+  right_motor    | "Right motor"           | "FC6 FC4 FC2 C2 CP2 CP4 CP6 C6"
+  left_frontal   | "Left inferior frontal" | "F7 F5 F3 FC3 FC5 FT7"
+  left_temporal  | "Left temporal"         | "FT7 FC5 C5 CP5 P5 P7 TP7 T7"
+  right_temporal | "Right temporal"        | "FT8 FC6 C6 CP6 P6 P8 TP8 T8"
+  parietal       | "Parietal"              | "CP3 CPz CP4 P4 PO4 POz PO3 P3"
+  visual         | "Visual"                | "PO7 PO3 POz PO4 PO8 POO10h OI2h OI1h POO9h"
+}
+
+pub fn Preset.outline(self) -> Outline { Outline.through(@corners) }

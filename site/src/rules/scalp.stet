@@ -1,0 +1,67 @@
+// The part of the head that the cap covers, and a flat map of it.
+import ./sphere { Vector, place }
+
+// How far the cap's edge is from the top of the head, in degrees. It clears the brow and the ears,
+// and comes down lowest at the back.
+pub fn edge(around: F64) -> F64 {
+  98.0 + 11.0 * ramp(around.abs(), 25.0, 62.0) + 12.0 * ramp(around.abs(), 98.0, 124.0)
+}
+
+// Rises smoothly from 0 to 1.
+fn ramp(value: F64, from: F64, to: F64) -> F64 {
+  part = ((value - from) / (to - from)).clamp(0.0, 1.0)
+  part * part * (3.0 - 2.0 * part)
+}
+
+pub fn hem() -> List<Vector> {
+  List.filled_by(120, step => {
+    around = F64(step) * 3.0 - 180.0
+    place(edge(around), around)
+  })
+}
+
+// A place that's off the cap is brought back to its edge.
+pub fn onto_cap(spot: Vector) -> Vector {
+  around = spot.degrees_around()
+  if spot.degrees_down() <= edge(around) { spot } else { place(edge(around), around) }
+}
+
+// A point on the flat map, which shows the head from above with the nose toward +y. Its distance
+// from the middle is the number of degrees from the top of the head.
+pub data Point { x: F64 = 0.0, y: F64 = 0.0 }
+pub Point is vector
+
+pub fn Point.length(self) -> F64 { @x.hypot(@y) }
+
+pub fn flatten(spot: Vector) -> Point {
+  around = spot.x.atan2(spot.y)
+  Point { x: around.sin(), y: around.cos() } * spot.degrees_down()
+}
+
+pub fn unflatten(point: Point) -> Vector {
+  place(min(point.length(), 179.0), point.x.atan2(point.y).to_degrees())
+}
+
+// Areas are measured by counting spots that are this many degrees apart, or about 5 mm.
+pub const spot_spacing = 3.0
+
+// Spots that are spread evenly over the cap, in rings, and the same on its left and its right.
+pub fn spots() -> List<Vector> {
+  var found = List<Vector>()
+  for ring in 0..41 {
+    down = (F64(ring) + 0.5) * spot_spacing
+    per_side = (180.0 / spot_spacing * down.to_radians().sin()).round().to_int_clamped(1, 60)
+    for step in -per_side..per_side {
+      around = (F64(step) + 0.5) * 180.0 / F64(per_side)
+      if down <= edge(around) { found.push(place(down, around)) }
+    }
+  }
+
+  found
+}
+
+// The area that some spots stand for, in square centimeters, on a head of this circumference.
+pub fn area(spot_count: Int, circumference: Int) -> F64 {
+  side = F64(circumference) * spot_spacing / 360.0
+  F64(spot_count) * side * side
+}
