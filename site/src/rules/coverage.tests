@@ -1,0 +1,33 @@
+import ./holders { called }
+import ./scalp
+import ./sphere { place }
+
+fn pair(source: Str, detector: Str) -> Pair {
+  Pair { source: called(source), detector: called(detector) }
+}
+
+test "a channel senses a circle whose diameter runs from its source to its detector" {
+  // Cz is at the top of the head, and C2 is 22.5 degrees to its right.
+  patch = Patch.of(pair("Cz", "C2"))
+  expect patch.radius().to_degrees().is_near(11.25, 1e-6)
+  expect patch.covers(place(0.5, 90.0)) and patch.covers(place(22.0, 90.0))
+  expect not patch.covers(place(0.5, -90.0)) and not patch.covers(place(23.0, 90.0))
+}
+
+test "the area that one channel covers is that of its circle" {
+  // At 56 cm the circle is 3.5 cm across, which makes 9.6 square centimeters.
+  coverage = measure(scalp.spots(), [each(pair("Cz", "C2"), pair("C3", "C5"))])
+  expect scalp.area(coverage.spot_count - coverage.gaps.size, 56).is_near(9.6, 0.6)
+}
+
+test "a spot that two channels sense is counted once" {
+  spots = [place(11.0, 90.0), place(45.0, -90.0), place(46.0, -90.0), place(90.0, 180.0)]
+  coverage = measure(spots, [pair("Cz", "C2"), pair("C2", "Cz")])
+  expect coverage.percent() == 25
+  expect coverage.worst_holder() == called("C3")
+}
+
+test "one gap in a thousand spots keeps a region from 100%" {
+  expect Coverage { spot_count: 1000, gaps: [place(0.0, 0.0)] }.percent() == 99
+  expect Coverage { spot_count: 1000, gaps: [] }.worst_holder() is none
+}
