@@ -1,4 +1,5 @@
 // Which holders have sensors in them.
+import json { Json }
 import ./holders { Holder }
 
 pub table Kind | letter: Str {
@@ -120,4 +121,24 @@ pub fn Layout.of(sources: Str, detectors: Str) -> Layout {
   }
 
   layout
+}
+
+// A saved sensor names its holder, so that the file can be read by a person.
+pub data SavedSensor is Json { kind: Kind, holder: Text }
+
+// Loading places the sensors one at a time, so it rejects a file that has two in one holder.
+pub Layout is StandIn {
+  fn stand_in(self) -> List<SavedSensor> {
+    @sensors.map(sensor => SavedSensor { kind: sensor.kind, holder: holders.name(sensor.holder) })
+  }
+
+  fn from_stand_in(take saved: List<SavedSensor>) -> Layout? {
+    var layout = Layout()
+    for sensor in saved {
+      holder = try holders.named(sensor.holder)
+      layout.place(Sensor { kind: sensor.kind, holder }) catch _ { return none }
+    }
+
+    layout
+  }
 }

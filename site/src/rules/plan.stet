@@ -1,0 +1,59 @@
+// Everything that a researcher decides. Channels, gaps and groups are worked out from this, and are
+// never stored.
+import json { Json }
+import ./cap { CapSize }
+import ./layout { Kind, Layout }
+import ./limits { Limits }
+import ./regions { Outline }
+
+// Each region has a color of its own, and there are this many.
+pub const most_regions = 8
+pub const most_of_a_kind = 64
+
+pub type Hue = Int where 0 <= it < most_regions
+pub data Region { name: Text, hue: Hue, outline: Outline }
+
+pub fn Region.title(self) -> Str {
+  if @name.is_blank() { "Unnamed region" } else { @name.trim() }
+}
+
+// How many sensors the instrument has.
+pub type Sockets = Int where 1 <= it <= most_of_a_kind, "Enter a number from 1 to 64."
+pub data Kit { sources: Sockets = 16, detectors: Sockets = 16 }
+
+pub fn Kit.count(self, kind: Kind) -> Int {
+  if kind == :source { @sources } else { @detectors }
+}
+
+pub data Plan {
+  name: Text = "",
+  size: CapSize = 56,
+  limits: Limits = Limits {},
+  kit: Kit = Kit {},
+  layout: Layout,
+  regions: List<Region> = [],
+} where regions.size <= most_regions
+
+pub Plan is Json
+
+pub fn Plan.empty() -> Plan { Plan { layout: Layout() } }
+
+pub fn Plan.title(self) -> Str {
+  if @name.is_blank() { "Untitled plan" } else { @name.trim() }
+}
+
+pub fn Plan.has_room_for_region(self) -> Bool { @regions.size < most_regions }
+
+// A region that's given no name gets the first of "Region 1", "Region 2" and so on that's free.
+pub fn Plan.add_region(edit self, outline: Outline, name: Str? = none) {
+  if not @has_room_for_region() { return }
+  var number = 1
+  while @regions.any(region => region.name == "Region {number}") { number += 1 }
+  var hue = 0
+  while @regions.any(region => region.hue == hue) { hue += 1 }
+  @regions.push(Region { name: name else "Region {number}", hue: Hue(hue), outline })
+}
+
+// How many more sensors of a kind the instrument has than the layout uses. It's negative if the
+// layout needs too many.
+pub fn Plan.spare(self, kind: Kind) -> Int { @kit.count(kind) - @layout.holders_of(kind).size }
