@@ -33,6 +33,9 @@ pub Point is vector
 
 pub fn Point.length(self) -> F64 { @x.hypot(@y) }
 
+// As a point is written in an SVG path.
+pub fn Point.written(self) -> Text { "{@x.to_fixed(1)} {@y.to_fixed(1)}" }
+
 pub fn flatten(spot: Vector) -> Point {
   around = spot.x.atan2(spot.y)
   Point { x: around.sin(), y: around.cos() } * spot.degrees_down()
