@@ -21,8 +21,8 @@ pub table Projection | label: Str {
 // `down` and `around` say which place on the head faces the viewer, and `pan` moves the flat map.
 pub data Camera {
   projection: Projection = :head,
-  down: F64 = 56.0,
-  around: F64 = 48.0,
+  down: F64 = 60.0,
+  around: F64 = 62.0,
   zoom: F64 = 1.0,
   pan: Point = Point {},
   circumference: Int = 56,

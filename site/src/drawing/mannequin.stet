@@ -10,9 +10,10 @@ data Ball { x: F64 = 0.0, y: F64, z: F64, radius: F64 }
 
 pub fn skull(camera: Camera) -> Text {
   wrapped(camera, [
-    Ball { y: 0.0, z: 0.0, radius: 0.995 },
-    Ball { y: 0.3, z: -0.55, radius: 0.66 },
-    Ball { y: 0.58, z: -1.02, radius: 0.3 },
+    Ball { y: 0.0, z: 0.0, radius: 0.998 },
+    Ball { y: 0.13, z: -0.3, radius: 0.87 },
+    Ball { y: 0.26, z: -0.56, radius: 0.71 },
+    Ball { y: 0.42, z: -0.8, radius: 0.5 },
   ])
 }
 
@@ -28,10 +29,10 @@ pub data Feature { path: Text, is_in_front: Bool }
 
 pub fn features(camera: Camera) -> List<Feature> {
   nose = wrapped(camera, [
-    Ball { y: 0.91, z: -0.38, radius: 0.04 },
-    Ball { y: 1.05, z: -0.66, radius: 0.065 },
-    Ball { x: 0.08, y: 0.94, z: -0.7, radius: 0.055 },
-    Ball { x: -0.08, y: 0.94, z: -0.7, radius: 0.055 },
+    Ball { y: 0.95, z: -0.46, radius: 0.03 },
+    Ball { y: 1.03, z: -0.64, radius: 0.06 },
+    Ball { x: 0.06, y: 0.96, z: -0.67, radius: 0.05 },
+    Ball { x: -0.06, y: 0.96, z: -0.67, radius: 0.05 },
   ])
 
   [Feature { path: nose, is_in_front: camera.eye().y > 0.3 }, ear(camera, 1.0), ear(camera, -1.0)]
@@ -39,8 +40,8 @@ pub fn features(camera: Camera) -> List<Feature> {
 
 fn ear(camera: Camera, side: F64) -> Feature {
   path = wrapped(camera, [
-    Ball { x: side * 0.92, y: -0.06, z: -0.5, radius: 0.115 },
-    Ball { x: side * 0.82, y: 0.02, z: -0.72, radius: 0.065 },
+    Ball { x: side * 0.9, y: -0.03, z: -0.56, radius: 0.115 },
+    Ball { x: side * 0.84, y: 0.02, z: -0.7, radius: 0.08 },
   ])
 
   Feature { path, is_in_front: camera.eye().dot(Vector { x: side, z: -0.4 }) > 0.1 }
@@ -51,7 +52,7 @@ pub fn expression(camera: Camera) -> Text {
   strokes = [
     smile(Vector { z: -0.02 }, 1.0, 111.0, 23.0, 10.0),
     smile(Vector { z: -0.02 }, 1.0, 111.0, -23.0, 10.0),
-    smile(Vector { y: 0.3, z: -0.55 }, 0.68, 122.0, 0.0, 19.0),
+    smile(Vector { y: 0.26, z: -0.56 }, 0.71, 115.0, 0.0, 15.0),
   ]
 
   strokes
@@ -94,7 +95,7 @@ fn wrapped(camera: Camera, balls: [Ball]) -> Text {
 
 // On the flat map, the nose and the ears peek out from under the cap, as is usual in such diagrams.
 pub fn map_features(camera: Camera) -> Text {
-  nose = [(94.0, -9.0), (104.0, -4.5), (111.0, -1.0), (111.0, 1.0), (104.0, 4.5), (94.0, 9.0)]
+  nose = [(96.0, -8.0), (112.0, -0.8), (112.0, 0.8), (96.0, 8.0)]
   nose_path =
     shapes.polygon(nose.map(((down, around)) => camera.see(sphere.place(down, around)).at))
   nose_path + map_ear(camera, 1.0) + map_ear(camera, -1.0)
@@ -104,7 +105,7 @@ fn map_ear(camera: Camera, side: F64) -> Text {
   shapes.polygon(List.filled_by(32, step => {
     turn = F64(step) * tau / 32.0
     camera.see(scalp.unflatten(Point {
-      x: side * (110.0 + 9.0 * turn.cos()),
+      x: side * (114.0 + 9.0 * turn.cos()),
       y: 2.0 + 18.0 * turn.sin(),
     })).at
   }))

@@ -32,7 +32,7 @@ pub fn closed_line(camera: Camera, path: [Vector]) -> Text {
 // path is behind the head, this follows the rim. If the path goes around the far pole, that traces
 // what's outside it, so adding the whole disc turns it back.
 pub fn area(camera: Camera, path: [Vector], holds_far_pole: Bool = false) -> Text {
-  radius = camera.head_radius()
+  radius = outer_radius(camera)
   arc = "A{radius.to_fixed(1)} {radius.to_fixed(1)} 0 0"
   var written = "", last = Point {}
   for i in 0..=path.size {
@@ -56,13 +56,16 @@ pub fn area(camera: Camera, path: [Vector], holds_far_pole: Bool = false) -> Tex
   }
 }
 
+// An area's seams are kept just outside the rim, where the picture clips them away.
+fn outer_radius(camera: Camera) -> F64 { camera.head_radius() * 1.01 }
+
 fn on_rim(camera: Camera, offset: Point) -> Point {
   angle = offset.y.atan2(offset.x)
-  camera.center() + Point { x: angle.cos(), y: angle.sin() } * camera.head_radius()
+  camera.center() + Point { x: angle.cos(), y: angle.sin() } * outer_radius(camera)
 }
 
 fn disc(camera: Camera) -> Text {
-  across = Point { x: camera.head_radius() }
+  across = Point { x: outer_radius(camera) }
   arc = "A{across.x.to_fixed(1)} {across.x.to_fixed(1)} 0 0 0 "
   (left, right) = ((camera.center() - across).written(), (camera.center() + across).written())
   "M{left}{arc}{right}{arc}{left}Z"

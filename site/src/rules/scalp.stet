@@ -4,13 +4,8 @@ import ./sphere { Vector, place }
 // How far the cap's edge is from the top of the head, in degrees. It clears the brow and the ears,
 // and comes down lowest at the back.
 pub fn edge(around: F64) -> F64 {
-  98.0 + 11.0 * ramp(around.abs(), 25.0, 62.0) + 12.0 * ramp(around.abs(), 98.0, 124.0)
-}
-
-// Rises smoothly from 0 to 1.
-fn ramp(value: F64, from: F64, to: F64) -> F64 {
-  part = ((value - from) / (to - from)).clamp(0.0, 1.0)
-  part * part * (3.0 - 2.0 * part)
+  part = min(around.abs() / 148.0, 1.0)
+  99.0 + 22.5 * part * part * (3.0 - 2.0 * part)
 }
 
 pub fn hem() -> List<Vector> {

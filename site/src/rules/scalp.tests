@@ -17,6 +17,6 @@ test "counting the spots above the equator gives the area of half a sphere" {
 }
 
 test "a place on the face is brought up to the brow" {
-  expect (onto_cap(place(140.0, 0.0)) - place(98.0, 0.0)).length() < 1e-9
+  expect (onto_cap(place(140.0, 0.0)) - place(99.0, 0.0)).length() < 1e-9
   expect onto_cap(place(115.0, 180.0)) == place(115.0, 180.0)
 }

@@ -1,0 +1,82 @@
+// The large picture of the head, with the controls that float over it.
+import icons { Icon }
+import ../drawing/camera { most_zoom }
+import ../state/pointer
+import ../state/viewpoint { Side }
+import ./scene
+
+pub view Stage() {
+  <section class="stage dark" aria-label="Cap">
+    <Picture/>
+    <Inset/>
+    <ViewButtons/>
+  </section>
+}
+
+view Picture() {
+  live camera = viewpoint.camera
+
+  <svg
+    id="picture"
+    viewBox="-400 -400 800 800"
+    role="application"
+    aria-label="The cap"
+    tabindex="0"
+    on.pointerdown={pointer.press(event)}
+    on.pointermove={pointer.move(event)}
+    on.pointerup={pointer.lift(event)}
+    on.pointercancel={pointer.cancel(event)}
+    on.wheel={pointer.wheel(event)}
+  >
+    <scene.Paints/>
+    <scene.Head camera={@camera}/>
+    <scene.Links camera={@camera}/>
+    <scene.Holders camera={@camera}/>
+    <scene.Sensors camera={@camera}/>
+  </svg>
+}
+
+view Inset() {
+  live camera = viewpoint.inset
+
+  <button
+    class="plain inset"
+    aria-label={@camera.projection.label}
+    on.click={viewpoint.swap_projection()}
+  >
+    <svg viewBox="-400 -400 800 800" aria-hidden="true">
+      <scene.Head camera={@camera}/>
+      <scene.Links camera={@camera}/>
+      <scene.Sensors camera={@camera}/>
+    </svg>
+    {@camera.projection.label}
+  </button>
+}
+
+view ViewButtons() {
+  live zoom = viewpoint.camera.zoom
+
+  <div class="view-buttons" role="group" aria-label="Point of view">
+    if viewpoint.camera.projection == :head {
+      for side in Side.all {
+        <button class="ghost small" on.click={viewpoint.look_from(side)}>{side.label}</button>
+      }
+    }
+    <button
+      class="ghost small icon"
+      aria-label="Zoom out"
+      disabled={@zoom <= 1.0}
+      on.click={viewpoint.zoom_by(1.0 / 1.5)}
+    >
+      <Icon name={icons.zoom_out}/>
+    </button>
+    <button
+      class="ghost small icon"
+      aria-label="Zoom in"
+      disabled={@zoom >= most_zoom}
+      on.click={viewpoint.zoom_by(1.5)}
+    >
+      <Icon name={icons.zoom_in}/>
+    </button>
+  </div>
+}
