@@ -10,3 +10,8 @@
 
 .app { display: flex; flex-direction: column; height: 100dvh }
 .designer { flex: 1; display: grid; min-height: 0 }
+
+/* A source's or a detector's shape and color, beside some text. */
+.swatch { display: inline-block; flex: none; width: 0.85em; height: 0.85em }
+.swatch.source { border-radius: 50%; background: var(--source) }
+.swatch.detector { border-radius: 25%; background: var(--detector) }

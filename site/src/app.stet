@@ -1,9 +1,15 @@
+import widgets/toasts
+import widgets/tooltips
+import ./views/header { Header }
 import ./views/stage { Stage }
 
 view Page() {
   <div class="app">
+    <Header/>
     <main class="designer">
       <Stage/>
     </main>
+    <toasts.ToastList/>
+    <tooltips.Tooltips/>
   </div>
 }

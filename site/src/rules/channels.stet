@@ -1,7 +1,7 @@
 // Which pairs of sensors make measuring channels.
 import ./cap { CapSize }
 import ./holders { Holder }
-import ./layout { Layout, Sensor }
+import ./layout { Kind, Layout, Sensor }
 import ./limits { Limits }
 
 pub data Pair { source: Holder, detector: Holder }
@@ -9,6 +9,10 @@ pub data Pair { source: Holder, detector: Holder }
 pub fn Pair.length(self, size: CapSize) -> cap.Tenths { cap.distance(@source, @detector, size) }
 
 pub fn Pair.has(self, holder: Holder) -> Bool { @source == holder or @detector == holder }
+
+pub fn Pair.holder_of(self, kind: Kind) -> Holder {
+  if kind == :source { @source } else { @detector }
+}
 
 spec fn has_no_repeats(pairs: [Pair]) -> Bool {
   every later in 0..pairs.size {
@@ -81,6 +85,18 @@ pub fn too_close(layout: Layout, limits: Limits, size: CapSize) -> List<Pair> {
 // The sensors that take part in no channel.
 pub fn idle(layout: Layout, channels: [Pair]) -> List<Sensor> {
   layout.sensors.filter(sensor => not channels.any(channel => channel.has(sensor.holder)))
+}
+
+// The pairs that a sensor's light would pass through, from the shortest. It needn't be in the
+// layout yet, so this can show what placing it would do.
+pub fn within_reach(sensor: Sensor, layout: Layout, limits: Limits, size: CapSize) -> List<Pair> {
+  layout.holders_of(sensor.kind.other())
+    .map(other => match sensor.kind {
+      :source => Pair { source: sensor.holder, detector: other }
+      :detector => Pair { source: other, detector: sensor.holder }
+    })
+    .filter(pair => pair.length(size) <= limits.reach * 10)
+    .sorted_by(pair => pair.length(size))
 }
 
 // The cap sizes at which a pair is usable, from the smallest.

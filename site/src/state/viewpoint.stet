@@ -1,6 +1,7 @@
 // Where the head is seen from.
 import ../drawing/camera { Camera }
 import ../rules/scalp { Point }
+import ../rules/sphere { Vector }
 import ./findings
 
 var pose = Camera {}
@@ -35,3 +36,5 @@ pub fn drag(by: Point) { adjust(it => it.drag(by)) }
 pub fn zoom_by(factor: F64, fixed: Point = Point {}) {
   adjust(it => it.zoom_by(factor, fixed: fixed))
 }
+
+pub fn bring_into_view(spot: Vector) { adjust(it => it.bring_into_view(spot)) }

@@ -1,8 +1,53 @@
 // The plan that's open, which is saved in the browser after every change.
 import storage
+import extra/undo
 import ../rules/examples { Example }
 import ../rules/plan { Plan }
 
-live store = storage.slot("plan", Example.finger_tapping.plan())
+var history = undo.History<Plan>.new(max_steps: 200)
+
+// What the latest change was about, if more of the same should join its step.
+var last_topic: Text? = none
+
+// Undoing past another tab's change would erase it, so the history starts again from there.
+live store =
+  storage.slot("plan", Example.finger_tapping.plan(), on.outside_change: forget_history())
 
 pub live plan: Plan = @store.value
+pub live can_undo = @history.can_undo()
+pub live can_redo = @history.can_redo()
+
+fn forget_history() {
+  @history.clear()
+  @last_topic = none
+}
+
+// Changes in a row that have the same topic, such as the letters of a name, are undone as one.
+pub fn change(make_change: fn(edit Plan), topic: Str? = none) {
+  @store.read_again()
+  var changed = copy @plan
+  make_change(edit changed)
+  if changed == @plan { return }
+
+  new_topic = topic.map(it => Text(it))
+  if new_topic is none or new_topic != @last_topic { @history.record(copy @plan) }
+  @last_topic = new_topic
+  @store.set(changed)
+}
+
+pub fn undo() {
+  @store.read_again()
+  var earlier = copy @plan
+  if @history.undo(edit earlier) { restore(earlier) }
+}
+
+pub fn redo() {
+  @store.read_again()
+  var later = copy @plan
+  if @history.redo(edit later) { restore(later) }
+}
+
+fn restore(version: Plan) {
+  @last_topic = none
+  @store.set(version)
+}

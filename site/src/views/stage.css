@@ -1,11 +1,16 @@
 .stage {
   position: relative;
+  display: flex;
+  flex-direction: column;
   min-width: 0;
   min-height: 0;
   overflow: hidden;
   color: #e7ebf8;
   background: radial-gradient(circle at 50% 42%, #1b2340, #0a0e1b 75%);
 }
+
+.hint { margin: 8px 14px 0; color: #a7b2d6; font-size: 0.85rem }
+.viewport { position: relative; flex: 1 }
 
 #picture { position: absolute; inset: 0; width: 100%; height: 100%; touch-action: none; cursor: grab }
 #picture:focus-visible { outline: 2px solid #7180b0; outline-offset: -2px }

@@ -1,15 +1,23 @@
 // The large picture of the head, with the controls that float over it.
 import icons { Icon }
 import ../drawing/camera { most_zoom }
+import ../state/editor
 import ../state/pointer
 import ../state/viewpoint { Side }
+import ./holder_card { HolderCard }
 import ./scene
+import ./toolbar { Toolbar }
 
 pub view Stage() {
   <section class="stage dark" aria-label="Cap">
-    <Picture/>
-    <Inset/>
-    <ViewButtons/>
+    <Toolbar/>
+    <p class="hint">{editor.tool.hint}</p>
+    <div class="viewport">
+      <Picture/>
+      <Inset/>
+      <ViewButtons/>
+    </div>
+    if editor.selected is some(holder) { <HolderCard holder={holder}/> }
   </section>
 }
 
@@ -32,6 +40,7 @@ view Picture() {
     <scene.Head camera={@camera}/>
     <scene.Links camera={@camera}/>
     <scene.Holders camera={@camera}/>
+    if editor.selected is some(holder) { <scene.Ring camera={@camera} holder={holder}/> }
     <scene.Sensors camera={@camera}/>
   </svg>
 }

@@ -1,0 +1,53 @@
+// Steps and readings that the page tests share.
+import json
+import test_tabs { BrowserTab, css, open_blank_tab }
+import ./rules/layout { Layout }
+import ./rules/plan { Plan }
+
+pub fn open_plan(saved: Plan) -> BrowserTab {
+  tab = open_blank_tab()
+  tab.resize(1280, 800)
+  tab.visit("/")
+  tab.store(:local, "plan", json.encode(saved))
+  tab.reload()
+  tab
+}
+
+// Opens a 56 cm cap that has these sensors, on the flat map, where all of them show.
+pub fn open_layout(sources: Str, detectors: Str) -> BrowserTab {
+  tab = open_plan(Plan { layout: Layout.of(sources, detectors) })
+  tab.click("Flat map")
+  tab
+}
+
+pub fn find_holder(tab: BrowserTab, name: Str) {
+  tab.type("Find a holder", name)
+  tab.press("enter")
+}
+
+// The label of the sensor that's drawn in a holder, or "" if there's none.
+pub fn sensor_in(tab: BrowserTab, holder: Str) -> Text {
+  tab.texts(css("#picture .sensor[data-at={holder}] text")).join(" ")
+}
+
+pub fn drawn_channels(tab: BrowserTab) -> Int { tab.count(css("#picture .channel")) }
+
+// Where a holder is drawn, in the picture's units.
+pub fn drawn_at(tab: BrowserTab, holder: Str) -> (F64, F64) {
+  transform = tab.attribute(css("[data-holder={holder}]"), "transform") else ""
+  words = transform.replace("translate(", "").replace(")", "").split(' ').list()
+  [x, y] = words.filter_map(word => word.to_float()) else panic("the holder is in view")
+  (x, y)
+}
+
+// Moves the pointer to a holder, or a little to the right of it.
+pub fn point_to(tab: BrowserTab, holder: Str, beside: F64 = 0.0) {
+  (x, y) = drawn_at(tab, holder)
+  tab.point_at(css("#picture"), x + beside, y)
+}
+
+pub fn click_holder(tab: BrowserTab, holder: Str, beside: F64 = 0.0) {
+  point_to(tab, holder, beside: beside)
+  tab.pointer_down()
+  tab.pointer_up()
+}

@@ -1,0 +1,48 @@
+// The tool that's in hand, the holder that's selected, and the changes that they make.
+import widgets/toasts
+import ../rules/holders { Holder }
+import ../rules/layout { Kind, Sensor }
+import ./viewpoint
+import ./workspace
+
+pub table Tool | label: Str | shortcut: Str | places: Kind? | hint: Str {
+  source       | "Source"   | "s"           | :source       | "Click a holder to add a source. Drag a sensor to move it."
+  detector     | "Detector" | "d"           | :detector     | "Click a holder to add a detector. Drag a sensor to move it."
+  erase        | "Erase"    | "e"           | none          | "Click a sensor to take it out."
+}
+
+pub var tool = Tool.source
+pub var selected: Holder? = none
+
+pub fn pick_up(chosen: Tool) { @tool = chosen }
+pub fn select(holder: Holder?) { @selected = holder }
+
+// Selects a holder that may be out of sight.
+pub fn go_to(holder: Holder) {
+  @selected = holder
+  viewpoint.bring_into_view(holders.position(holder))
+}
+
+// A holder that already has a sensor takes no other, so a click there only selects it.
+pub fn use_tool(holder: Holder) {
+  @selected = holder
+  if @tool == :erase { remove(holder) }
+  if @tool.places is some(kind) and workspace.plan.layout.is_free(holder) { place(kind, holder) }
+}
+
+pub fn place(kind: Kind, holder: Holder) {
+  workspace.change(it => it.layout.place(Sensor { kind, holder }) catch _ { say_taken(holder) })
+}
+
+pub fn move(from: Holder, to: Holder) {
+  workspace.change(it => it.layout.move(from, to) catch _ { say_taken(to) })
+  @selected = to
+}
+
+// The page only offers free holders, but another tab may have filled one since.
+fn say_taken(holder: Holder) {
+  toasts.show("{holders.name(holder)} already has a sensor.", kind: :warning)
+}
+
+pub fn remove(holder: Holder) { workspace.change(it => it.layout.remove(holder)) }
+pub fn exchange(holder: Holder) { workspace.change(it => it.layout.exchange(holder)) }

@@ -1,0 +1,47 @@
+import test_tabs { open_tab }
+import ../helpers { find_holder, open_layout, sensor_in }
+
+with test_tabs
+
+test "changes are undone and redone one at a time, and outlast a reload" {
+  tab = open_layout("C3", "")
+  find_holder(tab, "C1")
+  tab.click("Add detector")
+  tab.click("Make source")
+  tab.click("Undo")
+  expect sensor_in(tab, "C1") == "D1"
+  tab.click("Undo")
+  expect sensor_in(tab, "C1") == "" and tab.is_disabled("Undo")
+  tab.click("Redo")
+  tab.reload()
+  tab.click("Flat map")
+  expect sensor_in(tab, "C1") == "D1"
+}
+
+test "typing a name is one step, and typing after an undo is another" {
+  tab = open_layout("", "")
+  for name in ["P", "Pi", "Pilot"] { tab.type("Plan name", name) }
+  tab.click("Undo")
+  expect tab.value("Plan name") == "" and tab.is_disabled("Undo")
+  tab.type("Plan name", "Q")
+  expect tab.is_enabled("Undo") and tab.is_disabled("Redo")
+}
+
+test "two tabs work on one plan, and neither can undo the other's change" {
+  first = open_layout("", "")
+  second = open_tab("/")
+  find_holder(first, "Cz")
+  find_holder(second, "C2")
+  first.click("Add source")
+  second.click("Add detector")
+  expect sensor_in(first, "Cz") == "S1" and sensor_in(first, "C2") == "D1"
+  expect first.is_disabled("Undo") and second.is_enabled("Undo")
+}
+
+test "a tab that hasn't heard of a sensor can't put another in its holder" {
+  tab = open_layout("", "")
+  find_holder(tab, "Cz")
+  tab.store(:local, "plan", `{"layout":[{"kind":"detector","holder":"Cz"}]}`, is_heard: false)
+  tab.click("Add source")
+  expect sensor_in(tab, "Cz") == "D1" and tab.is_visible("Cz already has a sensor.")
+}

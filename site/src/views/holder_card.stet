@@ -1,0 +1,66 @@
+// What's in the selected holder, and what can be done with it.
+import icons { Icon }
+import ../rules/cap
+import ../rules/channels
+import ../rules/holders { Holder }
+import ../rules/layout { Kind, Sensor }
+import ../state/editor
+import ../state/findings
+
+pub view HolderCard(holder: Holder) {
+  live kind = findings.layout.kind_at(holder)
+
+  <section class="holder-card" aria-label="Selected holder" tabindex="-1">
+    <header>
+      <h2 aria-live="polite">
+        if @kind is some(kind) {
+          <span class="swatch {kind.name}"></span>
+          "{findings.layout.label_at(holder)} in {holders.name(holder)}"
+        } else {
+          "{holders.name(holder)} is empty"
+        }
+      </h2>
+      <button class="ghost small icon" aria-label="Deselect" on.click={editor.select(none)}>
+        <Icon name={icons.x}/>
+      </button>
+    </header>
+    if @kind is some(kind) {
+      <Partners sensor={Sensor { kind, holder }}/>
+      <footer>
+        <button class="small" on.click={editor.exchange(holder)}>"Make {kind.other().name}"</button>
+        <button class="small" on.click={editor.remove(holder)}>"Remove"</button>
+      </footer>
+    } else {
+      <footer>
+        for choice in Kind.all {
+          <button class="small" on.click={editor.place(choice, holder)}>"Add {choice.name}"</button>
+        }
+      </footer>
+    }
+  </section>
+}
+
+view Partners(sensor: Sensor) {
+  live pairs = channels.within_reach(sensor, findings.layout, findings.limits, findings.size)
+
+  if @pairs.is_empty() {
+    <p class="muted">"No {sensor.kind.other().name} is within reach."</p>
+  }
+  <ul>
+    for pair in @pairs key pair {
+      length = pair.length(findings.size)
+      fit = findings.limits.fit(length)
+      <li class="fit-{fit.name}">
+        <b>{findings.layout.label_at(pair.holder_of(sensor.kind.other()))}</b>
+        " {cap.millimeters(length)} mm "
+        <small>
+          match fit {
+            :usable => "channel {(findings.usable.find(pair) else panic("a usable pair is a channel")) + 1}"
+            :too_close => "too close"
+            :too_far => "stray light"
+          }
+        </small>
+      </li>
+    }
+  </ul>
+}

@@ -1,0 +1,61 @@
+// The tools, and a field for finding a holder by its name.
+import icons { Icon }
+import widgets/combobox
+import ../rules/holders { Holder }
+import ../rules/layout { Layout }
+import ../state/editor { Tool }
+import ../state/findings
+
+pub view Toolbar() {
+  <div class="toolbar">
+    <div class="segmented" role="group" aria-label="Tool">
+      for tool in Tool.all {
+        <button aria-pressed={editor.tool == tool} on.click={editor.pick_up(tool)}>
+          match tool {
+            :source | :detector => <span class="swatch {tool.name}"></span>
+            :erase => <Icon name={icons.eraser}/>
+          }
+          {tool.label}
+        </button>
+      }
+    </div>
+    <HolderFinder/>
+  </div>
+}
+
+// Holders whose name or sensor begins with what was typed. The closest match comes first.
+fn matching(typed: Str, layout: Layout) -> List<Holder> {
+  wanted = typed.trim().lower_ascii()
+  by_name = holders.all.filter(holder => holders.name(holder).lower_ascii().starts_with(wanted))
+  by_sensor = holders.all.filter(
+    holder => not by_name.has(holder) and layout.label_at(holder).lower_ascii().starts_with(wanted)
+  )
+
+  by_name.sorted_by(holder => holders.name(holder).size)
+    + by_sensor.sorted_by(holder => layout.number_at(holder) else 0)
+}
+
+view HolderFinder() {
+  var typed = ""
+  live found = matching(@typed, findings.layout)
+
+  <combobox.Combobox
+    class="finder"
+    aria-label="Find a holder"
+    placeholder="Find C3, S2…"
+    no_options="No holder has that name."
+    mode={:auto_highlight}
+    text={@typed}
+    options={@found}
+    on.input={@typed = value}
+    on.pick={
+      editor.go_to(value)
+      @typed = ""
+      Window.focus("picture")
+    }
+  >
+    view row(holder) {
+      "{holders.name(holder)} " <small class="muted">{findings.layout.label_at(holder)}</small>
+    }
+  </combobox.Combobox>
+}
