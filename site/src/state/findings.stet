@@ -1,11 +1,29 @@
 // What follows from the plan, at the cap size that's chosen.
 import ../rules/channels
+import ../rules/holders { Holder }
+import ../rules/layout { Layout }
+import ./pointer
 import ./workspace
 
-pub live layout = workspace.plan.layout
+live carried: (Holder, Holder)? = if pointer.gesture is :carrying(from, to) {
+  (from, to)
+} else {
+  none
+}
+
+// A sensor that's being dragged counts where it would land, so every figure follows the drag.
+pub live layout = as_if_dropped(workspace.plan.layout, @carried)
 pub live limits = workspace.plan.limits
 pub live size = workspace.plan.size
 
 pub live usable = channels.find(@layout, @limits, @size)
 pub live too_close = channels.too_close(@layout, @limits, @size)
 pub live idle = channels.idle(@layout, @usable)
+
+fn as_if_dropped(take moved: Layout, move: (Holder, Holder)?) -> Layout {
+  if move is some((from, to)) and moved.is_free(to) {
+    moved.move(from, to) catch _ { panic("the holder is free") }
+  }
+
+  moved
+}

@@ -5,11 +5,17 @@ import ../rules/holders { Holder }
 import ../rules/scalp { Point }
 import ./editor
 import ./viewpoint
+import ./workspace
 
-// How far from a holder a press may be, in the picture's units.
+// How far from a holder a press or a drop may be, in the picture's units.
 const snap_distance = 22.0
+const landing_distance = 50.0
+
+pub type Gesture = idle | turning | carrying(from: Holder, to: Holder)
 
 var pointers = gestures.Pointers.new()
+pub var gesture = Gesture.idle
+pub var hovered: Holder? = none
 
 // The square picture is centered in its element, and fits the shorter side.
 fn units_per_pixel(event: PointerEvent) -> F64 {
@@ -30,21 +36,65 @@ fn follow(event: PointerEvent, motion: gestures.Motion) {
 }
 
 pub fn press(event: PointerEvent) {
-  if event.button == 0 { @pointers.press(event) }
+  if event.button != 0 { return }
+  @pointers.press(event)
+  @hovered = none
+
+  // A second finger makes a pinch of whatever the first was doing.
+  @gesture = if @pointers.count() > 1 { :turning } else { gesture_for(event) }
+}
+
+fn gesture_for(event: PointerEvent) -> Gesture {
+  match holder_under(event) {
+    some(holder) if not workspace.plan.layout.is_free(holder) => :carrying(from: holder, to: holder)
+    else => :turning
+  }
 }
 
 pub fn move(event: PointerEvent) {
-  if @pointers.move(event) is some(motion) { follow(event, motion) }
+  if @pointers.count() == 0 { @hovered = holder_under(event) }
+  motion = @pointers.move(event) else return
+  match copy @gesture {
+    :turning => follow(event, motion)
+    :carrying(from, _) => @gesture = :carrying(from: from, to: landing(event, from))
+    :idle => {}
+  }
+}
+
+// A sensor snaps to the nearest free holder. Dragged off the cap, it goes back where it came from.
+fn landing(event: PointerEvent, from: Holder) -> Holder {
+  open = holders.all.filter(holder => holder == from or workspace.plan.layout.is_free(holder))
+  viewpoint.camera.holder_at(in_picture(event, event.x, event.y), open, landing_distance) else from
 }
 
 pub fn lift(event: PointerEvent) {
-  if not @pointers.lift(event) { return }
+  is_tap = @pointers.lift(event)
+  ended = copy @gesture
+  if @pointers.count() == 0 { @gesture = :idle }
+  match ended {
+    :idle => {}
+    _ if is_tap => tap(event)
+    :carrying(from, to) => editor.move(from, to)
+    :turning => {}
+  }
+}
+
+fn tap(event: PointerEvent) {
   if holder_under(event) is some(holder) { editor.use_tool(holder) } else { editor.select(none) }
 }
 
-pub fn cancel(event: PointerEvent) { @pointers.cancel(event) }
+// Drops whatever the pointer is doing, and changes nothing.
+pub fn abandon() { @gesture = :idle }
+
+pub fn cancel(event: PointerEvent) {
+  @pointers.cancel(event)
+  abandon()
+}
+
+pub fn leave() { @hovered = none }
 
 pub fn wheel(event: PointerEvent) {
   event.prevent_default()
+  @hovered = none
   follow(event, gestures.wheel(event, always_zooms: true))
 }

@@ -19,5 +19,3 @@ path { stroke-linecap: round; stroke-linejoin: round }
 .detector rect { fill: var(--detector) }
 .sensor text { fill: white; font-size: 12.5px; font-weight: 700; dominant-baseline: central }
 .idle :is(circle, rect) { stroke-dasharray: 3 4 }
-
-.ring { fill: #ffffff1a; stroke: white; stroke-width: 2 }

@@ -119,11 +119,3 @@ pub view Marker(camera: Camera, holder: Holder, kind: Kind, label: Str, ...g) {
     </g>
   }
 }
-
-pub view Ring(camera: Camera, holder: Holder) {
-  live seen = camera.see_holder(holder)
-
-  if @seen.is_in_view() {
-    <circle class="ring" cx={@seen.at.x} cy={@seen.at.y} r="22"/>
-  }
-}

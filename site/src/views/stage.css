@@ -13,6 +13,8 @@
 .viewport { position: relative; flex: 1 }
 
 #picture { position: absolute; inset: 0; width: 100%; height: 100%; touch-action: none; cursor: grab }
+#picture.over-holder { cursor: pointer }
+#picture.dragging { cursor: grabbing }
 #picture:focus-visible { outline: 2px solid #7180b0; outline-offset: -2px }
 
 .inset, .view-buttons {

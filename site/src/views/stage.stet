@@ -5,6 +5,7 @@ import ../state/editor
 import ../state/pointer
 import ../state/viewpoint { Side }
 import ./holder_card { HolderCard }
+import ./overlays
 import ./scene
 import ./toolbar { Toolbar }
 
@@ -30,18 +31,22 @@ view Picture() {
     role="application"
     aria-label="The cap"
     tabindex="0"
+    class.over-holder={pointer.hovered is not none}
+    class.dragging={pointer.gesture != :idle}
     on.pointerdown={pointer.press(event)}
     on.pointermove={pointer.move(event)}
     on.pointerup={pointer.lift(event)}
     on.pointercancel={pointer.cancel(event)}
+    on.pointerleave={pointer.leave()}
     on.wheel={pointer.wheel(event)}
   >
     <scene.Paints/>
     <scene.Head camera={@camera}/>
     <scene.Links camera={@camera}/>
     <scene.Holders camera={@camera}/>
-    if editor.selected is some(holder) { <scene.Ring camera={@camera} holder={holder}/> }
+    <overlays.UnderSensors camera={@camera}/>
     <scene.Sensors camera={@camera}/>
+    <overlays.OverSensors camera={@camera}/>
   </svg>
 }
 

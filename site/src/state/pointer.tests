@@ -1,0 +1,82 @@
+import test_tabs { BrowserTab, css }
+import ../helpers { drawn_at, drawn_channels, open_layout, point_to, sensor_in }
+
+with test_tabs
+
+const picture = css("#picture")
+
+fn carry(tab: BrowserTab, from: Str, to: Str, beside: F64 = 0.0) {
+  point_to(tab, from)
+  tab.pointer_down()
+  point_to(tab, to, beside: beside)
+}
+
+test "pointing at a holder previews the lengths that a sensor there would make" {
+  tab = open_layout("", "Fp1 AF7 Oz")
+  point_to(tab, "Fpz")
+  expect tab.texts(css(".length")) == ["28.0"] and drawn_channels(tab) == 0
+  point_to(tab, "AFp3h")
+  expect tab.count(css(".length.too-close")) == 1
+  tab.hover("Erase")
+  expect tab.count(css(".length")) == 0
+}
+
+test "a dragged sensor shows its channels on the way, and keeps its number" {
+  tab = open_layout("Fz Pz", "C1")
+  carry(tab, "Fz", "Cz", beside: 10.0)
+  expect drawn_channels(tab) == 1 and tab.texts(css(".length")) == ["35.0"]
+  expect tab.is_disabled("Undo")
+  tab.pointer_up()
+  expect sensor_in(tab, "Cz") == "S1" and sensor_in(tab, "Fz") == ""
+  tab.click("Undo")
+  expect sensor_in(tab, "Fz") == "S1" and tab.is_disabled("Undo")
+}
+
+test "a sensor that's dropped on another lands beside it" {
+  tab = open_layout("Fz", "Cz")
+  carry(tab, "Fz", "Cz")
+  tab.pointer_up()
+  expect sensor_in(tab, "Cz") == "D1" and sensor_in(tab, "Fz") == ""
+  expect tab.count(css("#picture .sensor.source")) == 1
+}
+
+test "a sensor that's dropped off the cap goes back" {
+  tab = open_layout("Fz", "")
+  carry(tab, "Fz", "Cz")
+  tab.point_at(picture, -390.0, -390.0)
+  tab.pointer_up()
+  expect sensor_in(tab, "Fz") == "S1" and tab.is_disabled("Undo")
+}
+
+test "a drag that's interrupted by the browser or a second finger moves nothing" {
+  tab = open_layout("Cz", "")
+  (x, y) = drawn_at(tab, "Pz")
+  tab.finger_down(picture, 0.0, 0.0)
+  tab.finger_move(picture, x, y)
+  expect sensor_in(tab, "Pz") == "S1"
+  if each(true, false) {
+    tab.cancel_touch()
+  } else {
+    tab.finger_down(picture, 100.0, 100.0, finger: 2)
+    tab.finger_up(finger: 2)
+    tab.finger_up()
+  }
+
+  expect sensor_in(tab, "Cz") == "S1" and tab.is_disabled("Undo")
+}
+
+test "dragging from an empty holder turns the head, and places nothing" {
+  tab = open_layout("", "")
+  tab.click("3D head")
+  tab.click("Front")
+  carry(tab, "Fpz", "Fp1")
+  tab.pointer_up()
+  expect drawn_at(tab, "Fpz").0.is_near(90.0, 6.0) and tab.is_disabled("Undo")
+}
+
+test "the wheel zooms in on the place under the pointer" {
+  tab = open_layout("", "")
+  tab.scroll_by(picture, 0.0, -200.0)
+  expect drawn_at(tab, "C4").0 > 140.0 and drawn_at(tab, "Cz").0.abs() < 1.0
+  expect tab.is_enabled("Zoom out")
+}

@@ -1,0 +1,13 @@
+text { text-anchor: middle; dominant-baseline: central; user-select: none }
+
+.ring { fill: #ffffff1a; stroke: white; stroke-width: 2 }
+.ghost-sensor { opacity: 0.6 }
+
+.preview { fill: none; stroke: var(--channel); stroke-width: 3; stroke-dasharray: 6 5 }
+.preview.too-close { stroke: var(--source) }
+
+.length rect { fill: var(--channel) }
+.length.too-close rect { fill: #ffb3bd }
+.length text { fill: #0a0e1b; font-size: 12px; font-weight: 700 }
+
+.name { fill: white; font-size: 12px; stroke: #283150; stroke-width: 4; paint-order: stroke }
