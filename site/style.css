@@ -9,7 +9,7 @@
 }
 
 .app { display: flex; flex-direction: column; height: 100dvh }
-.designer { flex: 1; display: grid; min-height: 0 }
+.designer { flex: 1; display: grid; grid-template-columns: minmax(0, 1fr) 25rem; min-height: 0 }
 
 /* A source's or a detector's shape and color, beside some text. */
 .swatch { display: inline-block; flex: none; width: 0.85em; height: 0.85em }

@@ -1,6 +1,7 @@
 import widgets/toasts
 import widgets/tooltips
 import ./views/header { Header }
+import ./views/sidebar { Sidebar }
 import ./views/stage { Stage }
 
 view Page() {
@@ -8,6 +9,7 @@ view Page() {
     <Header/>
     <main class="designer">
       <Stage/>
+      <Sidebar/>
     </main>
     <toasts.ToastList/>
     <tooltips.Tooltips/>

@@ -2,9 +2,9 @@
 import json { Json }
 import ./holders { Holder }
 
-pub table Kind | letter: Str {
-  source       | "S"
-  detector     | "D"
+pub table Kind | letter: Str | plural: Str {
+  source       | "S"         | "Sources"
+  detector     | "D"         | "Detectors"
 }
 
 pub fn Kind.other(self) -> Kind {
