@@ -6,6 +6,7 @@
   --source: #e5384f;
   --detector: #2277e8;
   --channel: #8cf0cf;
+  --gap: #ffb224;
 }
 
 .app { display: flex; flex-direction: column; height: 100dvh }
@@ -15,3 +16,16 @@
 .swatch { display: inline-block; flex: none; width: 0.85em; height: 0.85em }
 .swatch.source { border-radius: 50%; background: var(--source) }
 .swatch.detector { border-radius: 25%; background: var(--detector) }
+
+/* A field that looks like plain text until it's pointed at. */
+.quiet { min-width: 0; text-overflow: ellipsis }
+.quiet:not(:hover, :focus) { border-color: transparent; background: none; box-shadow: none }
+
+.region-0 { --region: #a57bff }
+.region-1 { --region: #f070c0 }
+.region-2 { --region: #22b8cf }
+.region-3 { --region: #82c91e }
+.region-4 { --region: #e8946a }
+.region-5 { --region: #8c9eff }
+.region-6 { --region: #c9b458 }
+.region-7 { --region: #9aa5b1 }

@@ -71,6 +71,12 @@ pub fn Camera.spot_at(self, point: Point) -> Vector {
   @rightward() * within.x - @upward() * within.y + @eye() * depth
 }
 
+// Whether a point is on the head, and not on the background.
+pub fn Camera.is_on_head(self, point: Point) -> Bool {
+  radius = if @projection == :head { @head_radius() } else { 125.0 * map_units_per_degree * @zoom }
+  (point - @center()).length() <= radius
+}
+
 // The nearest of these holders that's in view, if it's within `slack` of the point.
 pub fn Camera.holder_at(self, point: Point, among: [Holder], slack: F64) -> Holder? {
   in_view = among.filter(holder => @see_holder(holder).is_in_view())

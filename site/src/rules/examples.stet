@@ -1,20 +1,29 @@
 // Plans to start from.
+import ./cap { CapSize }
 import ./layout { Layout }
+import ./limits { Limits }
 import ./plan { Plan }
 import ./regions { Preset }
 
-pub table Example | label: Str {
-  finger_tapping  | "Finger tapping"
-  working_memory  | "Working memory"
-  infant_hearing  | "Infant speech perception"
+pub table Example | label: Str                 | size: CapSize {
+  finger_tapping  | "Finger tapping"           | 56
+  working_memory  | "Working memory"           | 56
+  infant_hearing  | "Infant speech perception" | 46
 }
 
 pub fn Example.plan(self) -> Plan {
-  var plan = Plan { name: @label, layout: @layout() }
-  if self == :infant_hearing { plan.size = 46 }
+  var plan = Plan { name: @label, size: @size, limits: @limits(), layout: @layout() }
   for preset in @presets() { plan.add_region(preset.outline(), name: preset.label) }
   plan.layout.renumber()
   plan
+}
+
+fn Example.limits(self) -> Limits {
+  match self {
+    :finger_tapping => Limits { shortest: 28 }
+    :working_memory => Limits {}
+    :infant_hearing => Limits { shortest: 20, longest: 30, reach: 45 }
+  }
 }
 
 fn Example.presets(self) -> List<Preset> {

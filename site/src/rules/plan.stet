@@ -6,7 +6,7 @@ import ./layout { Kind, Layout }
 import ./limits { Limits }
 import ./regions { Outline }
 
-// Each region has a color of its own, and there are this many.
+// Each region has a color of its own, which also identifies it, and there are this many.
 pub const most_regions = 8
 pub const most_of_a_kind = 64
 
@@ -32,7 +32,11 @@ pub data Plan {
   kit: Kit = Kit {},
   layout: Layout,
   regions: List<Region> = [],
-} where regions.size <= most_regions
+} where regions.size <= most_regions and has_distinct_hues(regions)
+
+fn has_distinct_hues(all: [Region]) -> Bool {
+  all.all(region => all.count(other => other.hue == region.hue) == 1)
+}
 
 pub Plan is Json
 
@@ -53,6 +57,13 @@ pub fn Plan.add_region(edit self, outline: Outline, name: Str? = none) {
   while @regions.any(region => region.hue == hue) { hue += 1 }
   @regions.push(Region { name: name else "Region {number}", hue: Hue(hue), outline })
 }
+
+pub fn Plan.rename_region(edit self, hue: Hue, name: Str) {
+  index = @regions.find_where(region => region.hue == hue) else return
+  @regions[index].name = name
+}
+
+pub fn Plan.remove_region(edit self, hue: Hue) { @regions.retain(region => region.hue != hue) }
 
 // How many more sensors of a kind the instrument has than the layout uses. It's negative if the
 // layout needs too many.

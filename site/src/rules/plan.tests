@@ -27,7 +27,7 @@ test "a file that breaks a rule isn't loaded" {
 test "a new region takes the first name and the first color that are free" {
   var plan = Plan.empty()
   for _ in 0..3 { plan.add_region(Preset.visual.outline()) }
-  plan.regions.remove(1)
+  plan.remove_region(1)
   plan.add_region(Preset.visual.outline())
   expect plan.regions.map(region => "{region.name}/{region.hue}")
     == ["Region 1/0", "Region 3/2", "Region 2/1"]

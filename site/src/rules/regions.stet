@@ -31,7 +31,7 @@ pub fn Outline.around(path: [Vector]) -> Outline? {
 
   if not (3 <= corners.size <= most_corners) { return none }
   outline = Outline { corners }
-  if scalp.spots().count(spot => outline.contains(spot)) < 4 { return none }
+  if spots_in([outline]).size < 4 { return none }
   outline
 }
 
@@ -81,6 +81,18 @@ pub fn Outline.path(self) -> List<Vector> {
   }
 
   path
+}
+
+// Roughly the middle of the outline, which is where to look to see it.
+pub fn Outline.middle(self) -> Vector {
+  var sum = Point {}
+  for corner in @corners { sum = sum + corner.point() }
+  scalp.unflatten(sum * (1.0 / F64(@corners.size)))
+}
+
+// The spots that stand for the area inside any of these outlines. An overlap counts once.
+pub fn spots_in(outlines: [Outline]) -> List<Vector> {
+  scalp.spots().filter(spot => outlines.any(outline => outline.contains(spot)))
 }
 
 pub fn Outline.mirrored(self) -> Outline {

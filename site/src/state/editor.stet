@@ -2,6 +2,9 @@
 import widgets/toasts
 import ../rules/holders { Holder }
 import ../rules/layout { Kind, Sensor }
+import ../rules/plan { Hue }
+import ../rules/regions { Outline }
+import ../rules/sphere { Vector }
 import ./viewpoint
 import ./workspace
 
@@ -9,6 +12,7 @@ pub table Tool | label: Str | shortcut: Str | places: Kind? | hint: Str {
   source       | "Source"   | "s"           | :source       | "Click a holder to add a source. Drag a sensor to move it."
   detector     | "Detector" | "d"           | :detector     | "Click a holder to add a detector. Drag a sensor to move it."
   erase        | "Erase"    | "e"           | none          | "Click a sensor to take it out."
+  outline      | "Outline"  | "o"           | none          | "Drag around a region of interest. Drag beside the head to turn it."
 }
 
 pub var tool = Tool.source
@@ -46,3 +50,31 @@ fn say_taken(holder: Holder) {
 
 pub fn remove(holder: Holder) { workspace.change(it => it.layout.remove(holder)) }
 pub fn exchange(holder: Holder) { workspace.change(it => it.layout.exchange(holder)) }
+
+pub fn close_outline(path: [Vector]) {
+  match Outline.around(path) {
+    some(outline) => store_region(outline, none)
+    none => toasts.show("That's too small to be a region. Drag a loop around an area.")
+  }
+}
+
+pub fn add_region(outline: Outline, name: Str? = none) {
+  store_region(outline, name)
+  show_region(outline)
+}
+
+fn store_region(outline: Outline, name: Str?) {
+  if not workspace.plan.has_room_for_region() {
+    return toasts.show("A plan has room for {plan.most_regions} regions. Delete one first.")
+  }
+
+  workspace.change(it => it.add_region(outline, name: name))
+}
+
+pub fn show_region(outline: Outline) { viewpoint.face(outline.middle()) }
+
+pub fn rename_region(hue: Hue, name: Str) {
+  workspace.change(it => it.rename_region(hue, name), topic: "region {hue}")
+}
+
+pub fn remove_region(hue: Hue) { workspace.change(it => it.remove_region(hue)) }

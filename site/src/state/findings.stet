@@ -1,7 +1,9 @@
 // What follows from the plan, at the cap size that's chosen.
 import ../rules/channels
+import ../rules/coverage
 import ../rules/holders { Holder }
 import ../rules/layout { Layout }
+import ../rules/regions
 import ./pointer
 import ./workspace
 
@@ -19,6 +21,13 @@ pub live size = workspace.plan.size
 pub live usable = channels.find(@layout, @limits, @size)
 pub live too_close = channels.too_close(@layout, @limits, @size)
 pub live idle = channels.idle(@layout, @usable)
+
+live outlines = workspace.plan.regions.map(region => region.outline)
+live region_spots = @outlines.map(outline => regions.spots_in([outline]))
+pub live wanted_spots = regions.spots_in(@outlines)
+
+pub live region_coverages = @region_spots.map(spots => coverage.measure(spots, @usable))
+pub live total_coverage = coverage.measure(@wanted_spots, @usable)
 
 fn as_if_dropped(take moved: Layout, move: (Holder, Holder)?) -> Layout {
   if move is some((from, to)) and moved.is_free(to) {

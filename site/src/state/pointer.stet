@@ -3,6 +3,7 @@ import extra/gestures
 import ../drawing/camera { picture_size }
 import ../rules/holders { Holder }
 import ../rules/scalp { Point }
+import ../rules/sphere { Vector }
 import ./editor
 import ./viewpoint
 import ./workspace
@@ -11,7 +12,7 @@ import ./workspace
 const snap_distance = 22.0
 const landing_distance = 50.0
 
-pub type Gesture = idle | turning | carrying(from: Holder, to: Holder)
+pub type Gesture = idle | turning | carrying(from: Holder, to: Holder) | outlining(List<Vector>)
 
 var pointers = gestures.Pointers.new()
 pub var gesture = Gesture.idle
@@ -30,6 +31,10 @@ fn holder_under(event: PointerEvent) -> Holder? {
   viewpoint.camera.holder_at(in_picture(event, event.x, event.y), holders.all, snap_distance)
 }
 
+fn spot_under(event: PointerEvent) -> Vector {
+  scalp.onto_cap(viewpoint.camera.spot_at(in_picture(event, event.x, event.y)))
+}
+
 fn follow(event: PointerEvent, motion: gestures.Motion) {
   viewpoint.drag(Point { x: motion.dx, y: motion.dy } * units_per_pixel(event))
   viewpoint.zoom_by(motion.scale, fixed: in_picture(event, motion.x, motion.y))
@@ -45,6 +50,11 @@ pub fn press(event: PointerEvent) {
 }
 
 fn gesture_for(event: PointerEvent) -> Gesture {
+  point = in_picture(event, event.x, event.y)
+  if editor.tool == :outline and viewpoint.camera.is_on_head(point) {
+    return :outlining([spot_under(event)])
+  }
+
   match holder_under(event) {
     some(holder) if not workspace.plan.layout.is_free(holder) => :carrying(from: holder, to: holder)
     else => :turning
@@ -57,6 +67,7 @@ pub fn move(event: PointerEvent) {
   match copy @gesture {
     :turning => follow(event, motion)
     :carrying(from, _) => @gesture = :carrying(from: from, to: landing(event, from))
+    :outlining(path) => @gesture = :outlining(path + [spot_under(event)])
     :idle => {}
   }
 }
@@ -75,6 +86,7 @@ pub fn lift(event: PointerEvent) {
     :idle => {}
     _ if is_tap => tap(event)
     :carrying(from, to) => editor.move(from, to)
+    :outlining(path) => editor.close_outline(path)
     :turning => {}
   }
 }

@@ -38,3 +38,4 @@ pub fn zoom_by(factor: F64, fixed: Point = Point {}) {
 }
 
 pub fn bring_into_view(spot: Vector) { adjust(it => it.bring_into_view(spot)) }
+pub fn face(spot: Vector) { adjust(it => it.face(spot)) }

@@ -6,7 +6,7 @@ pub view Header() {
   <header class="top">
     <h1><Icon name={icons.brain}/>"Cap Layout"</h1>
     <input
-      class="plan-name"
+      class="plan-name quiet"
       aria-label="Plan name"
       placeholder="Untitled plan"
       maxlength="60"

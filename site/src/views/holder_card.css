@@ -1,6 +1,6 @@
 .holder-card {
   position: absolute;
-  top: 64px;
+  top: 80px;
   right: 12px;
   display: grid;
   gap: 6px;

@@ -11,3 +11,5 @@ text { text-anchor: middle; dominant-baseline: central; user-select: none }
 .length text { fill: #0a0e1b; font-size: 12px; font-weight: 700 }
 
 .name { fill: white; font-size: 12px; stroke: #283150; stroke-width: 4; paint-order: stroke }
+
+.stroke { fill: #ffffff14; stroke: white; stroke-width: 2.5; stroke-dasharray: 7 5; stroke-linejoin: round }

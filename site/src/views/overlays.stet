@@ -55,6 +55,9 @@ pub view UnderSensors(camera: Camera) {
 }
 
 pub view OverSensors(camera: Camera) {
+  if pointer.gesture is :outlining(path) {
+    <path class="stroke" d={shapes.closed_line(camera, path)}/>
+  }
   for pair in @measured key pair {
     seen =
       camera.see(sphere.midpoint(holders.position(pair.source), holders.position(pair.detector)))

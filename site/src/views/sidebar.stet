@@ -1,15 +1,38 @@
 // The figures and settings beside the head.
+import widgets/tabs
 import ../rules/layout { Kind }
 import ../state/findings
 import ../state/workspace
 import ./instrument_panel { InstrumentPanel }
+import ./regions_panel { RegionsPanel }
 import ./size_chart { SizeChart }
+
+table Panel  | label: Str {
+  regions    | "Regions"
+  instrument | "Instrument"
+}
+
+var panel = Panel.regions
 
 pub view Sidebar() {
   <aside aria-label="Plan">
     <Totals/>
     <SizeChart/>
-    <InstrumentPanel/>
+    <tabs.Tabs
+      id="panels"
+      aria-label="Details"
+      items={Panel.all}
+      selected={@panel}
+      on.select={@panel = value}
+    >
+      view label(item) { {item.label} }
+    </tabs.Tabs>
+    <tabs.Panel id="panels">
+      match @panel {
+        :regions => <RegionsPanel/>
+        :instrument => <InstrumentPanel/>
+      }
+    </tabs.Panel>
   </aside>
 }
 
@@ -27,6 +50,12 @@ view Totals() {
     <div>
       <dt>"Channels"</dt>
       <dd>{findings.usable.size}</dd>
+    </div>
+    <div>
+      <dt>"Covered"</dt>
+      <dd>
+        if findings.total_coverage.percent() is some(percent) { "{percent}%" } else { "–" }
+      </dd>
     </div>
   </dl>
 }

@@ -18,6 +18,7 @@ test "the chart counts the channels at each size, and choosing one redraws the c
 
 test "the limits decide which pairs are usable, and Undo moves the sliders back" {
   tab = open_layout(sources, detectors)
+  tab.click("Instrument")
   tab.type("Longest channel", "30")
   expect tab.texts(css(".bars .count")) == ["1", "1", "1", "2", "2", "2", "2", "2", "2"]
   tab.type("Shortest channel", "29")
@@ -29,6 +30,7 @@ test "the limits decide which pairs are usable, and Undo moves the sliders back"
 
 test "a longer channel pushes the reach along" {
   tab = open_layout(sources, detectors)
+  tab.click("Instrument")
   tab.type("Reach", "45")
   tab.type("Longest channel", "52")
   expect tab.value("Reach") == "52" and tab.is_visible("52 mm")
@@ -36,6 +38,7 @@ test "a longer channel pushes the reach along" {
 
 test "the number of sensors is kept from 1 to 64, and the field shows what was kept" {
   tab = open_layout(sources, detectors)
+  tab.click("Instrument")
   for (typed, kept) in [("2", "2"), ("", "2"), ("900", "64"), ("99", "64"), ("-3", "1")] {
     tab.type("Detectors available", typed)
     tab.press("tab")

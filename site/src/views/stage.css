@@ -5,6 +5,12 @@
   min-width: 0;
   min-height: 0;
   overflow: hidden;
+  --background: #11172a;
+  --card: #39456b;
+  --muted: #1e2744;
+  --accent: #2c3860;
+  --secondary: #2c3860;
+  --muted-foreground: #a7b2d6;
   color: #e7ebf8;
   background: radial-gradient(circle at 50% 42%, #1b2340, #0a0e1b 75%);
 }
@@ -15,6 +21,7 @@
 #picture { position: absolute; inset: 0; width: 100%; height: 100%; touch-action: none; cursor: grab }
 #picture.over-holder { cursor: pointer }
 #picture.dragging { cursor: grabbing }
+#picture.outlining { cursor: crosshair }
 #picture:focus-visible { outline: 2px solid #7180b0; outline-offset: -2px }
 
 .inset, .view-buttons {
@@ -29,3 +36,11 @@
 .inset svg { width: 100%; height: auto }
 
 .view-buttons { right: 12px; bottom: 12px; display: flex; padding: 4px }
+
+.legend { position: absolute; top: 12px; left: 14px; margin: 0; padding: 0; color: #a7b2d6; font-size: 0.8rem; list-style: none; pointer-events: none }
+.legend li { display: flex; align-items: center; gap: 8px; margin: 0 0 2px }
+.key { width: 18px }
+.key.channel { border-top: 3px solid var(--channel) }
+.key.sensed { height: 12px; border-radius: 6px; background: #456276 }
+.key.gap { border-top: 4px dotted var(--gap) }
+.key.too-close { border-top: 2px dashed var(--source) }

@@ -6,6 +6,7 @@ import ../state/pointer
 import ../state/viewpoint { Side }
 import ./holder_card { HolderCard }
 import ./overlays
+import ./region_layers
 import ./scene
 import ./toolbar { Toolbar }
 
@@ -15,6 +16,7 @@ pub view Stage() {
     <p class="hint">{editor.tool.hint}</p>
     <div class="viewport">
       <Picture/>
+      <Legend/>
       <Inset/>
       <ViewButtons/>
     </div>
@@ -32,6 +34,7 @@ view Picture() {
     aria-label="The cap"
     tabindex="0"
     class.over-holder={pointer.hovered is not none}
+    class.outlining={editor.tool == :outline}
     class.dragging={pointer.gesture != :idle}
     on.pointerdown={pointer.press(event)}
     on.pointermove={pointer.move(event)}
@@ -42,12 +45,23 @@ view Picture() {
   >
     <scene.Paints/>
     <scene.Head camera={@camera}/>
+    <region_layers.Regions camera={@camera}/>
+    <region_layers.Sensed camera={@camera}/>
     <scene.Links camera={@camera}/>
     <scene.Holders camera={@camera}/>
     <overlays.UnderSensors camera={@camera}/>
     <scene.Sensors camera={@camera}/>
     <overlays.OverSensors camera={@camera}/>
   </svg>
+}
+
+view Legend() {
+  <ul class="legend" aria-label="Legend">
+    <li><span class="key channel"></span>"Channel"</li>
+    <li><span class="key sensed"></span>"Sensed"</li>
+    <li><span class="key gap"></span>"Gap"</li>
+    <li><span class="key too-close"></span>"Too close"</li>
+  </ul>
 }
 
 view Inset() {
@@ -60,6 +74,7 @@ view Inset() {
   >
     <svg viewBox="-400 -400 800 800" aria-hidden="true">
       <scene.Head camera={@camera}/>
+      <region_layers.Regions camera={@camera}/>
       <scene.Links camera={@camera}/>
       <scene.Sensors camera={@camera}/>
     </svg>

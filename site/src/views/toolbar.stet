@@ -14,6 +14,7 @@ pub view Toolbar() {
           match tool {
             :source | :detector => <span class="swatch {tool.name}"></span>
             :erase => <Icon name={icons.eraser}/>
+            :outline => <Icon name={icons.lasso}/>
           }
           {tool.label}
         </button>

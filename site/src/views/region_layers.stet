@@ -1,0 +1,34 @@
+// The regions as they're drawn on the head: their outlines, what's sensed and what's missed.
+import ../drawing/camera { Camera }
+import ../drawing/shapes
+import ../rules/coverage { Patch }
+import ../rules/plan { Region }
+import ../state/findings
+import ../state/workspace
+
+pub view Regions(camera: Camera) {
+  for i, region in workspace.plan.regions key i { <Area camera={camera} region={region}/> }
+}
+
+view Area(camera: Camera, region: Region) {
+  live path = region.outline.path()
+  live holds_far_pole = region.outline.contains(camera.eye() * -1.0)
+
+  <g class="region region-{region.hue}">
+    <path
+      class="inside on-{camera.projection.name}"
+      d={shapes.area(camera, @path, holds_far_pole: @holds_far_pole)}
+    />
+    <path class="border" d={shapes.closed_line(camera, @path)}/>
+  </g>
+}
+
+pub view Sensed(camera: Camera) {
+  live patches = findings.usable.map(channel => Patch.of(channel))
+
+  <path
+    class="sensed on-{camera.projection.name}"
+    d={@patches.map(patch => shapes.patch(camera, patch.center, patch.radius())).join("")}
+  />
+  <path class="gaps" d={shapes.dots(camera, findings.total_coverage.gaps)}/>
+}

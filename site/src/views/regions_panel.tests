@@ -1,0 +1,93 @@
+import test_tabs { BrowserTab, css }
+import ../helpers { open_layout, open_plan, point_to }
+import ../rules/layout { Layout }
+import ../rules/plan { Plan }
+import ../rules/regions { Outline }
+import ../rules/sphere { place }
+
+with test_tabs
+
+fn draw_through(tab: BrowserTab, names: [Str]) {
+  tab.click("Outline")
+  point_to(tab, names[0])
+  tab.pointer_down()
+  for name in names[1..] { point_to(tab, name) }
+  tab.pointer_up()
+}
+
+fn drawn_gaps(tab: BrowserTab) -> Int {
+  (tab.attribute(css(".gaps"), "d") else "").split('M').list().size - 1
+}
+
+fn circle_around_top(down: F64) -> Outline {
+  Outline.around(List.filled_by(60, i => place(down, F64(i) * 6.0))) else panic("it has an inside")
+}
+
+test "a region shows the share that's covered, the area that's missed, and a dot for each gap" {
+  // The region's radius is 24 degrees and the channel's is 11.25, so it covers 22% of 43.2 cm².
+  // Its eight rings have 200 spots of 0.218 cm² each, and 78% of those are 156.
+  var saved = Plan { layout: Layout.of("Cz", "C2") }
+  saved.add_region(circle_around_top(24.0))
+  tab = open_plan(saved)
+  tab.click("Flat map")
+  expect tab.texts(css(".percent")) == ["22%"] and tab.texts(css(".totals dd"))[3] == "22%"
+  expect tab.texts(css(".regions .gap"))[0].starts_with("34.0 cm² missed")
+  expect drawn_gaps(tab) == 156
+}
+
+test "where regions overlap, the total counts the overlap once" {
+  var saved = Plan { layout: Layout.of("Cz", "C1 C2 FCz CPz") }
+  saved.add_region(circle_around_top(12.0))
+  saved.add_region(circle_around_top(45.0))
+  tab = open_plan(saved)
+  [inner, outer] = tab.texts(css(".percent")) else panic("there are two regions")
+  expect inner == "100%" and tab.texts(css(".regions .gap"))[0] == "No gaps"
+  expect outer == tab.texts(css(".totals dd"))[3] and outer == "20%"
+}
+
+test "an outline that's drawn around a square of channels is fully covered" {
+  tab = open_layout("Cz FC2", "FCz C2")
+  if each(true, false) {
+    tab.click("3D head")
+    tab.click("Top")
+  }
+
+  expect tab.texts(css(".totals dd"))[3] == "–"
+  draw_through(tab, ["Cz", "FCz", "FC2", "C2"])
+  expect tab.value("Name of region 1") == "Region 1" and tab.texts(css(".percent")) == ["100%"]
+
+  tab.click("Options for Region 1")
+  tab.click("Copy to the other side")
+  expect tab.count(css("#picture .region")) == 2 and drawn_gaps(tab) > 20
+}
+
+test "a stroke that encloses nothing says so, and makes no region" {
+  tab = open_layout("", "")
+  draw_through(tab, ["C3", "Cz", "C4"])
+  expect tab.is_visible("That's too small to be a region. Drag a loop around an area.")
+  expect tab.count(css(".regions li")) == 0
+}
+
+test "a common region is added, renamed and deleted" {
+  tab = open_layout("", "")
+  for name in ["Visual", "Prefrontal"] {
+    tab.click("Add region")
+    tab.click(name)
+  }
+
+  tab.type("Name of region 2", "Forehead")
+  tab.click("Options for Visual")
+  tab.click("Delete region")
+  expect tab.count(css(".regions li")) == 1 and tab.value("Name of region 2") == "Forehead"
+  expect tab.texts(css(".percent")) == ["0%"]
+}
+
+test "a ninth region is refused" {
+  var saved = Plan.empty()
+  for _ in 0..8 { saved.add_region(circle_around_top(10.0)) }
+  tab = open_plan(saved)
+  tab.click("Flat map")
+  draw_through(tab, ["Fz", "F4", "C4"])
+  expect tab.is_visible("A plan has room for 8 regions. Delete one first.")
+  expect tab.is_disabled("Add region") and tab.count(css(".regions li")) == 8
+}
