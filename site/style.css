@@ -29,3 +29,7 @@
 .region-5 { --region: #8c9eff }
 .region-6 { --region: #c9b458 }
 .region-7 { --region: #9aa5b1 }
+
+/* What's painted on the scalp stops at its rim. views/scene.stet draws these clip paths. */
+.on-head { clip-path: url(#head-rim) }
+.on-map { clip-path: url(#map-rim) }

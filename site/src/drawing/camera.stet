@@ -10,6 +10,9 @@ pub const most_zoom = 4.0
 
 const map_units_per_degree = 2.9
 
+// The map stops a little beyond the cap, and what's farther down counts as behind it.
+const map_degrees = 128.0
+
 // The head sits a little high, to leave room for the chin.
 const head_center = Point { y: -40.0 }
 
@@ -41,14 +44,24 @@ pub fn Camera.center(self) -> Point {
 // The head is drawn to scale, so it shrinks with the cap size while the sensors don't.
 pub fn Camera.head_radius(self) -> F64 { F64(@circumference) * 5.2 * @zoom }
 
+pub fn Camera.rim_radius(self) -> F64 {
+  if @projection == :head { @head_radius() } else { map_degrees * map_units_per_degree * @zoom }
+}
+
+// The place that's opposite the one in the middle of the picture.
+pub fn Camera.far_pole(self) -> Vector {
+  if @projection == :head { @eye() * -1.0 } else { Vector { z: -1.0 } }
+}
+
 pub fn Camera.eye(self) -> Vector { sphere.place(@down, @around) }
 fn Camera.rightward(self) -> Vector { sphere.place(90.0, @around - 90.0) }
 fn Camera.upward(self) -> Vector { sphere.place(@down - 90.0, @around) }
 
 pub fn Camera.see(self, spot: Vector) -> Seen {
   if @projection == :map {
+    depth = if spot.degrees_down() <= map_degrees { 1.0 } else { -1.0 }
     flat = scalp.flatten(spot) * (map_units_per_degree * @zoom)
-    return Seen { at: @center() + Point { x: flat.x, y: -flat.y }, depth: 1.0 }
+    return Seen { at: @center() + Point { x: flat.x, y: -flat.y }, depth }
   }
 
   offset = Point { x: spot.dot(@rightward()), y: -spot.dot(@upward()) }
@@ -73,8 +86,7 @@ pub fn Camera.spot_at(self, point: Point) -> Vector {
 
 // Whether a point is on the head, and not on the background.
 pub fn Camera.is_on_head(self, point: Point) -> Bool {
-  radius = if @projection == :head { @head_radius() } else { 125.0 * map_units_per_degree * @zoom }
-  (point - @center()).length() <= radius
+  (point - @center()).length() <= @rim_radius()
 }
 
 // The nearest of these holders that's in view, if it's within `slack` of the point.

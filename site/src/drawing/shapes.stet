@@ -49,15 +49,11 @@ pub fn area(camera: Camera, path: [Vector], holds_far_pole: Bool = false) -> Tex
     last = offset
   }
 
-  if holds_far_pole and camera.projection == :head {
-    "{written}Z{disc(camera)}"
-  } else {
-    "{written}Z"
-  }
+  if holds_far_pole { "{written}Z{disc(camera)}" } else { "{written}Z" }
 }
 
 // An area's seams are kept just outside the rim, where the picture clips them away.
-fn outer_radius(camera: Camera) -> F64 { camera.head_radius() * 1.01 }
+fn outer_radius(camera: Camera) -> F64 { camera.rim_radius() * 1.01 }
 
 fn on_rim(camera: Camera, offset: Point) -> Point {
   angle = offset.y.atan2(offset.x)
@@ -99,5 +95,6 @@ pub fn circle(center: Vector, radius: F64) -> List<Vector> {
 
 // A round patch of scalp. It's empty if the patch is wholly out of sight.
 pub fn patch(camera: Camera, center: Vector, radius: F64) -> Text {
-  if camera.see(center).depth < -radius.sin() { "" } else { area(camera, circle(center, radius)) }
+  if camera.see(center).depth < -radius.sin() { return "" }
+  area(camera, circle(center, radius), holds_far_pole: center.dot(camera.far_pole()) > radius.cos())
 }

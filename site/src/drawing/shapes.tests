@@ -25,3 +25,9 @@ test "a circle keeps its distance from its center" {
   center = each(place(0.0, 0.0), place(70.0, 130.0))
   expect circle(center, 0.4).all(spot => sphere.angle_between(spot, center).is_near(0.4, 1e-9))
 }
+
+test "a patch that wraps around the far pole is turned inside out" {
+  low = holders.position(called("Iz"))
+  expect patch(flat, low, 1.4).ends_with(disc(flat))
+  expect not patch(flat, low, 1.0).ends_with(disc(flat))
+}

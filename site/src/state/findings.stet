@@ -1,6 +1,7 @@
 // What follows from the plan, at the cap size that's chosen.
 import ../rules/channels
 import ../rules/coverage
+import ../rules/flashing
 import ../rules/holders { Holder }
 import ../rules/layout { Layout }
 import ../rules/regions
@@ -21,6 +22,7 @@ pub live size = workspace.plan.size
 pub live usable = channels.find(@layout, @limits, @size)
 pub live too_close = channels.too_close(@layout, @limits, @size)
 pub live idle = channels.idle(@layout, @usable)
+pub live groups = flashing.groups(@layout, @limits, @size)
 
 live outlines = workspace.plan.regions.map(region => region.outline)
 live region_spots = @outlines.map(outline => regions.spots_in([outline]))

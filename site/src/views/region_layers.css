@@ -1,5 +1,3 @@
-.on-head { clip-path: url(#rim) }
-
 .inside { fill: var(--region); fill-opacity: 0.14; fill-rule: evenodd }
 .border { fill: none; stroke: var(--region); stroke-width: 9; stroke-opacity: 0.55; stroke-linejoin: round }
 

@@ -12,7 +12,7 @@ pub view Regions(camera: Camera) {
 
 view Area(camera: Camera, region: Region) {
   live path = region.outline.path()
-  live holds_far_pole = region.outline.contains(camera.eye() * -1.0)
+  live holds_far_pole = region.outline.contains(camera.far_pole())
 
   <g class="region region-{region.hue}">
     <path

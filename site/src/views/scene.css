@@ -2,7 +2,6 @@ text { text-anchor: middle; user-select: none; pointer-events: none }
 path { stroke-linecap: round; stroke-linejoin: round }
 
 .area { fill-rule: evenodd }
-.on-head { clip-path: url(#rim) }
 
 .feature { fill: #a4acc6; stroke: #8a93b1; stroke-width: 2 }
 .expression { fill: none; stroke: #525b7a; stroke-width: 3.5 }
@@ -19,3 +18,8 @@ path { stroke-linecap: round; stroke-linejoin: round }
 .detector rect { fill: var(--detector) }
 .sensor text { fill: white; font-size: 12.5px; font-weight: 700; dominant-baseline: central }
 .idle :is(circle, rect) { stroke-dasharray: 3 4 }
+
+.glow path { fill: #ff4f64; fill-opacity: 0.12; fill-rule: evenodd }
+.glow path:last-child { stroke: #ff8f9d; stroke-opacity: 0.6 }
+.channel.dimmed { opacity: 0.2 }
+.source.dimmed circle { fill: #4d2c44; stroke: #8d7893 }

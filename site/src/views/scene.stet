@@ -2,10 +2,12 @@
 import ../drawing/camera { Camera }
 import ../drawing/mannequin
 import ../drawing/shapes
+import ../rules/cap
 import ../rules/holders { Holder }
 import ../rules/layout { Kind }
 import ../rules/scalp
 import ../state/findings
+import ../state/playback
 
 const hem = scalp.hem()
 
@@ -28,12 +30,12 @@ pub view Paints() {
 }
 
 pub view Head(camera: Camera) {
-  live far_pole = camera.eye() * -1.0
+  live far_pole = camera.far_pole()
   live is_from_below = @far_pole.degrees_down() < scalp.edge(@far_pole.degrees_around())
 
   if camera.projection == :head {
     features = mannequin.features(camera)
-    <clipPath id="rim">
+    <clipPath id="head-rim">
       <circle cx={camera.center().x} cy={camera.center().y} r={camera.head_radius()}/>
     </clipPath>
     <path fill="url(#neck)" d={mannequin.neck(camera)}/>
@@ -46,6 +48,7 @@ pub view Head(camera: Camera) {
       if feature.is_in_front { <path class="feature" d={feature.path}/> }
     }
   } else {
+    <clipPath id="map-rim"><path d={shapes.area(camera, hem)}/></clipPath>
     <path class="feature" d={mannequin.map_features(camera)}/>
   }
   <path
@@ -79,12 +82,35 @@ pub view Holders(camera: Camera) {
   }
 }
 
+// Whether some group is lit, and this source isn't in it.
+fn is_dark(source: Holder) -> Bool {
+  playback.lit_group is not none and not playback.lit_sources.has(source)
+}
+
+// Each lit source glows as far as its light reaches.
+pub view Glows(camera: Camera) {
+  live reach = F64(findings.limits.reach) / cap.radius_mm(findings.size)
+
+  for source in playback.lit_sources {
+    <g class="glow on-{camera.projection.name}">
+      for ring in 1..=6 {
+        <path d={shapes.patch(camera, holders.position(source), @reach * F64(ring) / 6.0)}/>
+      }
+    </g>
+  }
+}
+
 pub view Links(camera: Camera) {
   for pair in findings.too_close key pair {
     <path class="too-close" d={shapes.link(camera, pair)}/>
   }
   for pair in findings.usable key pair {
-    <path class="channel" data-pair={pair.label(findings.layout)} d={shapes.link(camera, pair)}/>
+    <path
+      class="channel"
+      class.dimmed={is_dark(pair.source)}
+      data-pair={pair.label(findings.layout)}
+      d={shapes.link(camera, pair)}
+    />
   }
 }
 
@@ -95,6 +121,7 @@ pub view Sensors(camera: Camera) {
       holder={sensor.holder}
       kind={sensor.kind}
       label={findings.layout.label_at(sensor.holder)}
+      class.dimmed={sensor.kind == :source and is_dark(sensor.holder)}
       class.idle={findings.idle.has(sensor)}
     />
   }

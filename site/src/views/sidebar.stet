@@ -2,17 +2,12 @@
 import widgets/tabs
 import ../rules/layout { Kind }
 import ../state/findings
+import ../state/panels { Panel }
 import ../state/workspace
+import ./flashing_panel { FlashingPanel }
 import ./instrument_panel { InstrumentPanel }
 import ./regions_panel { RegionsPanel }
 import ./size_chart { SizeChart }
-
-table Panel  | label: Str {
-  regions    | "Regions"
-  instrument | "Instrument"
-}
-
-var panel = Panel.regions
 
 pub view Sidebar() {
   <aside aria-label="Plan">
@@ -22,14 +17,15 @@ pub view Sidebar() {
       id="panels"
       aria-label="Details"
       items={Panel.all}
-      selected={@panel}
-      on.select={@panel = value}
+      selected={panels.panel}
+      on.select={panels.open(value)}
     >
       view label(item) { {item.label} }
     </tabs.Tabs>
     <tabs.Panel id="panels">
-      match @panel {
+      match panels.panel {
         :regions => <RegionsPanel/>
+        :flashing => <FlashingPanel/>
         :instrument => <InstrumentPanel/>
       }
     </tabs.Panel>

@@ -44,3 +44,4 @@
 .key.sensed { height: 12px; border-radius: 6px; background: #456276 }
 .key.gap { border-top: 4px dotted var(--gap) }
 .key.too-close { border-top: 2px dashed var(--source) }
+.key.light { height: 12px; border-radius: 6px; background: #a5435f }

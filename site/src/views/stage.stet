@@ -2,6 +2,7 @@
 import icons { Icon }
 import ../drawing/camera { most_zoom }
 import ../state/editor
+import ../state/playback
 import ../state/pointer
 import ../state/viewpoint { Side }
 import ./holder_card { HolderCard }
@@ -45,8 +46,12 @@ view Picture() {
   >
     <scene.Paints/>
     <scene.Head camera={@camera}/>
-    <region_layers.Regions camera={@camera}/>
-    <region_layers.Sensed camera={@camera}/>
+    if playback.lit_group is none {
+      <region_layers.Regions camera={@camera}/>
+      <region_layers.Sensed camera={@camera}/>
+    } else {
+      <scene.Glows camera={@camera}/>
+    }
     <scene.Links camera={@camera}/>
     <scene.Holders camera={@camera}/>
     <overlays.UnderSensors camera={@camera}/>
@@ -58,8 +63,12 @@ view Picture() {
 view Legend() {
   <ul class="legend" aria-label="Legend">
     <li><span class="key channel"></span>"Channel"</li>
-    <li><span class="key sensed"></span>"Sensed"</li>
-    <li><span class="key gap"></span>"Gap"</li>
+    if playback.lit_group is none {
+      <li><span class="key sensed"></span>"Sensed"</li>
+      <li><span class="key gap"></span>"Gap"</li>
+    } else {
+      <li><span class="key light"></span>"Reach of the light"</li>
+    }
     <li><span class="key too-close"></span>"Too close"</li>
   </ul>
 }

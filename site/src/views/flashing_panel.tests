@@ -1,0 +1,56 @@
+import test_tabs { BrowserTab, css, wait }
+import ../helpers { find_holder, open_layout }
+
+with test_tabs
+
+fn open_groups(sources: Str, detectors: Str) -> BrowserTab {
+  tab = open_layout(sources, detectors)
+  tab.click("Flashing")
+  tab
+}
+
+fn lit(tab: BrowserTab) -> List<Text> { tab.texts(css("#picture .source:not(.dimmed) text")) }
+
+test "the groups are listed, and the chosen one is lit on the head" {
+  tab = open_groups("C3 Cz C4", "C1 C2")
+  expect tab.texts(css(".groups li")) == ["Group 1 S2", "Group 2 S1 S3"]
+  expect tab.is_visible("3 sources in 2 groups")
+  expect tab.is_visible("A scan is 1.5× as fast as one source at a time. No fewer groups would do.")
+  expect lit(tab) == ["S2"]
+  tab.click("Group 2 S1 S3")
+  expect lit(tab) == ["S1", "S3"] and tab.count(css(".glow")) == 2
+  tab.click("Regions")
+  expect lit(tab).size == 3 and tab.count(css(".glow")) == 0
+}
+
+test "Play steps through the groups each second, until it's paused" {
+  tab = open_groups("C3 Cz C4", "C1 C2")
+  tab.click("Play")
+  wait(1100ms)
+  expect lit(tab) == ["S1", "S3"]
+  wait(1s)
+  expect lit(tab) == ["S2"]
+  tab.click("Pause")
+  wait(1s)
+  expect lit(tab) == ["S2"]
+}
+
+test "a smaller cap regroups the sources" {
+  tab = open_groups("C3 C2", "C1")
+  expect tab.texts(css(".groups li")) == ["Group 1 S1 S2"]
+  tab.click("48 cm, 1 channel")
+  expect tab.texts(css(".groups li")) == ["Group 1 S1", "Group 2 S2"]
+}
+
+test "the lit group can be taken away while it's playing" {
+  tab = open_groups("C3 Cz", "C1")
+  tab.click("Group 2 S2")
+  tab.click("Play")
+  for holder in ["Cz", "C3"] {
+    find_holder(tab, holder)
+    tab.click("Remove")
+    wait(1s)
+  }
+
+  expect tab.is_visible("Add some sources to see which of them can flash together.")
+}
