@@ -5,6 +5,8 @@ import ../rules/layout { Kind, Sensor }
 import ../rules/plan { Hue }
 import ../rules/regions { Outline }
 import ../rules/sphere { Vector }
+import ../rules/suggest
+import ./findings
 import ./viewpoint
 import ./workspace
 
@@ -78,3 +80,19 @@ pub fn rename_region(hue: Hue, name: Str) {
 }
 
 pub fn remove_region(hue: Hue) { workspace.change(it => it.remove_region(hue)) }
+
+pub fn fill_gaps() {
+  before = workspace.plan.layout.sensors.size
+  workspace.change(it => suggest.fill_gaps(edit it))
+  added = workspace.plan.layout.sensors.size - before
+  toasts.show(
+    if added > 0 {
+      rest = if findings.total_coverage.gaps.is_empty() { "" } else { " Some gaps remain." }
+      "Added {added.with_noun("sensor", "sensors")}.{rest}"
+    } else if Kind.all.any(kind => workspace.plan.spare(kind) <= 0) {
+      "Too few sensors are left. Free some, or allow more under Instrument."
+    } else {
+      "No free holder would close a gap. Try moving a sensor, or allow other channel lengths."
+    }
+  )
+}

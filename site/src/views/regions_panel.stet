@@ -35,6 +35,14 @@ pub view RegionsPanel() {
           </menus.MenuItem>
         }
       </menus.Menu>
+      <button
+        class="primary"
+        disabled={findings.total_coverage.gaps.is_empty()}
+        on.click={editor.fill_gaps()}
+      >
+        <Icon name={icons.wand_sparkles}/>
+        "Fill the gaps"
+      </button>
     </div>
   </div>
 }

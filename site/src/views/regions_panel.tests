@@ -1,7 +1,7 @@
-import test_tabs { BrowserTab, css }
+import test_tabs { BrowserTab, css, open_tab }
 import ../helpers { open_layout, open_plan, point_to }
 import ../rules/layout { Layout }
-import ../rules/plan { Plan }
+import ../rules/plan { Kit, Plan }
 import ../rules/regions { Outline }
 import ../rules/sphere { place }
 
@@ -90,4 +90,21 @@ test "a ninth region is refused" {
   draw_through(tab, ["Fz", "F4", "C4"])
   expect tab.is_visible("A plan has room for 8 regions. Delete one first.")
   expect tab.is_disabled("Add region") and tab.count(css(".regions li")) == 8
+}
+
+test "Fill the gaps completes the first example in one step" {
+  tab = open_tab("/")
+  tab.click("Fill the gaps")
+  expect tab.texts(css(".percent")) == ["100%", "100%"] and drawn_gaps(tab) == 0
+  expect tab.is_visible("Added 2 sensors.") and tab.is_disabled("Fill the gaps")
+  tab.click("Undo")
+  expect tab.texts(css(".totals dd"))[..2] == ["9 of 16", "7 of 16"]
+}
+
+test "Fill the gaps says when the instrument has run out of sensors" {
+  var saved = Plan { kit: Kit { sources: 1, detectors: 1 }, layout: Layout.of("Cz", "C2") }
+  saved.add_region(circle_around_top(45.0))
+  tab = open_plan(saved)
+  tab.click("Fill the gaps")
+  expect tab.is_visible("Too few sensors are left. Free some, or allow more under Instrument.")
 }
