@@ -3,6 +3,7 @@
 pub table Panel | label: Str {
   regions       | "Regions"
   flashing      | "Flashing"
+  checks        | "Checks"
   instrument    | "Instrument"
 }
 

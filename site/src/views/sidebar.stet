@@ -4,6 +4,7 @@ import ../rules/layout { Kind }
 import ../state/findings
 import ../state/panels { Panel }
 import ../state/workspace
+import ./checks_panel { ChecksPanel }
 import ./flashing_panel { FlashingPanel }
 import ./instrument_panel { InstrumentPanel }
 import ./regions_panel { RegionsPanel }
@@ -20,12 +21,18 @@ pub view Sidebar() {
       selected={panels.panel}
       on.select={panels.open(value)}
     >
-      view label(item) { {item.label} }
+      view label(item) {
+        {item.label}
+        if item == :checks and checks_panel.count > 0 {
+          " " <span class="badge warning">{checks_panel.count}</span>
+        }
+      }
     </tabs.Tabs>
     <tabs.Panel id="panels">
       match panels.panel {
         :regions => <RegionsPanel/>
         :flashing => <FlashingPanel/>
+        :checks => <ChecksPanel/>
         :instrument => <InstrumentPanel/>
       }
     </tabs.Panel>
