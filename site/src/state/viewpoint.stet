@@ -4,6 +4,8 @@ import ../rules/scalp { Point }
 import ../rules/sphere { Vector }
 import ./findings
 
+pub const zoom_step = 1.5
+
 var pose = Camera {}
 
 pub live camera = Camera { ..@pose, circumference: findings.size }

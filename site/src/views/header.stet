@@ -1,6 +1,7 @@
 // The bar along the top of the page.
 import icons { Icon }
 import ../state/workspace
+import ./help { HelpButton }
 
 pub view Header() {
   <header class="top">
@@ -32,6 +33,7 @@ pub view Header() {
       >
         <Icon name={icons.redo_2}/>
       </button>
+      <HelpButton/>
     </div>
   </header>
 }

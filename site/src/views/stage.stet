@@ -2,6 +2,7 @@
 import icons { Icon }
 import ../drawing/camera { most_zoom }
 import ../state/editor
+import ../state/keyboard
 import ../state/playback
 import ../state/pointer
 import ../state/viewpoint { Side }
@@ -37,6 +38,7 @@ view Picture() {
     class.over-holder={pointer.hovered is not none}
     class.outlining={editor.tool == :outline}
     class.dragging={pointer.gesture != :idle}
+    on.keydown={keyboard.press_on_picture(event)}
     on.pointerdown={pointer.press(event)}
     on.pointermove={pointer.move(event)}
     on.pointerup={pointer.lift(event)}
@@ -104,7 +106,7 @@ view ViewButtons() {
       class="ghost small icon"
       aria-label="Zoom out"
       disabled={@zoom <= 1.0}
-      on.click={viewpoint.zoom_by(1.0 / 1.5)}
+      on.click={viewpoint.zoom_by(1.0 / viewpoint.zoom_step)}
     >
       <Icon name={icons.zoom_out}/>
     </button>
@@ -112,7 +114,7 @@ view ViewButtons() {
       class="ghost small icon"
       aria-label="Zoom in"
       disabled={@zoom >= most_zoom}
-      on.click={viewpoint.zoom_by(1.5)}
+      on.click={viewpoint.zoom_by(viewpoint.zoom_step)}
     >
       <Icon name={icons.zoom_in}/>
     </button>

@@ -10,7 +10,12 @@ pub view Toolbar() {
   <div class="toolbar">
     <div class="segmented" role="group" aria-label="Tool">
       for tool in Tool.all {
-        <button aria-pressed={editor.tool == tool} on.click={editor.pick_up(tool)}>
+        <button
+          data-tip="{tool.label} tool"
+          data-tip-keys={tool.shortcut.upper_ascii()}
+          aria-pressed={editor.tool == tool}
+          on.click={editor.pick_up(tool)}
+        >
           match tool {
             :source | :detector => <span class="swatch {tool.name}"></span>
             :erase => <Icon name={icons.eraser}/>

@@ -1,0 +1,49 @@
+import test_tabs { css }
+import ../helpers { drawn_channels, find_holder, open_layout, point_to, sensor_in }
+
+with test_tabs
+
+test "a channel can be built with the keys alone" {
+  tab = open_layout("", "")
+  tab.press_in("The cap", "right")
+  expect tab.is_visible("Cz is empty")
+  for key in ["enter", "right", "d", "enter"] { tab.press(key) }
+  expect sensor_in(tab, "Cz") == "S1" and sensor_in(tab, "C2") == "D1" and drawn_channels(tab) == 1
+
+  tab.press("delete")
+  expect drawn_channels(tab) == 0
+  tab.press("ctrl+z")
+  expect drawn_channels(tab) == 1
+  tab.press("escape")
+  expect tab.count(css(".holder-card")) == 0
+}
+
+test "Shift and an arrow carry a sensor to a free holder" {
+  tab = open_layout("Cz", "C1")
+  find_holder(tab, "S1")
+  tab.press("shift+right")
+  expect sensor_in(tab, "C2") == "S1"
+  tab.press("shift+left")
+  tab.press("shift+left")
+  expect sensor_in(tab, "C1") == "D1" and sensor_in(tab, "Cz") == ""
+}
+
+test "a letter that's typed in a field picks no tool" {
+  tab = open_layout("", "")
+  tab.press_in("Plan name", "e")
+  expect tab.attribute("Source", "aria-pressed") == "true"
+  tab.press_in("The cap", "e")
+  expect tab.attribute("Erase", "aria-pressed") == "true"
+}
+
+test "Escape drops a drag or an outline, and letting go afterward does nothing" {
+  tab = open_layout("Cz", "")
+  tab.click(each("Source", "Outline"))
+  point_to(tab, "Cz")
+  tab.pointer_down()
+  for holder in ["Fz", "F4", "C4"] { point_to(tab, holder) }
+  tab.press("escape")
+  expect sensor_in(tab, "Cz") == "S1" and tab.count(css(".stroke")) == 0
+  tab.pointer_up()
+  expect tab.is_disabled("Undo")
+}
