@@ -10,7 +10,8 @@
 }
 
 .app { display: flex; flex-direction: column; height: 100dvh }
-.designer { flex: 1; display: grid; grid-template-columns: minmax(0, 1fr) 25rem; min-height: 0 }
+.screen { flex: 1; min-height: 0; margin: 0; padding: 0; overflow-y: auto }
+.designer { height: 100%; display: grid; grid-template-columns: minmax(0, 1fr) 25rem; min-height: 0 }
 
 /* A source's or a detector's shape and color, beside some text. */
 .swatch { display: inline-block; flex: none; width: 0.85em; height: 0.85em }

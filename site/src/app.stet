@@ -1,6 +1,9 @@
+import widgets/tabs
 import widgets/toasts
 import widgets/tooltips
 import ./state/keyboard
+import ./state/panels
+import ./views/channel_table { ChannelTable }
 import ./views/header { Header }
 import ./views/sidebar { Sidebar }
 import ./views/stage { Stage }
@@ -8,10 +11,12 @@ import ./views/stage { Stage }
 view Page() {
   <div class="app" on.keydown={keyboard.press_anywhere(event)}>
     <Header/>
-    <main class="designer">
-      <Stage/>
-      <Sidebar/>
-    </main>
+    <tabs.Panel id="screens" class="screen">
+      match panels.screen {
+        :design => <main class="designer"><Stage/><Sidebar/></main>
+        :channels => <ChannelTable/>
+      }
+    </tabs.Panel>
     <toasts.ToastList/>
     <tooltips.Tooltips/>
   </div>

@@ -85,6 +85,11 @@ fn by_color(sources: [Holder], colors: [Size]) -> List<List<Holder>> {
   found
 }
 
+// Groups are numbered from 1.
+pub fn number_of(source: Holder, among: [List<Holder>]) -> Int {
+  (among.find_where(group => group.has(source)) else panic("every source is in a group")) + 1
+}
+
 // No grouping can do with fewer groups than this, since the sources that reach one detector all
 // need a turn of their own.
 pub fn fewest_possible(layout: Layout, limits: Limits, size: CapSize) -> Int {

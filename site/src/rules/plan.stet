@@ -46,6 +46,19 @@ pub fn Plan.title(self) -> Str {
   if @name.is_blank() { "Untitled plan" } else { @name.trim() }
 }
 
+// The title with nothing in it that a file system could object to, as in "finger-tapping".
+pub fn Plan.file_stem(self) -> Text {
+  var spaced = ""
+  for letter in @title().lower_ascii().chars {
+    spaced.push_char(
+      if letter is 'a'..='z' | '0'..='9' or Int(letter) >= 0xc0 { letter } else { ' ' }
+    )
+  }
+
+  words = spaced.split(' ').list().filter(word => not word.is_empty())
+  if words.is_empty() { "plan" } else { words.join("-") }
+}
+
 pub fn Plan.has_room_for_region(self) -> Bool { @regions.size < most_regions }
 
 // A region that's given no name gets the first of "Region 1", "Region 2" and so on that's free.

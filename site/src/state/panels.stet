@@ -1,4 +1,9 @@
-// Which of the sidebar's panels is open.
+// Which screen is open, and which of the sidebar's panels.
+
+pub table Screen | label: Str {
+  design         | "Design"
+  channels       | "Channels"
+}
 
 pub table Panel | label: Str {
   regions       | "Regions"
@@ -7,6 +12,8 @@ pub table Panel | label: Str {
   instrument    | "Instrument"
 }
 
+pub var screen = Screen.design
 pub var panel = Panel.regions
 
+pub fn go_to(chosen: Screen) { @screen = chosen }
 pub fn open(chosen: Panel) { @panel = chosen }

@@ -3,3 +3,4 @@ h1 { display: flex; align-items: center; gap: 8px; margin: 0; font-size: 1.1rem;
 h1 :global(svg) { color: var(--primary-text) }
 .plan-name { width: 14rem }
 .actions { display: flex; gap: 4px; margin-inline-start: auto }
+.screens { align-self: stretch; margin-block: -8px -9px; margin-inline-start: auto }

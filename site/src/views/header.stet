@@ -1,5 +1,7 @@
 // The bar along the top of the page.
 import icons { Icon }
+import widgets/tabs
+import ../state/panels { Screen }
 import ../state/workspace
 import ./help { HelpButton }
 
@@ -14,6 +16,16 @@ pub view Header() {
       value={workspace.plan.name}
       on.input={workspace.change(it => it.name = copy value, topic: "name")}
     />
+    <tabs.Tabs
+      id="screens"
+      class="screens"
+      aria-label="Screens"
+      items={Screen.all}
+      selected={panels.screen}
+      on.select={panels.go_to(value)}
+    >
+      view label(screen) { {screen.label} }
+    </tabs.Tabs>
     <div class="actions">
       <button
         class="ghost icon"

@@ -28,4 +28,14 @@ pub view SizeChart() {
   </section>
 }
 
+pub view SizeSelect() {
+  <select
+    aria-label="Cap size"
+    value={Int(findings.size)}
+    on.change={if CapSize.of(value) is some(size) { choose(size) }}
+  >
+    for size in cap.sizes { <option value={size}>"{size} cm cap"</option> }
+  </select>
+}
+
 fn choose(size: CapSize) { workspace.change(it => it.size = size, topic: "size") }
