@@ -6,6 +6,7 @@ import ./state/panels
 import ./views/channel_table { ChannelTable }
 import ./views/header { Header }
 import ./views/sidebar { Sidebar }
+import ./views/size_tables { SizeTables }
 import ./views/stage { Stage }
 
 view Page() {
@@ -15,6 +16,7 @@ view Page() {
       match panels.screen {
         :design => <main class="designer"><Stage/><Sidebar/></main>
         :channels => <ChannelTable/>
+        :sizes => <SizeTables/>
       }
     </tabs.Panel>
     <toasts.ToastList/>

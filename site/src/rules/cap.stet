@@ -18,7 +18,10 @@ pub fn radius_mm(size: CapSize) -> F64 { F64(size) * 10.0 / tau }
 // The length of the shortest path between two holders along the head's curve.
 pub fn distance(a: Holder, b: Holder, size: CapSize) -> Tenths {
   angle = sphere.angle_between(holders.position(a), holders.position(b))
-  (angle * radius_mm(size) * 10.0).round().to_int_clamped(0, 3000)
+
+  // Many lengths are exact ties, such as 36.25 mm. The nudge rounds them all up, where noise in the
+  // last bit would send one side of the head up and the other down.
+  (angle * radius_mm(size) * 10.0 + 1e-6).round().to_int_clamped(0, 3000)
 }
 
 pub fn millimeters(tenths: Tenths) -> Text { "{tenths / 10}.{tenths % 10}" }

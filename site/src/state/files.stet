@@ -1,15 +1,16 @@
 // The files that the page writes.
+import ../rules/comparison
 import ../rules/report
 import ./workspace
 
 pub fn download_channels() {
-  // Excel only reads a file as UTF-8 if it begins with this mark.
-  download(
-    "\u{feff}{report.channel_csv(workspace.plan)}",
-    "channels-{workspace.plan.size}cm.csv",
-    "text/csv",
-  )
+  download_csv(report.channel_csv(workspace.plan), "channels-{workspace.plan.size}cm")
 }
+
+pub fn download_sizes() { download_csv(comparison.pair_csv(workspace.plan), "sizes") }
+
+// Excel only reads a file as UTF-8 if it begins with a byte order mark.
+fn download_csv(text: Str, name: Str) { download("\u{feff}{text}", "{name}.csv", "text/csv") }
 
 fn download(text: Str, ending: Str, content_type: Str) {
   Files.download(

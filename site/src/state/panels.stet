@@ -3,6 +3,7 @@
 pub table Screen | label: Str {
   design         | "Design"
   channels       | "Channels"
+  sizes          | "Cap sizes"
 }
 
 pub table Panel | label: Str {
