@@ -22,15 +22,10 @@
 .quiet { min-width: 0; text-overflow: ellipsis }
 .quiet:not(:hover, :focus) { border-color: transparent; background: none; box-shadow: none }
 
-.region-0 { --region: #a57bff }
-.region-1 { --region: #f070c0 }
-.region-2 { --region: #22b8cf }
-.region-3 { --region: #82c91e }
-.region-4 { --region: #e8946a }
-.region-5 { --region: #8c9eff }
-.region-6 { --region: #c9b458 }
-.region-7 { --region: #9aa5b1 }
-
 /* What's painted on the scalp stops at its rim. views/scene.stet draws these clip paths. */
 .on-head { clip-path: url(#head-rim) }
 .on-map { clip-path: url(#map-rim) }
+
+@media print {
+  .app, .screen { display: block; height: auto; overflow: visible }
+}

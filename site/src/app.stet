@@ -4,6 +4,7 @@ import widgets/tooltips
 import ./state/keyboard
 import ./state/panels
 import ./views/channel_table { ChannelTable }
+import ./views/diagram_screen { DiagramScreen }
 import ./views/header { Header }
 import ./views/sidebar { Sidebar }
 import ./views/size_tables { SizeTables }
@@ -17,6 +18,7 @@ view Page() {
         :design => <main class="designer"><Stage/><Sidebar/></main>
         :channels => <ChannelTable/>
         :sizes => <SizeTables/>
+        :diagram => <DiagramScreen/>
       }
     </tabs.Panel>
     <toasts.ToastList/>

@@ -32,11 +32,15 @@ pub fn sensor_in(tab: BrowserTab, holder: Str) -> Text {
 
 pub fn drawn_channels(tab: BrowserTab) -> Int { tab.count(css("#picture .channel")) }
 
-// Where a holder is drawn, in the picture's units.
 pub fn drawn_at(tab: BrowserTab, holder: Str) -> (F64, F64) {
-  transform = tab.attribute(css("[data-holder={holder}]"), "transform") else ""
+  position_of(tab, css("[data-holder={holder}]"))
+}
+
+// Where a group of shapes has been moved to, in its picture's units.
+pub fn position_of(tab: BrowserTab, target: Str) -> (F64, F64) {
+  transform = tab.attribute(target, "transform") else ""
   words = transform.replace("translate(", "").replace(")", "").split(' ').list()
-  [x, y] = words.filter_map(word => word.to_float()) else panic("the holder is in view")
+  [x, y] = words.filter_map(word => word.to_float()) else panic("it has a position")
   (x, y)
 }
 

@@ -1,7 +1,6 @@
 // SVG paths for things that lie on the scalp.
 import math { tau }
 import ../rules/channels { Pair }
-import ../rules/holders
 import ../rules/scalp { Point }
 import ../rules/sphere { Vector }
 import ./camera { Camera }
@@ -78,8 +77,7 @@ pub fn dots(camera: Camera, spots: [Vector]) -> Text {
 
 // The shortest way over the scalp from a pair's source to its detector.
 pub fn link(camera: Camera, pair: Pair) -> Text {
-  (from, to) = (holders.position(pair.source), holders.position(pair.detector))
-  line(camera, List.filled_by(9, step => (from + (to - from) * (F64(step) / 8.0)).unit()))
+  line(camera, List.filled_by(9, step => pair.spot_at(F64(step) / 8.0)))
 }
 
 // The places that are `radius` radians from the center.

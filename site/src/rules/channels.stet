@@ -3,10 +3,16 @@ import ./cap { CapSize }
 import ./holders { Holder }
 import ./layout { Kind, Layout, Sensor }
 import ./limits { Limits }
+import ./sphere { Vector }
 
 pub data Pair { source: Holder, detector: Holder }
 
 pub fn Pair.length(self, size: CapSize) -> cap.Tenths { cap.distance(@source, @detector, size) }
+
+// A place on the shortest way over the scalp, from the source at 0 to the detector at 1.
+pub fn Pair.spot_at(self, part: F64) -> Vector {
+  (holders.position(@source) * (1.0 - part) + holders.position(@detector) * part).unit()
+}
 
 pub fn Pair.has(self, holder: Holder) -> Bool { @source == holder or @detector == holder }
 

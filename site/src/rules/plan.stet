@@ -13,6 +13,12 @@ pub const most_of_a_kind = 64
 pub type Hue = Int where 0 <= it < most_regions
 pub data Region { name: Text, hue: Hue, outline: Outline }
 
+const colors: [Literal] = [
+  "#a57bff", "#f070c0", "#22b8cf", "#82c91e", "#e8946a", "#8c9eff", "#c9b458", "#9aa5b1",
+]
+
+pub fn Region.color(self) -> Literal { colors[@hue] }
+
 pub fn Region.title(self) -> Str {
   if @name.is_blank() { "Unnamed region" } else { @name.trim() }
 }

@@ -9,6 +9,10 @@ pub fn download_channels() {
 
 pub fn download_sizes() { download_csv(comparison.pair_csv(workspace.plan), "sizes") }
 
+pub fn download_diagram(svg: Str) {
+  download(svg, "diagram-{workspace.plan.size}cm.svg", "image/svg+xml")
+}
+
 // Excel only reads a file as UTF-8 if it begins with a byte order mark.
 fn download_csv(text: Str, name: Str) { download("\u{feff}{text}", "{name}.csv", "text/csv") }
 

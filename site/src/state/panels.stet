@@ -4,6 +4,7 @@ pub table Screen | label: Str {
   design         | "Design"
   channels       | "Channels"
   sizes          | "Cap sizes"
+  diagram        | "Diagram"
 }
 
 pub table Panel | label: Str {

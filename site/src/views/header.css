@@ -4,3 +4,5 @@ h1 :global(svg) { color: var(--primary-text) }
 .plan-name { width: 14rem }
 .actions { display: flex; gap: 4px; margin-inline-start: auto }
 .screens { align-self: stretch; margin-block: -8px -9px; margin-inline-start: auto }
+
+@media print { .top { display: none } }

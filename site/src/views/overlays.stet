@@ -5,7 +5,6 @@ import ../rules/cap
 import ../rules/channels { Pair }
 import ../rules/holders { Holder }
 import ../rules/layout { Sensor }
-import ../rules/sphere
 import ../state/editor
 import ../state/findings
 import ../state/pointer
@@ -59,8 +58,7 @@ pub view OverSensors(camera: Camera) {
     <path class="stroke" d={shapes.closed_line(camera, path)}/>
   }
   for pair in @measured key pair {
-    seen =
-      camera.see(sphere.midpoint(holders.position(pair.source), holders.position(pair.detector)))
+    seen = camera.see(pair.spot_at(0.5))
     if seen.is_in_view() {
       <g
         class="length"

@@ -14,7 +14,7 @@ view Area(camera: Camera, region: Region) {
   live path = region.outline.path()
   live holds_far_pole = region.outline.contains(camera.far_pole())
 
-  <g class="region region-{region.hue}">
+  <g class="region" style.--region={region.color()}>
     <path
       class="inside on-{camera.projection.name}"
       d={shapes.area(camera, @path, holds_far_pole: @holds_far_pole)}

@@ -50,7 +50,7 @@ pub view RegionsPanel() {
 view RegionRow(region: Region, coverage: Coverage) {
   live percent = coverage.percent() else 0
 
-  <li class="region-{region.hue}">
+  <li style.--region={region.color()}>
     <span class="ring"></span>
     <input
       class="quiet"

@@ -1,0 +1,137 @@
+// The numbered cap diagram. It's styled by attributes alone, so that it looks the same as a file.
+import ../drawing/camera { Camera }
+import ../drawing/labels
+import ../drawing/mannequin
+import ../drawing/shapes
+import ../rules/flashing
+import ../rules/holders { Holder }
+import ../rules/layout { Kind }
+import ../rules/plan { Plan }
+import ../rules/scalp
+import ../state/findings
+
+const flat = Camera { projection: :map }
+
+const ink: Literal = "#1b2238"
+const faint_ink: Literal = "#66708c"
+
+fn color_of(kind: Kind) -> Literal {
+  if kind == :source { "#d42a42" } else { "#1a66d1" }
+}
+
+// The key beside the cap runs down in columns of this many lines.
+const lines_per_column = 32
+const column_width = 170
+
+pub view Diagram(plan: Plan) {
+  live keyed = plan.layout.sensors.sorted_by(sensor => Int(sensor.kind))
+  live width = 800 + max(1, @keyed.size.ceil_div(lines_per_column)) * column_width
+  live height = 824 + plan.regions.size.ceil_div(2) * 22
+
+  <svg
+    id="diagram"
+    viewBox="0 0 {@width} {@height}"
+    role="img"
+    aria-label="Numbered diagram of the cap, seen from above"
+    font-family="Helvetica, Arial, sans-serif"
+    fill={ink}
+  >
+    <rect width={@width} height={@height} fill="white"/>
+    <Heading plan={plan}/>
+    <g transform="translate(400 430)" text-anchor="middle">
+      <Cap plan={plan}/>
+      <Channels/>
+      <Sensors/>
+    </g>
+    for i, sensor in @keyed key i {
+      <text
+        class="key"
+        x={800 + i / lines_per_column * column_width}
+        y={124 + i % lines_per_column * 21}
+        font-size="13"
+      >
+        <tspan font-weight="700" fill={color_of(sensor.kind)}>
+          {plan.layout.label_at(sensor.holder)}
+        </tspan>
+        " {holders.name(sensor.holder)}"
+        if sensor.kind == :source {
+          " · group {flashing.number_of(sensor.holder, findings.groups)}"
+        }
+      </text>
+    }
+    <RegionKey plan={plan}/>
+  </svg>
+}
+
+view Heading(plan: Plan) {
+  live channel_count = findings.usable.size.with_noun("channel", "channels")
+  live group_count = findings.groups.size.with_noun("flashing group", "flashing groups")
+
+  <text x="32" y="44" font-size="22" font-weight="700">{plan.title()}</text>
+  <text class="subtitle" x="32" y="68" font-size="14" fill={faint_ink}>
+    "{plan.size} cm cap · {@channel_count} of {plan.limits.shortest} to {plan.limits.longest} mm · "
+    "{@group_count} at a reach of {plan.limits.reach} mm"
+  </text>
+}
+
+view RegionKey(plan: Plan) {
+  for i, region in plan.regions key i {
+    <g transform="translate({32 + i % 2 * 420} {820 + i / 2 * 22})">
+      <rect y="-11" width="20" height="12" rx="6" fill={region.color()}/>
+      <text class="region-key" x="28" font-size="13">
+        "{region.title()}, {findings.region_coverages[i].percent() else 0}% covered"
+      </text>
+    </g>
+  }
+}
+
+view Cap(plan: Plan) {
+  <path d={mannequin.map_features(flat)} fill="white" stroke={faint_ink} stroke-width="1.5"/>
+  <path d={shapes.area(flat, scalp.hem())} fill="#f7f8fc" stroke={faint_ink} stroke-width="2"/>
+  <text x="-344" font-size="15" font-weight="700" fill={faint_ink}>"L"</text>
+  <text x="344" font-size="15" font-weight="700" fill={faint_ink}>"R"</text>
+  for i, region in plan.regions key i {
+    <path d={shapes.area(flat, region.outline.path())} fill={region.color()} fill-opacity="0.25"/>
+  }
+  for holder in holders.all if plan.layout.is_free(holder) { <EmptyHolder holder={holder}/> }
+}
+
+view EmptyHolder(holder: Holder) {
+  live is_minor = holders.is_half_step(holder)
+
+  <g transform="translate({flat.see_holder(holder).at.written()})">
+    <circle r={if @is_minor { 2.5 } else { 4.0 }} fill="white" stroke="#a3abc2"/>
+    if not @is_minor {
+      <text y="15" font-size="10" fill={faint_ink}>{holders.name(holder)}</text>
+    }
+  </g>
+}
+
+view Channels() {
+  live occupied = findings.layout.sensors.map(sensor => sensor.holder)
+  live spots = labels.positions(flat, findings.usable, @occupied)
+
+  for channel in findings.usable key channel {
+    <path d={shapes.link(flat, channel)} fill="none" stroke={ink} stroke-width="1.75"/>
+  }
+  for i, spot in @spots key i {
+    <g class="channel-number" transform="translate({spot.written()})">
+      <circle r="9" fill="white" stroke={ink}/>
+      <text y="3.5" font-size={if i < 99 { 10 } else { 8 }} font-weight="700">
+        {i + 1}
+      </text>
+    </g>
+  }
+}
+
+view Sensors() {
+  for sensor in findings.layout.sensors key sensor.holder {
+    rounding = if sensor.kind == :source { 13 } else { 5 }
+    <g class="numbered-sensor" transform="translate({flat.see_holder(sensor.holder).at.written()})">
+      <rect x="-13" y="-13" width="26" height="26" rx={rounding} fill={color_of(sensor.kind)}/>
+      <text y="4" font-size="11" font-weight="700" fill="white">
+        {findings.layout.label_at(sensor.holder)}
+      </text>
+    </g>
+  }
+}

@@ -1,0 +1,48 @@
+import test_tabs { BrowserTab, css }
+import ../helpers { open_plan, position_of }
+import ../rules/layout { Layout }
+import ../rules/plan { Plan }
+import ../rules/regions { Preset }
+
+with test_tabs
+
+fn open_diagram() -> BrowserTab {
+  var saved = Plan { name: "Cats & <dogs>", layout: Layout.of("C4 Cz", "C2 CPz") }
+  saved.add_region(Preset.visual.outline(), name: "Visual")
+  tab = open_plan(saved)
+  tab.click("Diagram")
+  tab
+}
+
+fn is_drawn_at(tab: BrowserTab, kind: Str, label: Str, x: F64, y: F64) -> Bool {
+  (across, down) = position_of(tab, css(kind, text: label))
+  across.is_near(x, 0.2) and down.is_near(y, 0.2)
+}
+
+test "the diagram numbers each sensor and channel in its place, as the table does" {
+  // Neighbors are 22.5 degrees apart, which is 65.25 units.
+  tab = open_diagram()
+  expect is_drawn_at(tab, ".numbered-sensor", "S1", 130.5, 0.0)
+  expect is_drawn_at(tab, ".numbered-sensor", "D2", 0.0, 65.25)
+  expect tab.texts(css(".channel-number")) == ["1", "2", "3"]
+  expect is_drawn_at(tab, ".channel-number", "1", 97.9, 0.0)
+  expect is_drawn_at(tab, ".channel-number", "2", 32.6, 0.0)
+  expect is_drawn_at(tab, ".channel-number", "3", 0.0, 32.6)
+}
+
+test "the key gives each sensor's holder and each source's group" {
+  tab = open_diagram()
+  expect tab.texts(css(".key")) == ["S1 C4 · group 1", "S2 Cz · group 2", "D1 C2", "D2 CPz"]
+  expect tab.texts(css(".region-key")) == ["Visual, 0% covered"]
+  expect tab.texts(css(".subtitle"))
+    == ["56 cm cap · 3 channels of 25 to 40 mm · 2 flashing groups at a reach of 60 mm"]
+}
+
+test "the download is an SVG file that stands by itself" {
+  tab = open_diagram()
+  tab.click("Download SVG")
+  [file] = tab.downloads() else panic("one file was downloaded")
+  expect file.name == "cats-dogs-diagram-56cm.svg"
+  expect file.text().starts_with(`<svg xmlns="http://www.w3.org/2000/svg"`)
+  expect file.text().contains("Cats &amp; &lt;dogs&gt;") and not file.text().contains("var(")
+}
