@@ -19,13 +19,7 @@ pub view ChannelTable() {
     data_table.column("senses", "Senses"),
     data_table.column("usable_at", "Usable at"),
   ]
-  live table = data_table.table(
-    @rows,
-    row => "{row.number}",
-    @columns,
-    default_sort: "number",
-    is_paged: false,
-  )
+  live table = data_table.table(@rows, row => "{row.number}", @columns, default_sort: "number")
 
   <main class="flow">
     <header>

@@ -1,6 +1,11 @@
 .sheet { overflow: hidden; border: 1px solid var(--border); border-radius: 12px; background: white }
 .sheet :global(#diagram) { display: block; width: 100%; height: auto }
 
+/* The whole cap fits in the window, unless that would make it too small to read. */
+@media screen {
+  .sheet { width: 100%; max-width: max(44rem, (100dvh - 12rem) * 1.14); margin-inline: auto }
+}
+
 @media print {
   header { display: none }
   .sheet { border: 0 }

@@ -31,7 +31,7 @@ view Summary() {
     data_table.column("too_close", "Pairs too close", numeric: true),
     data_table.column("idle", "Idle sensors", numeric: true),
   ]
-  live table = data_table.table(@rows, row => "{row.size}", @columns, is_paged: false)
+  live table = data_table.table(@rows, row => "{row.size}", @columns)
 
   <data_table.Table id="summary" table={@table} label="Totals at each size" cards={false}>
     view cell(row, field) {
@@ -55,7 +55,7 @@ fn pair_columns() -> List<Column> {
 view Pairs() {
   live rows = comparison.pair_rows(workspace.plan)
   live columns = pair_columns()
-  live table = data_table.table(@rows, row => row.pair, @columns, is_paged: false)
+  live table = data_table.table(@rows, row => row.pair, @columns)
 
   <section>
     <header>
@@ -88,5 +88,6 @@ view Pairs() {
         }
       }
     </data_table.Table>
+    <data_table.Footer table={@table}/>
   </section>
 }
