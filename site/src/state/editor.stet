@@ -2,7 +2,7 @@
 import widgets/toasts
 import ../rules/holders { Holder }
 import ../rules/layout { Kind, Sensor }
-import ../rules/plan { Hue }
+import ../rules/plan { Hue, Plan }
 import ../rules/regions { Outline }
 import ../rules/sphere { Vector }
 import ../rules/suggest
@@ -22,6 +22,13 @@ pub var selected: Holder? = none
 
 pub fn pick_up(chosen: Tool) { @tool = chosen }
 pub fn select(holder: Holder?) { @selected = holder }
+
+pub fn open(opened: Plan) {
+  workspace.change(it => it = copy opened)
+  @selected = none
+  if opened.regions.first() is some(region) { show_region(region.outline) }
+  toasts.show("Opened “{opened.title()}”. Undo brings back the plan before it.")
+}
 
 // Selects a holder that may be out of sight.
 pub fn go_to(holder: Holder) {

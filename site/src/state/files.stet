@@ -1,7 +1,29 @@
-// The files that the page writes.
+// The files that the page reads and writes.
+import json
+import widgets/toasts
 import ../rules/comparison
+import ../rules/plan { Plan }
 import ../rules/report
+import ./editor
 import ./workspace
+
+// The largest plan that the page can make is a small part of this.
+const most_plan_bytes = 2_000_000
+
+pub action open_plan(file: File) {
+  restart if running
+
+  text = if Files.size(file) <= most_plan_bytes { await Files.read_text(file) } else { none }
+  match json.try_decode<Plan>(text else "") {
+    some(opened) => editor.open(opened)
+    none =>
+      toasts.show("{Files.name(file)} isn't a cap plan that this page can open.", kind: :error)
+  }
+}
+
+pub fn download_plan() {
+  download(json.encode(workspace.plan), "cap.json", "application/json")
+}
 
 pub fn download_channels() {
   download_csv(report.channel_csv(workspace.plan), "channels-{workspace.plan.size}cm")

@@ -14,6 +14,7 @@ live store =
   storage.slot("plan", Example.finger_tapping.plan(), on.outside_change: forget_history())
 
 pub live plan: Plan = @store.value
+pub live is_unreadable = @store.is_unreadable
 pub live can_undo = @history.can_undo()
 pub live can_redo = @history.can_redo()
 

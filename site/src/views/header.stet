@@ -4,6 +4,7 @@ import widgets/tabs
 import ../state/panels { Screen }
 import ../state/workspace
 import ./help { HelpButton }
+import ./plan_menus { PlanMenu }
 
 pub view Header() {
   <header class="top">
@@ -27,6 +28,7 @@ pub view Header() {
       view label(screen) { {screen.label} }
     </tabs.Tabs>
     <div class="actions">
+      <PlanMenu/>
       <button
         class="ghost icon"
         aria-label="Undo"

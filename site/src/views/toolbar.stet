@@ -5,6 +5,7 @@ import ../rules/holders { Holder }
 import ../rules/layout { Layout }
 import ../state/editor { Tool }
 import ../state/findings
+import ./plan_menus { SensorMenu }
 
 pub view Toolbar() {
   <div class="toolbar">
@@ -25,6 +26,7 @@ pub view Toolbar() {
         </button>
       }
     </div>
+    <SensorMenu/>
     <HolderFinder/>
   </div>
 }

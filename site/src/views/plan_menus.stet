@@ -1,0 +1,56 @@
+// The menus in the top bar.
+import icons { Icon }
+import uploads
+import widgets/menus
+import ../rules/examples { Example }
+import ../rules/layout { Layout }
+import ../rules/plan { Plan }
+import ../state/editor
+import ../state/files
+import ../state/workspace
+
+pub view PlanMenu() {
+  <menus.Menu class="ghost">
+    view label() { "Plan" <Icon name={icons.chevron_down}/> }
+    <menus.MenuItem on.click={editor.open(Plan.empty())}>"New, empty plan"</menus.MenuItem>
+    <hr/>
+    for example in Example.all {
+      <menus.MenuItem on.click={editor.open(example.plan())}>
+        "Example: {example.label}"
+      </menus.MenuItem>
+    }
+  </menus.Menu>
+  <uploads.FileButton
+    class="ghost icon"
+    aria-label="Open a plan file"
+    data-tip="Open a plan file"
+    accept=".json,application/json"
+    multiple={false}
+    on.files={for file in value { files.open_plan(file) }}
+  >
+    <Icon name={icons.folder_open}/>
+  </uploads.FileButton>
+  <button
+    class="ghost icon"
+    aria-label="Save as a file"
+    data-tip="Save as a file"
+    on.click={files.download_plan()}
+  >
+    <Icon name={icons.save}/>
+  </button>
+}
+
+pub view SensorMenu() {
+  <menus.Menu disabled={workspace.plan.layout.sensors.is_empty()}>
+    view label() { "Arrange" <Icon name={icons.chevron_down}/> }
+    <menus.MenuItem on.click={workspace.change(it => it.layout.mirror())}>
+      "Mirror to the other side"
+    </menus.MenuItem>
+    <menus.MenuItem on.click={workspace.change(it => it.layout.renumber())}>
+      "Renumber from the front"
+    </menus.MenuItem>
+    <menus.MenuItem on.click={workspace.change(it => it.layout = Layout())}>
+      "Remove all sensors"
+    </menus.MenuItem>
+  </menus.Menu>
+}

@@ -1,0 +1,64 @@
+import test_tabs { BrowserTab, css }
+import ../helpers { drawn_channels, open_layout, sensor_in }
+
+with test_tabs
+
+fn choose(tab: BrowserTab, menu: Str, item: Str) {
+  tab.click(menu)
+  tab.click(item)
+}
+
+fn drop_file(tab: BrowserTab, contents: [u8]) {
+  tab.add_file("plan.json", "application/json", contents)
+  tab.drop_files(css("#picture"), ["plan.json"])
+}
+
+test "the sensors are mirrored, renumbered and cleared" {
+  tab = open_layout("C3", "FC3")
+  choose(tab, "Arrange", "Mirror to the other side")
+  expect sensor_in(tab, "C4") == "S2" and drawn_channels(tab) == 2
+  choose(tab, "Arrange", "Remove all sensors")
+  expect drawn_channels(tab) == 0 and tab.is_disabled("Arrange")
+
+  other = open_layout("Oz Fz", "")
+  choose(other, "Arrange", "Renumber from the front")
+  expect sensor_in(other, "Fz") == "S1" and sensor_in(other, "Oz") == "S2"
+}
+
+test "an example replaces the plan, and Undo brings that back" {
+  tab = open_layout("Cz", "")
+  choose(tab, "Plan", "Example: Infant speech perception")
+  expect tab.value("Plan name") == "Infant speech perception" and sensor_in(tab, "Cz") == ""
+  expect tab.attribute(css("[data-size='46']"), "aria-pressed") == "true"
+  tab.click("Undo")
+  expect sensor_in(tab, "Cz") == "S1"
+}
+
+test "a plan that's saved as a file opens again" {
+  tab = open_layout("Cz", "C1")
+  tab.click("Save as a file")
+  [file] = tab.downloads() else panic("one file was downloaded")
+  expect file.name == "untitled-plan-cap.json"
+  choose(tab, "Plan", "New, empty plan")
+  expect drawn_channels(tab) == 0
+  drop_file(tab, file.body)
+  expect sensor_in(tab, "Cz") == "S1" and drawn_channels(tab) == 1
+}
+
+test "a file that isn't a sound plan is refused, and the open plan stays" {
+  tab = open_layout("Cz", "C1")
+  doubled = `{"layout":[{"kind":"source","holder":"Fz"},{"kind":"detector","holder":"Fz"}]}`
+  drop_file(tab, each(doubled, "", "[1, 2]", "not a plan").bytes)
+  expect tab.is_visible("plan.json isn't a cap plan that this page can open.")
+  expect drawn_channels(tab) == 1 and tab.is_disabled("Undo")
+}
+
+test "a saved plan that can't be read is reported" {
+  tab = open_layout("Cz", "C1")
+  expect tab.count(css(".alert")) == 0
+  tab.store(:local, "plan", "\{\"layout\": 7}")
+  tab.reload()
+  expect tab.is_visible(
+    "The plan that was saved in this browser can't be read, so this is an example."
+  )
+}
