@@ -13,6 +13,13 @@
 .screen { flex: 1; min-height: 0; margin: 0; padding: 0; overflow-y: auto }
 .designer { height: 100%; display: grid; grid-template-columns: minmax(0, 1fr) 25rem; min-height: 0 }
 
+/* On a narrow screen the sidebar goes under the head, and the whole page scrolls. */
+@media (max-width: 900px) {
+  .app { height: auto }
+  .screen { overflow: visible }
+  .designer { grid-template-columns: minmax(0, 1fr); height: auto }
+}
+
 /* A source's or a detector's shape and color, beside some text. */
 .swatch { display: inline-block; flex: none; width: 0.85em; height: 0.85em }
 .swatch.source { border-radius: 50%; background: var(--source) }

@@ -23,3 +23,7 @@ li small { margin-inline-start: auto; color: #a7b2d6 }
 .fit-too_close small { color: #ff8f9d }
 footer { display: flex; gap: 4px }
 footer button { flex: 1 1 auto; padding-inline: 6px }
+
+@media (max-width: 900px) {
+  .holder-card { position: static; width: auto; margin: 0 12px 12px }
+}

@@ -23,3 +23,9 @@ path { stroke-linecap: round; stroke-linejoin: round }
 .glow path:last-child { stroke: #ff8f9d; stroke-opacity: 0.6 }
 .channel.dimmed { opacity: 0.2 }
 .source.dimmed circle { fill: #4d2c44; stroke: #8d7893 }
+
+/* The picture is half its usual size on a phone, so what has to be read is drawn larger. */
+@media (max-width: 560px) {
+  .sensor > * { scale: 1.4 }
+  .holder text { font-size: 16px; translate: 0 8px }
+}

@@ -45,3 +45,16 @@
 .key.gap { border-top: 4px dotted var(--gap) }
 .key.too-close { border-top: 2px dashed var(--source) }
 .key.light { height: 12px; border-radius: 6px; background: #a5435f }
+
+@media (max-width: 900px) {
+  .viewport { flex: none; height: min(100vw + 70px, 78dvh); min-height: 20rem }
+}
+
+@media (max-width: 560px) {
+  .hint { min-height: 2lh }
+  .legend { top: 0; display: flex; gap: 12px; font-size: 0.75rem }
+  .legend li { gap: 5px }
+  .inset { left: 8px; bottom: 8px; width: 68px; padding: 2px; font-size: 0.7rem }
+  .view-buttons { right: 8px; bottom: 8px; padding: 2px }
+  .view-buttons button { min-width: 30px; padding-inline: 5px }
+}
