@@ -1,5 +1,11 @@
-import test_tabs { css, open_tab }
-import ./helpers { drawn_at, sensor_in }
+import test_tabs { browser_only, css, open_tab }
+import ./helpers { drawn_at, open_plan, sensor_in }
+import ./rules/holders
+import ./rules/layout { Layout, Sensor }
+import ./rules/limits { Limits }
+import ./rules/plan { Kit, Plan }
+import ./rules/regions { Outline }
+import ./rules/sphere { place }
 
 with test_tabs
 
@@ -26,5 +32,39 @@ test "every screen fits a phone, where a tap places a sensor" {
 
 test "no run of clicks and keys breaks the page" {
   set_time_limit(3m)
-  simulate(only: [], () => open_tab("/").run_random_steps(40))
+  tab = open_tab("/")
+  tab.click(each("Regions", "Flashing", "Instrument", "Channels"))
+  tab.run_random_steps(60)
+}
+
+test "the largest plan can be filled, turned and reported" {
+  set_time_limit(3m)
+  browser_only()  // A real browser also notices if a long list covers the controls.
+  whole_cap = List.filled_by(399, i => place(130.0, F64(i) * 360.0 / 399.0))
+  var saved = Plan {
+    size: 44,
+    limits: Limits { shortest: 10, longest: 60, reach: 100 },
+    layout: Layout(),
+  }
+
+  saved.kit = Kit { sources: 64, detectors: 64 }
+  for _ in 0..8 {
+    saved.add_region(Outline.around(whole_cap) else panic("it has an inside"))
+  }
+
+  tab = open_plan(saved)
+  tab.click("Fill the gaps")
+  expect tab.texts(css(".totals dd"))[3] == "100%"
+
+  for holder in holders.all {
+    saved.layout.place(Sensor { kind: if holder % 2 == 0 { :source } else { :detector }, holder })
+  }
+
+  full = open_plan(saved)
+  expect full.texts(css(".totals dd"))[..2] == ["64 of 64", "64 of 64"]
+  for button in ["Left", "Back", "Flashing", "Channels", "Cap sizes", "Diagram"] {
+    full.click(button)
+  }
+
+  expect full.count(css(".key")) == 128
 }

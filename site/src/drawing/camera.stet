@@ -41,8 +41,9 @@ pub fn Camera.center(self) -> Point {
   if @projection == :head { head_center } else { @pan }
 }
 
-// The head is drawn to scale, so it shrinks with the cap size while the sensors don't.
-pub fn Camera.head_radius(self) -> F64 { F64(@circumference) * 5.2 * @zoom }
+// The head shrinks with the cap size, though less than in life, so that a small one is easy to work
+// on.
+pub fn Camera.head_radius(self) -> F64 { (140.0 + F64(@circumference) * 3.2) * @zoom }
 
 pub fn Camera.rim_radius(self) -> F64 {
   if @projection == :head { @head_radius() } else { map_degrees * map_units_per_degree * @zoom }

@@ -11,8 +11,8 @@ import ./viewpoint
 import ./workspace
 
 pub table Tool | label: Str | shortcut: Str | places: Kind? | hint: Str {
-  source       | "Source"   | "s"           | :source       | "Click a holder to add a source. Drag a sensor to move it."
-  detector     | "Detector" | "d"           | :detector     | "Click a holder to add a detector. Drag a sensor to move it."
+  source       | "Source"   | "s"           | :source       | "Click a holder to add a source. Drag a sensor to move it, or the head to turn it."
+  detector     | "Detector" | "d"           | :detector     | "Click a holder to add a detector. Drag a sensor to move it, or the head to turn it."
   erase        | "Erase"    | "e"           | none          | "Click a sensor to take it out."
   outline      | "Outline"  | "o"           | none          | "Drag around a region of interest. Drag beside the head to turn it."
 }
@@ -24,10 +24,11 @@ pub fn pick_up(chosen: Tool) { @tool = chosen }
 pub fn select(holder: Holder?) { @selected = holder }
 
 pub fn open(opened: Plan) {
+  way_back = if opened == workspace.plan { "" } else { " Undo brings back the plan before it." }
   workspace.change(it => it = copy opened)
   @selected = none
   if opened.regions.first() is some(region) { show_region(region.outline) }
-  toasts.show("Opened “{opened.title()}”. Undo brings back the plan before it.")
+  toasts.show("Opened “{opened.title()}”.{way_back}")
 }
 
 // Selects a holder that may be out of sight.

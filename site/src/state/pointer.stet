@@ -5,6 +5,7 @@ import ../rules/holders { Holder }
 import ../rules/scalp { Point }
 import ../rules/sphere { Vector }
 import ./editor
+import ./panels
 import ./viewpoint
 import ./workspace
 
@@ -17,6 +18,18 @@ pub type Gesture = idle | turning | carrying(from: Holder, to: Holder) | outlini
 var pointers = gestures.Pointers.new()
 pub var gesture = Gesture.idle
 pub var hovered: Holder? = none
+
+// A release is never heard if the picture has gone, or if another window has the focus.
+task let_go {
+  restart on panels.screen
+
+  loop {
+    @pointers = gestures.Pointers.new()
+    @gesture = :idle
+    @hovered = none
+    await Window.wait_for(["blur"])
+  }
+}
 
 // The square picture is centered in its element, and fits the shorter side.
 fn units_per_pixel(event: PointerEvent) -> F64 {

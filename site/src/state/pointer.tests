@@ -71,7 +71,7 @@ test "dragging from an empty holder turns the head, and places nothing" {
   tab.click("Front")
   carry(tab, "Fpz", "Fp1")
   tab.pointer_up()
-  expect drawn_at(tab, "Fpz").0.is_near(90.0, 6.0) and tab.is_disabled("Undo")
+  expect drawn_at(tab, "Fpz").0.is_near(98.6, 6.0) and tab.is_disabled("Undo")
 }
 
 test "the wheel zooms in on the place under the pointer" {
@@ -79,4 +79,13 @@ test "the wheel zooms in on the place under the pointer" {
   tab.scroll_by(picture, 0.0, -200.0)
   expect drawn_at(tab, "C4").0 > 140.0 and drawn_at(tab, "Cz").0.abs() < 1.0
   expect tab.is_enabled("Zoom out")
+}
+
+test "leaving for another screen in the middle of a drag drops it" {
+  tab = open_layout("Fz", "C1")
+  carry(tab, "Fz", "Cz")
+  tab.press_in("Design", "end")
+  tab.pointer_up()
+  expect tab.texts(css(".key")) == ["S1 Fz · group 1", "D1 C1"]
+  expect tab.count(css(".channel-number")) == 0
 }

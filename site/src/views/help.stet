@@ -49,7 +49,7 @@ view Explanation() {
     <p>"A detector can't tell two sources apart, so those whose light reaches it take turns."</p>
     <h3>"The model"</h3>
     <p>
-      "The head is a sphere, with 128 holders of the 10-5 system. Real heads aren't, "
+      "The cap has 128 holders of the 10-5 system, on a sphere. No real head is one, "
       "so check the distances on your own cap before you record."
     </p>
   </section>

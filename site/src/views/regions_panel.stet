@@ -79,6 +79,8 @@ view RegionRow(region: Region, coverage: Coverage) {
       if coverage.worst_holder() is some(holder) {
         "{scalp.area(coverage.gaps.size, findings.size).to_fixed(1)} cm² missed, most of all near "
         <button class="link" on.click={editor.go_to(holder)}>{holders.name(holder)}</button>
+      } else if coverage.spot_count == 0 {
+        "Too small to measure"
       } else {
         "No gaps"
       }

@@ -6,6 +6,6 @@ h2 small { color: var(--muted-foreground); font-size: 0.75rem; font-weight: 400 
 .bars button:hover, .bars [aria-pressed=true] { background: var(--muted) }
 
 .count { color: var(--muted-foreground) }
-.bar { flex: none; width: 60%; border-radius: 4px 4px 1px 1px; background: color-mix(in srgb, var(--primary) 30%, var(--background)); transition: height 150ms }
+.bar { flex: none; width: 60%; border-radius: 4px 4px 1px 1px; background: color-mix(in srgb, var(--primary) 40%, var(--background)); transition: height 150ms }
 [aria-pressed=true] .bar { background: var(--primary) }
 [aria-pressed=true] :is(.count, .size) { color: var(--primary-text); font-weight: 700 }

@@ -52,7 +52,7 @@
 
 @media (max-width: 560px) {
   .hint { min-height: 2lh }
-  .legend { top: 0; display: flex; gap: 12px; font-size: 0.75rem }
+  .legend { top: 4px; display: flex; gap: 12px; font-size: 0.75rem }
   .legend li { gap: 5px }
   .inset { left: 8px; bottom: 8px; width: 68px; padding: 2px; font-size: 0.7rem }
   .view-buttons { right: 8px; bottom: 8px; padding: 2px }
