@@ -1,4 +1,4 @@
-import test_tabs { browser_only, css, open_tab }
+import test_tabs { css, open_tab }
 import ./helpers { drawn_at, open_plan, sensor_in }
 import ./rules/holders
 import ./rules/layout { Layout, Sensor }
@@ -39,7 +39,6 @@ test "no run of clicks and keys breaks the page" {
 
 test "the largest plan can be filled, turned and reported" {
   set_time_limit(3m)
-  browser_only()  // A real browser also notices if a long list covers the controls.
   whole_cap = List.filled_by(399, i => place(130.0, F64(i) * 360.0 / 399.0))
   var saved = Plan {
     size: 44,
@@ -55,6 +54,7 @@ test "the largest plan can be filled, turned and reported" {
   tab = open_plan(saved)
   tab.click("Fill the gaps")
   expect tab.texts(css(".totals dd"))[3] == "100%"
+  expect tab.bounding_box(css("aside [role=tablist]")).height > 25.0
 
   for holder in holders.all {
     saved.layout.place(Sensor { kind: if holder % 2 == 0 { :source } else { :detector }, holder })
