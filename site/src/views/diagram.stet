@@ -112,7 +112,13 @@ view Channels() {
   live spots = labels.positions(flat, findings.usable, @occupied)
 
   for channel in findings.usable key channel {
-    <path d={shapes.link(flat, channel)} fill="none" stroke={ink} stroke-width="1.75"/>
+    <path
+      class="channel-line"
+      d={shapes.link(flat, channel)}
+      fill="none"
+      stroke={ink}
+      stroke-width="1.75"
+    />
   }
   for i, spot in @spots key i {
     <g class="channel-number" transform="translate({spot.written()})">

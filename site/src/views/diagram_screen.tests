@@ -2,13 +2,14 @@ import test_tabs { BrowserTab, css }
 import ../helpers { open_plan, position_of }
 import ../rules/layout { Layout }
 import ../rules/plan { Plan }
-import ../rules/regions { Preset }
+import ../rules/regions { Outline, Preset }
 
 with test_tabs
 
 fn open_diagram() -> BrowserTab {
   var saved = Plan { name: "Cats & <dogs>", layout: Layout.of("C4 Cz", "C2 CPz") }
   saved.add_region(Preset.visual.outline(), name: "Visual")
+  saved.add_region(Outline.through("C2 FCC4h C4 CCP4h"), name: "Hand")
   tab = open_plan(saved)
   tab.click("Diagram")
   tab
@@ -28,12 +29,14 @@ test "the diagram numbers each sensor and channel in its place, as the table doe
   expect is_drawn_at(tab, ".channel-number", "1", 97.9, 0.0)
   expect is_drawn_at(tab, ".channel-number", "2", 32.6, 0.0)
   expect is_drawn_at(tab, ".channel-number", "3", 0.0, 32.6)
+  expect tab.count(css("#diagram .channel-line")) == 3
+  expect tab.count(css("#diagram .channel-line[d^='M130.5 '][d*='L65.']")) == 1
 }
 
 test "the key gives each sensor's holder and each source's group" {
   tab = open_diagram()
   expect tab.texts(css(".key")) == ["S1 C4 · group 1", "S2 Cz · group 2", "D1 C2", "D2 CPz"]
-  expect tab.texts(css(".region-key")) == ["Visual, 0% covered"]
+  expect tab.texts(css(".region-key")) == ["Visual, 0% covered", "Hand, 100% covered"]
   expect tab.texts(css(".subtitle"))
     == ["56 cm cap · 3 channels of 25 to 40 mm · 2 flashing groups at a reach of 60 mm"]
 }

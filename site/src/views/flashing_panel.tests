@@ -18,6 +18,8 @@ test "the groups are listed, and the chosen one is lit on the head" {
   expect tab.is_visible("A scan is 1.5× as fast as one source at a time. No fewer groups would do.")
   expect lit(tab) == ["S2"]
   tab.click("Group 2 S1 S3")
+  expect tab.count(css("#picture .channel:not(.dimmed)")) == 2
+  expect tab.count(css("#picture .channel.dimmed[data-pair^=S2]")) == 2
   expect lit(tab) == ["S1", "S3"] and tab.count(css(".glow")) == 2
   tab.click("Regions")
   expect lit(tab).size == 3 and tab.count(css(".glow")) == 0
@@ -53,4 +55,11 @@ test "the lit group can be taken away while it's playing" {
   }
 
   expect tab.is_visible("Add some sources to see which of them can flash together.")
+}
+
+test "the groups are only called the fewest if one detector shows that they are" {
+  // Each two of these sources share a detector, but no detector is reached by all three.
+  tab = open_groups("FC1 FC2 CPz", "FCz C1 C2")
+  expect tab.is_visible("3 sources in 3 groups")
+  expect tab.texts(css(".summary small")) == ["Each source needs a turn of its own."]
 }

@@ -33,6 +33,10 @@ test "a region shows the share that's covered, the area that's missed, and a dot
   expect tab.texts(css(".percent")) == ["22%"] and tab.texts(css(".totals dd"))[3] == "22%"
   expect tab.texts(css(".regions .gap"))[0].starts_with("34.0 cm² missed")
   expect drawn_gaps(tab) == 156
+
+  // On a 48 cm head, each spot is 0.16 cm².
+  tab.click("48 cm, 1 channel")
+  expect tab.texts(css(".regions .gap"))[0].starts_with("25.0 cm² missed")
 }
 
 test "where regions overlap, the total counts the overlap once" {
