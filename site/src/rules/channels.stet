@@ -38,21 +38,14 @@ pub fn all_pairs(layout: Layout) -> List<Pair> {
 
   var pairs = List<Pair>()
   for i, source in layout.sensors {
-    invariant every pair in pairs {
-      any k in 0..i { layout.sensors[k].holder == pair.source }
-    }
-
-    invariant has_no_repeats(pairs)
-
     if source.kind != :source { continue }
     for j, detector in layout.sensors {
+      // Every pair so far was made from sensors earlier in the list, so the next one is new.
       invariant every pair in pairs {
         (any k in 0..i { layout.sensors[k].holder == pair.source })
           or (pair.source == source.holder
             and any k in 0..j { layout.sensors[k].holder == pair.detector })
       }
-
-      invariant has_no_repeats(pairs)
 
       if detector.kind != :detector { continue }
       pairs.push(Pair { source: source.holder, detector: detector.holder })

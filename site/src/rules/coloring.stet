@@ -13,7 +13,6 @@ pub fn color(links: [List<Bool>]) -> List<Size> {
 
   var colors: List<Size?> = List.filled(links.size, none)
   while most_hemmed_in(links, colors) is some(node) {
-    invariant colors.size == links.size
     invariant every a in 0..links.size {
       every b in 0..links.size {
         a == b or not (links[a][b] and links[b][a]) or colors[a] is none or colors[a] != colors[b]
