@@ -1,3 +1,5 @@
+import ../model
+
 fn between(names: Str, size: CapSize) -> Text {
   pair = holders.listed(names)
   millimeters(distance(pair[0], pair[1], size))
@@ -11,6 +13,32 @@ test "a distance follows the curve, and doesn't cut through the head" {
   expect between("Fp1 Fpz", 56) == "28.0"
   expect between("Fp1 Fpz", 44) == "22.0"
   expect between("Cz Cz", 56) == "0.0"
+}
+
+test "the lowest holders are 10% of the way from the nasion to the inion below the equator" {
+  // That way is 350 mm long on a 56 cm head, and its middle is at Cz.
+  expect between(each("P7 P9", "PO7 PO9", "O1 I1", "Oz Iz", "O2 I2", "PO8 PO10", "P8 P10"), 56)
+    == "35.0"
+
+  expect between("Cz Iz", 56) == "175.0"
+}
+
+test "every distance at every size is the one that the reference positions give" {
+  size = each(sizes)
+  for a in holders.all {
+    for b in holders.all {
+      expect distance(a, b, size) == model.length(model.sites[a], model.sites[b], size)
+    }
+  }
+}
+
+// The table's "Usable at" gives only the ends of a range, and the flashing panel only warns about
+// smaller caps. Both count on this.
+test "no pair is shorter on a larger cap" {
+  step = each(1..sizes.size)
+  for a in holders.all {
+    expect holders.all.all(b => distance(a, b, sizes[step - 1]) <= distance(a, b, sizes[step]))
+  }
 }
 
 test "a distance agrees with a tape laid over the scalp" (a: Holder, b: Holder, size: CapSize) {

@@ -1,3 +1,4 @@
+import ../model
 import ./sphere { angle_between }
 
 fn at(holder_name: Str) -> Vector { position(called(holder_name)) }
@@ -15,6 +16,15 @@ test "the landmarks are where the 10-20 system puts them" {
   expect angle_between(at("Fz"), place(45.0, 0.0)) < 1e-9
   expect angle_between(at("P7"), place(90.0, -126.0)) < 1e-9
   expect angle_between(at("F3"), at("Fz")).is_near(angle_between(at("F3"), at("F7")), 1e-9)
+}
+
+test "every holder has the name and the place that the reference gives it, in reading order" {
+  expect model.sites.size == count
+  for holder in all {
+    site = model.sites[holder]
+    expect name(holder) == site.name
+    expect angle_between(position(holder), place(site.down, site.around)).to_degrees() < 1e-8
+  }
 }
 
 test "a row is named from left to right" {
