@@ -83,21 +83,46 @@ pub fn position(holder: Holder) -> Vector { sites[holder].position }
 // Whether a holder lies between the positions of the coarser 10-10 system.
 pub fn is_half_step(holder: Holder) -> Bool { name(holder).ends_with("h") }
 
-pub fn named(wanted: Str) -> Holder? { all.first_where(holder => name(holder) == wanted) }
+pub fn named(wanted: Str) -> Holder? {
+  claim every holder: Holder { (result == holder) == (name(holder) == wanted) }
+
+  proof names_are_distinct()
+  all.first_where(holder => name(holder) == wanted)
+}
 
 pub fn nearest(to: Vector) -> Holder {
   all.max_by(holder => position(holder).dot(to)) else panic("the cap has holders")
 }
 
+const opposites: List<Holder> =
+  sites.map(site => nearest(Vector { ..site.position, x: -site.position.x }))
+
 // The holder at the same place on the other side of the head. One on the midline is its own.
-pub fn opposite(holder: Holder) -> Holder {
-  here = position(holder)
-  nearest(Vector { ..here, x: -here.x })
-}
+pub fn opposite(holder: Holder) -> Holder { opposites[holder] }
 
 // These two are for names that are written in the source, such as those of an example.
 pub fn called(word: Str) -> Holder { named(word) else panic("no holder has this name") }
 
 pub fn listed(names: Str) -> List<Holder> {
   names.split(' ').list().filter(word => not word.is_empty()).map(word => called(word))
+}
+
+// A proof can't work through the table of sites, so the build does, and these lemmas pass it on.
+const has_distinct_names: Bool = all.all(a => all.all(b => a == b or name(a) != name(b)))
+const has_paired_sides: Bool = all.all(holder => opposite(opposite(holder)) == holder)
+
+pub proof fn names_are_distinct() {
+  claim every a: Holder {
+    every b: Holder { a == b or name(a) != name(b) }
+  }
+
+  prove has_distinct_names
+  prove every holder: Holder { all[holder] == holder }
+}
+
+pub proof fn sides_are_paired() {
+  claim every holder: Holder { opposite(opposite(holder)) == holder }
+
+  prove has_paired_sides
+  prove every holder: Holder { all[holder] == holder }
 }

@@ -30,6 +30,8 @@ pub fn Layout.is_free(self, holder: Holder) -> Bool {
 }
 
 pub fn Layout.kind_at(self, holder: Holder) -> Kind? {
+  claim every kind: Kind { (result == kind) == @sensors.has(Sensor { kind, holder }) }
+
   @sensors.first_where(sensor => sensor.holder == holder)?.kind
 }
 
@@ -45,12 +47,49 @@ pub fn Layout.holders_of(self, kind: Kind) -> List<Holder> {
 
 // Sources and detectors are each numbered from 1, with no gaps, as an instrument's sockets are.
 pub fn Layout.number_at(self, holder: Holder) -> Int? {
+  claim (result is none) == @is_free(holder)
+  claim every i, sensor in @sensors {
+    if sensor.holder == holder {
+      result == @sensors[..i].count(earlier => earlier.kind == sensor.kind) + 1
+    }
+  }
+
   kind = try @kind_at(holder)
+  prove every i, sensor in @sensors {
+    if sensor.holder == holder {
+      @holders_of(kind).get(@sensors[..i].count(earlier => earlier.kind == kind)) == holder
+    }
+  } by {
+    place_among_its_kind(@sensors, i, kind)
+  }
+
   (try @holders_of(kind).find(holder)) + 1
+}
+
+proof fn place_among_its_kind(sensors: [Sensor], i: Int, kind: Kind) {
+  require 0 <= i < sensors.size, sensors[i].kind == kind
+
+  claim sensors
+      .filter(sensor => sensor.kind == kind)
+      .get(sensors[..i].count(earlier => earlier.kind == kind))
+    == sensors[i]
+
+  prove sensors[..i] + [sensors[i]] + sensors[i + 1..] == sensors
+
+  filter_join(sensors[..i] + [sensors[i]], sensors[i + 1..], sensor => sensor.kind == kind)
+  filter_join(sensors[..i], [sensors[i]], sensor => sensor.kind == kind)
+  filter_is(sensors[..i], sensor => sensor.kind == kind)
 }
 
 // A label such as "S3". It's empty for a holder that has no sensor.
 pub fn Layout.label_at(self, holder: Holder) -> Text {
+  claim every i, sensor in @sensors {
+    if sensor.holder == holder {
+      number = @sensors[..i].count(earlier => earlier.kind == sensor.kind) + 1
+      result == if sensor.kind == :source { "S{number}" } else { "D{number}" }
+    }
+  }
+
   match (@kind_at(holder), @number_at(holder)) {
     (some(kind), some(number)) => "{kind.letter}{number}"
     else => ""
@@ -69,6 +108,9 @@ pub fn Layout.remove(edit self, holder: Holder) {
   claim @is_free(holder)
   claim every sensor in old @sensors { sensor.holder == holder or @sensors.has(sensor) }
   claim every sensor in @sensors { (old @sensors).has(sensor) }
+
+  // The others stay in their order, which is what numbers them.
+  claim @sensors == (old @sensors).filter(sensor => sensor.holder != holder)
 
   index = @sensors.find_where(sensor => sensor.holder == holder) else return
   @sensors.remove(index)
@@ -90,14 +132,44 @@ pub fn Layout.move(edit self, from: Holder, to: Holder) {
 
 // Puts a sensor of the other kind in this one's place. It takes the next number of its kind.
 pub fn Layout.exchange(edit self, holder: Holder) {
+  claim if (old self).is_free(holder) { @sensors == old @sensors }
+  claim every sensor in old @sensors {
+    if sensor.holder == holder {
+      @sensors
+        == (old @sensors).filter(other => other.holder != holder)
+          + [Sensor { kind: if sensor.kind == :source { :detector } else { :source }, holder }]
+    }
+  }
+
   kind = @kind_at(holder) else return
   @remove(holder)
   @sensors.push(Sensor { kind: kind.other(), holder })
 }
 
+spec fn twin_of(sensor: Sensor) -> Sensor {
+  Sensor { kind: sensor.kind, holder: holders.opposite(sensor.holder) }
+}
+
 // Gives each sensor a twin on the other side of the head, wherever that holder is free.
 pub fn Layout.mirror(edit self) {
-  for sensor in copy @sensors {
+  // The sensors that were there keep their holders and their numbers.
+  claim @sensors.starts_with(old @sensors)
+
+  // Each one gets its twin if there's room, and nothing else is added.
+  claim every sensor in old @sensors {
+    if (old self).is_free(twin_of(sensor).holder) { @sensors.has(twin_of(sensor)) }
+  }
+
+  claim every added in @sensors[(old @sensors).size..] {
+    any sensor in old @sensors { added == twin_of(sensor) }
+  }
+
+  proof holders.sides_are_paired()
+  for at, sensor in copy @sensors {
+    invariant every earlier in (old @sensors)[..at] {
+      if (old self).is_free(twin_of(earlier).holder) { @sensors.has(twin_of(earlier)) }
+    }
+
     twin = Sensor { ..sensor, holder: holders.opposite(sensor.holder) }
     if @is_free(twin.holder) { @sensors.push(twin) }
   }
@@ -106,6 +178,9 @@ pub fn Layout.mirror(edit self) {
 // Numbers the sensors in the holders' reading order.
 pub fn Layout.renumber(edit self) {
   claim is_permutation(@sensors, old @sensors)
+  claim every later in 0..@sensors.size {
+    every earlier in 0..later { @sensors[earlier].holder < @sensors[later].holder }
+  }
 
   @sensors.sort_by(sensor => sensor.holder)
 }
@@ -133,6 +208,19 @@ pub Layout is StandIn {
   }
 
   fn from_stand_in(take saved: List<SavedSensor>) -> Layout? {
+    // What's loaded has the file's sensors, in its order.
+    claim if result is some(loaded) {
+      loaded.sensors.size == saved.size and every i, sensor in loaded.sensors {
+        sensor.kind == saved[i].kind and holders.name(sensor.holder) == saved[i].holder
+      }
+    }
+
+    // A file is only refused if it names a holder that the cap doesn't have, or names one twice.
+    claim (result is none) == any i, sensor in saved {
+      (every holder: Holder { holders.name(holder) != sensor.holder })
+        or any earlier in 0..i { saved[earlier].holder == sensor.holder }
+    }
+
     var layout = Layout()
     for sensor in saved {
       holder = try holders.named(sensor.holder)
@@ -141,4 +229,11 @@ pub Layout is StandIn {
 
     layout
   }
+}
+
+// A layout that's saved is loaded again with the same sensors, in the same holders and order.
+pub proof fn loads_as_saved(layout: Layout) {
+  claim Layout.from_stand_in(layout.stand_in()) is some(loaded) and loaded.sensors == layout.sensors
+
+  holders.names_are_distinct()
 }

@@ -1,10 +1,46 @@
 import ./channels
 import ./examples { Example }
+import ./holders
 import ./regions { Preset }
 
 test "a plan reads back as it was saved" {
   plan = each(Example.all).plan()
   expect json.try_decode<Plan>(json.encode(plan)) == plan
+}
+
+test "any plan reads back as it was saved" (
+  name: Text,
+  size: CapSize,
+  limits: Limits,
+  kit: Kit,
+  layout: Layout,
+  presets: List<Preset>,
+) {
+  var plan = Plan { name, size, limits, kit, layout }
+  for preset in presets { plan.add_region(preset.outline(), name: name) }
+  expect json.try_decode<Plan>(json.encode(plan)) == plan
+}
+
+test "a file is loaded with every setting that it has, and its sensors in its order" {
+  file = """
+    \{"name": "Pilot", "size": 48, "limits": \{"shortest": 20, "longest": 33, "reach": 71},
+     "kit": \{"sources": 3, "detectors": 5},
+     "layout": [\{"kind": "detector", "holder": "Oz"}, \{"kind": "source", "holder": "P10"},
+                \{"kind": "source", "holder": "Fp1"}],
+     "regions": [\{"name": "Top", "hue": 4, "outline":
+       \{"corners": [\{"x": 0, "y": 200}, \{"x": 150, "y": -100}, \{"x": -150, "y": -90}]}}]}
+    """
+
+  plan = json.decode<Plan>(file)
+  expect plan.name == "Pilot" and plan.size == 48 and plan.kit == Kit { sources: 3, detectors: 5 }
+  expect plan.limits == Limits { shortest: 20, longest: 33, reach: 71 }
+  expect plan.layout.sensors.map(sensor => plan.layout.label_at(sensor.holder))
+    == ["D1", "S1", "S2"]
+  expect plan.layout.sensors.map(sensor => sensor.holder) == holders.listed("Oz P10 Fp1")
+  [region] = plan.regions else panic("it has one region")
+  expect region.name == "Top" and region.hue == 4
+  expect region.outline.corners.map(corner => (corner.x, corner.y))
+    == [(0, 200), (150, -100), (-150, -90)]
 }
 
 test "every sensor of an example is in a channel" {
