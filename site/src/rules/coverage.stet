@@ -20,7 +20,19 @@ pub fn Patch.radius(self) -> F64 { @least_dot.acos() }
 
 pub data Coverage { spot_count: Size, gaps: List<Vector> } where gaps.size <= spot_count
 
+pub spec fn is_sensed(spot: Vector, channels: [Pair]) -> Bool {
+  any channel in channels { Patch.of(channel).covers(spot) }
+}
+
 pub fn measure(spots: [Vector], channels: [Pair]) -> Coverage {
+  // Every spot counts, and the gaps are exactly those that no channel senses.
+  claim result.spot_count == spots.size
+  claim identical(result.gaps, spots.filter(spot => not is_sensed(spot, channels)))
+
+  // So nothing is called fully covered while a spot of it is missed, or the other way round.
+  claim (result.percent() == 100)
+    == (not spots.is_empty() and every spot in spots { is_sensed(spot, channels) })
+
   patches = channels.map(channel => Patch.of(channel))
   gaps = spots.filter(spot => not patches.any(patch => patch.covers(spot)))
   Coverage { spot_count: spots.size, gaps }
@@ -32,6 +44,10 @@ pub fn Coverage.percent(self) -> Int? {
 
   // A gap is never rounded away.
   claim if result is some(percent) { 0 <= percent <= 100 and (percent == 100) == @gaps.is_empty() }
+
+  claim if result is some(percent) {
+    percent * @spot_count <= (@spot_count - @gaps.size) * 100 < (percent + 1) * @spot_count
+  }
 
   if @spot_count == 0 { return none }
   (@spot_count - @gaps.size) * 100 / @spot_count

@@ -87,6 +87,8 @@ fn by_color(sources: [Holder], colors: [Size]) -> List<List<Holder>> {
 
 // Groups are numbered from 1.
 pub fn number_of(source: Holder, among: [List<Holder>]) -> Int {
+  claim 1 <= result <= among.size and among[result - 1].has(source)
+
   (among.find_where(group => group.has(source)) else panic("every source is in a group")) + 1
 }
 
@@ -98,6 +100,39 @@ pub fn fewest_possible(layout: Layout, limits: Limits, size: CapSize) -> Int {
     .map(detector => sources.count(source => reaches(source, detector, limits, size)))
 
   max(crowds.max() else 0, min(sources.size, 1))
+}
+
+// Any way of giving each source a turn, however it was found, takes at least `fewest_possible`
+// turns if it keeps apart the sources that reach one detector. `turn_of` is indexed by holder.
+pub proof fn no_fewer_would_do(
+  layout: Layout,
+  limits: Limits,
+  size: CapSize,
+  turn_of: [Int],
+  turns: Size,
+) {
+  require turn_of.size == holders.count
+  require every source in layout.holders_of(:source) { 0 <= turn_of[source] < turns }
+  require every a in layout.holders_of(:source) {
+    every b in layout.holders_of(:source) {
+      every detector in layout.holders_of(:detector) {
+        a == b
+          or turn_of[a] != turn_of[b]
+          or cap.distance(a, detector, size) > limits.reach * 10
+          or cap.distance(b, detector, size) > limits.reach * 10
+      }
+    }
+  }
+
+  claim fewest_possible(layout, limits, size) <= turns
+
+  sources = layout.holders_of(:source)
+  prove every detector in layout.holders_of(:detector) {
+    sources.count(source => reaches(source, detector, limits, size)) <= turns
+  } by {
+    crowd = sources.filter(source => reaches(source, detector, limits, size))
+    pigeonhole_in_range(crowd, source => turn_of[source], 0, turns)
+  }
 }
 
 // Whatever the limits are, no other source in a channel's group makes a channel with its detector,
