@@ -26,3 +26,11 @@ pub fn arc(a: Site, b: Site) -> F64 {
 pub fn length(a: Site, b: Site, size: Int) -> Int {
   (arc(a, b) / 360.0 * F64(size) * 100.0 + 0.500001).floor().to_int() else panic("it's finite")
 }
+
+// Whether a spot is in the circle that has two sensors at opposite ends, or on its rim. This is the
+// sphere's form of Thales' theorem, and needs no center.
+pub fn senses(source: Site, detector: Site, spot: Site) -> Bool {
+  cosine(source, spot) + cosine(spot, detector) >= 1.0 + cosine(source, detector) - 1e-9
+}
+
+fn cosine(a: Site, b: Site) -> F64 { arc(a, b).to_radians().cos() }

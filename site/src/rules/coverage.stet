@@ -10,7 +10,10 @@ pub type Patch { pub readonly center: Vector, least_dot: F64 }
 pub fn Patch.of(channel: Pair) -> Patch {
   source = holders.position(channel.source)
   center = sphere.midpoint(source, holders.position(channel.detector))
-  Patch { center, least_dot: center.dot(source) }
+
+  // Some spots lie exactly on a rim, such as one under a sensor. The nudge takes them all in, where
+  // noise in the last bit would make a gap that depends on which end is the source.
+  Patch { center, least_dot: center.dot(source) - 1e-12 }
 }
 
 pub fn Patch.covers(self, spot: Vector) -> Bool { @center.dot(spot) >= @least_dot }

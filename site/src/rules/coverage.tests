@@ -1,3 +1,4 @@
+import ../model
 import ./holders { called }
 import ./scalp
 import ./sphere { place }
@@ -30,4 +31,31 @@ test "a spot that two channels sense is counted once" {
 test "one gap in a thousand spots keeps a region from 100%" {
   expect Coverage { spot_count: 1000, gaps: [place(0.0, 0.0)] }.percent() == 99
   expect Coverage { spot_count: 1000, gaps: [] }.worst_holder() is none
+}
+
+test "the spot under a sensor is sensed, whichever end of the channel is the source" {
+  (one, other) = each(("FC5", "C5"), ("P9", "PO9"))
+  spots = scalp.spots()
+  expect measure(spots, [pair(one, other)]) == measure(spots, [pair(other, one)])
+  expect measure(
+    [holders.position(called(one)), holders.position(called(other))],
+    [pair(one, other)],
+  ).percent() == 100
+}
+
+test "every channel that a cap can have leaves as many gaps as the model says" {
+  source = each(holders.all)
+  spots = scalp.spots()
+  sites = spots.map(spot => model.Site {
+    name: "",
+    down: spot.degrees_down(),
+    around: spot.degrees_around(),
+  })
+
+  for detector in holders.all {
+    (from, to) = (model.sites[source], model.sites[detector])
+    if source == detector or model.length(from, to, 44) > 600 { continue }
+    missed = sites.count(site => not model.senses(from, to, site))
+    expect measure(spots, [Pair { source, detector }]).gaps.size == missed
+  }
 }
