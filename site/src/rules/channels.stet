@@ -7,6 +7,14 @@ import ./sphere { Vector }
 
 pub data Pair { source: Holder, detector: Holder }
 
+// A sensor with one of the other kind.
+pub fn Pair.joining(sensor: Sensor, other: Holder) -> Pair {
+  match sensor.kind {
+    :source => Pair { source: sensor.holder, detector: other }
+    :detector => Pair { source: other, detector: sensor.holder }
+  }
+}
+
 pub fn Pair.length(self, size: CapSize) -> cap.Tenths { cap.distance(@source, @detector, size) }
 
 // A place on the shortest way over the scalp, from the source at 0 to the detector at 1.
@@ -90,10 +98,7 @@ pub fn idle(layout: Layout, channels: [Pair]) -> List<Sensor> {
 // layout yet, so this can show what placing it would do.
 pub fn within_reach(sensor: Sensor, layout: Layout, limits: Limits, size: CapSize) -> List<Pair> {
   layout.holders_of(sensor.kind.other())
-    .map(other => match sensor.kind {
-      :source => Pair { source: sensor.holder, detector: other }
-      :detector => Pair { source: other, detector: sensor.holder }
-    })
+    .map(other => Pair.joining(sensor, other))
     .filter(pair => pair.length(size) <= limits.reach * 10)
     .sorted_by(pair => pair.length(size))
 }

@@ -111,18 +111,24 @@ pub fn listed(names: Str) -> List<Holder> {
 const has_distinct_names: Bool = all.all(a => all.all(b => a == b or name(a) != name(b)))
 const has_paired_sides: Bool = all.all(holder => opposite(opposite(holder)) == holder)
 
+pub proof fn all_are_in_order() {
+  claim all.size == count and every holder: Holder { all[holder] == holder }
+}
+
 pub proof fn names_are_distinct() {
   claim every a: Holder {
     every b: Holder { a == b or name(a) != name(b) }
   }
 
   prove has_distinct_names
-  prove every holder: Holder { all[holder] == holder }
+
+  all_are_in_order()
 }
 
 pub proof fn sides_are_paired() {
   claim every holder: Holder { opposite(opposite(holder)) == holder }
 
   prove has_paired_sides
-  prove every holder: Holder { all[holder] == holder }
+
+  all_are_in_order()
 }

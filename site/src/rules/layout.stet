@@ -38,6 +38,7 @@ pub fn Layout.kind_at(self, holder: Holder) -> Kind? {
 // The holders of the sources or of the detectors, in the order of their numbers.
 pub fn Layout.holders_of(self, kind: Kind) -> List<Holder> {
   claim every holder: Holder { result.has(holder) == @sensors.has(Sensor { kind, holder }) }
+  claim result.size == @sensors.count(sensor => sensor.kind == kind)
   claim every later in 0..result.size {
     every earlier in 0..later { result[earlier] != result[later] }
   }

@@ -19,15 +19,60 @@ type Search {
   is_open: List<Bool>,
   is_coarse: Bool = false,
 }
+  // No link is too short, so a new source and a new detector can go at its two ends.
+  claim every from, links in @links {
+    from < holders.count and every link in links { is_far_enough(Holder(from), link.other, @plan) }
+  }
 
 // One or two sensors to add, and the gaps that they'd close.
 data Move { sensors: List<Sensor>, gaps: List<Size> }
 
+spec fn is_far_enough(source: Holder, detector: Holder, plan: Plan) -> Bool {
+  cap.distance(source, detector, plan.size) >= plan.limits.shortest * 10
+}
+
+// The sensors that were there keep their holders and their numbers, and no setting changes.
+spec fn only_adds(before: Plan, after: Plan) -> Bool {
+  after.layout.sensors.starts_with(before.layout.sensors)
+    and identical(after, Plan { ..before, layout: after.layout })
+}
+
+spec fn used(plan: Plan, kind: Kind) -> Int {
+  plan.layout.sensors.count(sensor => sensor.kind == kind)
+}
+
+// A layout that was made by hand may already have too many of a kind, and then gets no more.
+spec fn stays_within_kit(before: Plan, after: Plan) -> Bool {
+  used(after, :source) <= max(used(before, :source), before.kit.sources)
+    and used(after, :detector) <= max(used(before, :detector), before.kit.detectors)
+}
+
+// Any pair that's too close was there already.
+spec fn adds_no_close_pair(before: Plan, after: Plan) -> Bool {
+  every source in after.layout.sensors {
+    every detector in after.layout.sensors {
+      source.kind != :source
+        or detector.kind != :detector
+        or is_far_enough(source.holder, detector.holder, before)
+        or (before.layout.sensors.has(source) and before.layout.sensors.has(detector))
+    }
+  }
+}
+
+spec fn keeps_promises(before: Plan, after: Plan) -> Bool {
+  only_adds(before, after) and stays_within_kit(before, after) and adds_no_close_pair(before, after)
+}
+
 // Adds sensors, as far as the instrument has them to spare, and leaves those that are there alone.
 pub fn fill_gaps(edit plan: Plan) {
+  claim only_adds(old plan, plan)
+  claim stays_within_kit(old plan, plan)
+  claim adds_no_close_pair(old plan, plan)
+
   usable = channels.find(plan.layout, plan.limits, plan.size)
   wanted = regions.spots_in(plan.regions.map(region => region.outline))
   gaps = coverage.measure(wanted, usable).gaps
+  proof holders.all_are_in_order()
   links = Frozen.of(holders.all.map(from => links_from(from, plan, gaps)))
   start = Search { plan, links, is_open: List.filled(gaps.size, true) }
 
@@ -38,6 +83,8 @@ pub fn fill_gaps(edit plan: Plan) {
 }
 
 fn Search.finished(self, begins_coarse: Bool) -> Search {
+  claim keeps_promises(@plan, result.plan)
+
   var search = Search { ..self, is_coarse: begins_coarse }
   search.fill()
   search.is_coarse = false
@@ -45,7 +92,11 @@ fn Search.finished(self, begins_coarse: Bool) -> Search {
   // An early choice can block better ones, or be made needless by them. So each added sensor is
   // taken out in turn, to see if the search does better from there.
   for _ in 0..2 {
+    invariant keeps_promises(@plan, search.plan)
+
     for sensor in search.plan.layout.sensors[@plan.layout.sensors.size..].reversed() {
+      invariant keeps_promises(@plan, search.plan)
+
       var retry = copy search
       retry.plan.layout.remove(sensor.holder)
       retry.fill()
@@ -61,9 +112,13 @@ fn Search.cost(self) -> (Size, Size) {
 }
 
 fn Search.fill(edit self) {
+  claim keeps_promises(old @plan, @plan)
+
   @is_open.fill(true)
   for sensor in copy @plan.layout.sensors { @close_gaps_around(sensor) }
   while @best_move() is some(move) {
+    invariant keeps_promises(old @plan, @plan)
+
     for sensor in move.sensors {
       @plan.layout.place(sensor) catch _ { panic("only free holders are proposed") }
       @close_gaps_around(sensor)
@@ -76,6 +131,8 @@ fn Search.close_gaps_around(edit self, sensor: Sensor) {
 }
 
 fn links_from(from: Holder, plan: Plan, gaps: [Vector]) -> List<Link> {
+  claim every link in result { is_far_enough(from, link.other, plan) }
+
   var links = List<Link>()
   for other in holders.all {
     if plan.limits.fit(cap.distance(from, other, plan.size)) != :usable { continue }
@@ -91,14 +148,33 @@ fn links_from(from: Holder, plan: Plan, gaps: [Vector]) -> List<Link> {
   links
 }
 
+// A move's two sensors also have to be far enough from each other.
+spec fn is_allowed(plan: Plan, sensors: [Sensor]) -> Bool {
+  match sensors {
+    [only] => has_room(plan, only)
+    [source, detector] => source.kind == :source
+      and detector.kind == :detector
+      and has_room(plan, source)
+      and has_room(plan, detector)
+      and is_far_enough(source.holder, detector.holder, plan)
+    else => false
+  }
+}
+
 // The move that closes the most gaps for each sensor that it uses.
 fn Search.best_move(self) -> Move? {
+  claim if result is some(move) { is_allowed(@plan, move.sensors) }
+
   (sources, detectors) = (@room_for(:source), @room_for(:detector))
   var moves = sources.map(holder => @single(Sensor { kind: :source, holder }))
     + detectors.map(holder => @single(Sensor { kind: :detector, holder }))
 
   for source in sources {
+    invariant every move in moves { is_allowed(@plan, move.sensors) }
+
     for link in @links[source] {
+      invariant every move in moves { is_allowed(@plan, move.sensors) }
+
       if not detectors.has(link.other) { continue }
       sensors: List<Sensor> = [
         Sensor { kind: :source, holder: source },
@@ -113,11 +189,27 @@ fn Search.best_move(self) -> Move? {
     .max_by(move => move.gaps.size * 2 / move.sensors.size)
 }
 
+// Whether this is a sensor that the instrument can spare, and that's too close to none in the plan.
+spec fn has_room(plan: Plan, sensor: Sensor) -> Bool {
+  match sensor.kind {
+    :source => used(plan, :source) < plan.kit.sources and every other in plan.layout.sensors {
+      other.kind == :source or is_far_enough(sensor.holder, other.holder, plan)
+    }
+    :detector => used(plan, :detector) < plan.kit.detectors and every other in plan.layout.sensors {
+      other.kind == :detector or is_far_enough(other.holder, sensor.holder, plan)
+    }
+  }
+}
+
 // The free holders where a sensor of this kind wouldn't be too close to one of the other kind.
 fn Search.room_for(self, kind: Kind) -> List<Holder> {
+  claim every holder in result { has_room(@plan, Sensor { kind, holder }) }
+
   if @plan.spare(kind) <= 0 { return [] }
   others = @plan.layout.holders_of(kind.other())
-  holders.all.filter(holder => @may_use(holder) and not others.any(other => @crowds(holder, other)))
+  holders.all.filter(
+    holder => @may_use(holder) and not others.any(other => @crowds(Sensor { kind, holder }, other))
+  )
 }
 
 fn Search.may_use(self, holder: Holder) -> Bool {
@@ -125,11 +217,13 @@ fn Search.may_use(self, holder: Holder) -> Bool {
   not @links[holder].is_empty() and @plan.layout.is_free(holder)
 }
 
-fn Search.crowds(self, a: Holder, b: Holder) -> Bool {
-  @plan.limits.fit(cap.distance(a, b, @plan.size)) == :too_close
+fn Search.crowds(self, sensor: Sensor, other: Holder) -> Bool {
+  @plan.limits.fit(Pair.joining(sensor, other).length(@plan.size)) == :too_close
 }
 
 fn Search.single(self, sensor: Sensor) -> Move {
+  claim result.sensors == [sensor]
+
   var closed = Set<Size>()
   for link in @links[sensor.holder] {
     if @plan.layout.kind_at(link.other) != sensor.kind.other() { continue }

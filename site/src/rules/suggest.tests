@@ -55,3 +55,49 @@ test "where a gap is left, no one more sensor could close it without being too c
     }
   }
 }
+
+test "a pair that the default limits allow is too close where the shortest channel is longer" {
+  shortest = each(28, 30, 33, 36)
+  var plan = Plan { limits: Limits { shortest, longest: 45 }, layout: Layout() }
+  plan.add_region(each(Preset.prefrontal, Preset.left_motor, Preset.visual).outline())
+  fill_gaps(edit plan)
+  expect channels.all_pairs(plan.layout).size > 1
+  expect channels.all_pairs(plan.layout).all(pair => pair.length(56) >= shortest * 10)
+}
+
+test "a layout that already has a close pair, and too many sources, still gets detectors" {
+  var plan = Plan { kit: Kit { sources: 1 }, layout: Layout.of("C3 Cz Fpz", "AFp3h") }
+  plan.add_region(Preset.left_motor.outline())
+  fill_gaps(edit plan)
+  expect plan.layout.holders_of(:source) == holders.listed("C3 Cz Fpz")
+  expect plan.layout.holders_of(:detector).size > 1
+  expect channels.too_close(plan.layout, plan.limits, 56).map(pair => pair.label(plan.layout))
+    == ["S3–D1"]
+}
+
+// The claims would hold of a search that added nothing, or sensors that are of no use.
+test "on any plan, it closes gaps if it adds anything, and stops only when no one sensor could close more" (
+  size: cap.CapSize,
+  limits: Limits,
+  kit: Kit,
+  layout: Layout,
+  preset: Preset,
+) {
+  var plan = Plan { size, limits, kit, layout }
+  plan.add_region(preset.outline())
+  wanted = regions.spots_in([preset.outline()])
+  before = coverage.measure(wanted, channels.find(layout, limits, size)).gaps
+  fill_gaps(edit plan)
+  left = coverage.measure(wanted, channels.find(plan.layout, limits, size)).gaps
+  expect (left.size < before.size) == (plan.layout != layout)
+
+  for kind in Kind.all.filter(kind => plan.spare(kind) > 0) {
+    others = plan.layout.holders_of(kind.other())
+    for holder in holders.all.filter(holder => plan.layout.is_free(holder)) {
+      pairs = others.map(other => Pair.joining(Sensor { kind, holder }, other))
+      if pairs.any(pair => pair.length(size) < limits.shortest * 10) { continue }
+      usable = pairs.filter(pair => pair.length(size) <= limits.longest * 10)
+      expect coverage.measure(left, usable).gaps.size == left.size
+    }
+  }
+}
