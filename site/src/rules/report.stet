@@ -5,7 +5,8 @@ import ./cap { CapSize }
 import ./channels { Pair }
 import ./coverage { Patch }
 import ./flashing
-import ./holders
+import ./holders { Holder }
+import ./layout { Kind }
 import ./plan { Plan }
 import ./regions
 
@@ -25,7 +26,47 @@ pub data ChannelRow {
 
 pub ChannelRow is fields.Fields
 
+spec fn is_in_group(source: Holder, number: Int, plan: Plan) -> Bool {
+  groups = flashing.groups(plan.layout, plan.limits, plan.size)
+  1 <= number <= groups.size and groups[number - 1].has(source)
+}
+
+// Whether the holders with these names are one and the same, or have no detector in reach of both.
+spec fn can_flash_together(one: Str, other: Str, plan: Plan) -> Bool {
+  every a: Holder {
+    every b: Holder {
+      every sensor in plan.layout.sensors {
+        if holders.name(a) == one and holders.name(b) == other and sensor.kind == :detector {
+          a == b
+            or cap.distance(a, sensor.holder, plan.size) > plan.limits.reach * 10
+            or cap.distance(b, sensor.holder, plan.size) > plan.limits.reach * 10
+        }
+      }
+    }
+  }
+}
+
 pub fn channel_rows(plan: Plan) -> List<ChannelRow> {
+  // The rows are the plan's channels, in order, at its own size and limits.
+  spec usable = channels.find(plan.layout, plan.limits, plan.size)
+  claim result.size == usable.size and every i, row in result {
+    row.number == i + 1
+      and row.source == plan.layout.label_at(usable[i].source)
+      and row.source_holder == holders.name(usable[i].source)
+      and row.detector == plan.layout.label_at(usable[i].detector)
+      and row.detector_holder == holders.name(usable[i].detector)
+      and row.length.units == cap.distance(usable[i].source, usable[i].detector, plan.size)
+      and is_in_group(usable[i].source, row.group, plan)
+  }
+
+  // A lab that flashes the table's groups never lights one detector from two sources.
+  claim every a in result {
+    every b in result {
+      a.group != b.group or can_flash_together(a.source_holder, b.source_holder, plan)
+    }
+  }
+
+  proof holders.names_are_distinct()
   groups = flashing.groups(plan.layout, plan.limits, plan.size)
   areas = plan.regions.map(region => (Text(region.title()), regions.spots_in([region.outline])))
   var rows = List<ChannelRow>()
@@ -57,20 +98,82 @@ fn size_range(sizes: [CapSize]) -> Text {
   }
 }
 
+// The cell under a title, in a row that's counted from 0 below the titles.
+spec fn cell(sheet: [List<Text>], row: Int, title: Str) -> Text? {
+  (try sheet.get(row + 1)).get(try (try sheet.first()).find(title))
+}
+
 // Each row says which cap it's for, since the numbers and the groups differ from size to size.
-pub fn channel_csv(plan: Plan) -> Text {
-  var sheet = csv.Writer.for_people(',')
-  sheet.write_row([
-    "Cap (cm)", "Channel", "Source", "Source holder", "Detector", "Detector holder", "Length (mm)",
-    "Flashing group", "Senses", "Usable at",
-  ])
+fn channel_sheet(plan: Plan) -> List<List<Text>> {
+  spec rows = channel_rows(plan)
+  claim result.size == rows.size + 1 and every i, row in rows {
+    cell(result, i, "Cap (cm)") == "{plan.size}"
+      and cell(result, i, "Channel") == "{row.number}"
+      and cell(result, i, "Source") == row.source
+      and cell(result, i, "Source holder") == row.source_holder
+      and cell(result, i, "Detector") == row.detector
+      and cell(result, i, "Detector holder") == row.detector_holder
+      and cell(result, i, "Length (mm)") == "{row.length}"
+      and cell(result, i, "Flashing group") == "{row.group}"
+  }
+
+  var sheet: List<List<Text>> = [
+    [
+      "Cap (cm)", "Channel", "Source", "Source holder", "Detector", "Detector holder",
+      "Length (mm)",
+      "Flashing group", "Senses", "Usable at",
+    ],
+  ]
 
   for row in channel_rows(plan) {
-    sheet.write_row([
+    sheet.push([
       "{plan.size}", "{row.number}", row.source, row.source_holder, row.detector,
       row.detector_holder, "{row.length}", "{row.group}", row.senses, row.usable_at,
     ])
   }
 
-  sheet.take_text()
+  sheet
+}
+
+pub fn channel_csv(plan: Plan) -> Text { as_csv(channel_sheet(plan)) }
+
+pub fn as_csv(sheet: [List<Text>]) -> Text {
+  var writer = csv.Writer.for_people(',')
+  for row in sheet { writer.write_row(row) }
+  writer.take_text()
+}
+
+// A line of the key beside the diagram. Only a source has a group.
+pub data KeyLine { kind: Kind, label: Text, holder: Text, group: Int? }
+
+// The sources and then the detectors, each in the order of their numbers.
+pub fn key_lines(plan: Plan) -> List<KeyLine> {
+  spec listed = plan.layout.holders_of(:source) + plan.layout.holders_of(:detector)
+  claim result.size == listed.size and every i, line in result {
+    line.kind == plan.layout.kind_at(listed[i])
+      and line.label == plan.layout.label_at(listed[i])
+      and line.holder == holders.name(listed[i])
+      and match line.group {
+        some(number) => is_in_group(listed[i], number, plan)
+        none => line.kind == :detector
+      }
+  }
+
+  // The key also has the sources that are in no channel, whose light can confuse one all the same.
+  claim every a in result {
+    every b in result {
+      a.group is none or a.group != b.group or can_flash_together(a.holder, b.holder, plan)
+    }
+  }
+
+  proof holders.names_are_distinct()
+  groups = flashing.groups(plan.layout, plan.limits, plan.size)
+  sources = plan.layout.holders_of(:source)
+    .map(holder => key_line(plan, :source, holder, flashing.number_of(holder, groups)))
+
+  sources + plan.layout.holders_of(:detector).map(holder => key_line(plan, :detector, holder, none))
+}
+
+fn key_line(plan: Plan, kind: Kind, holder: Holder, group: Int?) -> KeyLine {
+  KeyLine { kind, label: plan.layout.label_at(holder), holder: holders.name(holder), group }
 }

@@ -3,10 +3,10 @@ import ../drawing/camera { Camera }
 import ../drawing/labels
 import ../drawing/mannequin
 import ../drawing/shapes
-import ../rules/flashing
 import ../rules/holders { Holder }
 import ../rules/layout { Kind }
 import ../rules/plan { Plan }
+import ../rules/report
 import ../rules/scalp
 import ../state/findings
 
@@ -24,7 +24,7 @@ const lines_per_column = 32
 const column_width = 170
 
 pub view Diagram(plan: Plan) {
-  live keyed = plan.layout.sensors.sorted_by(sensor => Int(sensor.kind))
+  live keyed = report.key_lines(plan)
   live width = 800 + max(1, @keyed.size.ceil_div(lines_per_column)) * column_width
   live height = 824 + plan.regions.size.ceil_div(2) * 22
 
@@ -43,20 +43,16 @@ pub view Diagram(plan: Plan) {
       <Channels/>
       <Sensors/>
     </g>
-    for i, sensor in @keyed key i {
+    for i, line in @keyed key i {
       <text
         class="key"
         x={800 + i / lines_per_column * column_width}
         y={124 + i % lines_per_column * 21}
         font-size="13"
       >
-        <tspan font-weight="700" fill={color_of(sensor.kind)}>
-          {plan.layout.label_at(sensor.holder)}
-        </tspan>
-        " {holders.name(sensor.holder)}"
-        if sensor.kind == :source {
-          " · group {flashing.number_of(sensor.holder, findings.groups)}"
-        }
+        <tspan font-weight="700" fill={color_of(line.kind)}>{line.label}</tspan>
+        " {line.holder}"
+        if line.group is some(group) { " · group {group}" }
       </text>
     }
     <RegionKey plan={plan}/>
