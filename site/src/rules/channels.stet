@@ -86,11 +86,27 @@ pub fn find(layout: Layout, limits: Limits, size: CapSize) -> List<Pair> {
 
 // The pairs that are so close that the light hardly enters the brain, and may dazzle the detector.
 pub fn too_close(layout: Layout, limits: Limits, size: CapSize) -> List<Pair> {
+  claim every pair: Pair {
+    result.has(pair)
+      == (layout.sensors.has(Sensor { kind: :source, holder: pair.source })
+        and layout.sensors.has(Sensor { kind: :detector, holder: pair.detector })
+        and cap.distance(pair.source, pair.detector, size) < limits.shortest * 10)
+  }
+
+  claim has_no_repeats(result)
+
   all_pairs(layout).filter(pair => limits.fit(pair.length(size)) == :too_close)
 }
 
 // The sensors that take part in no channel.
 pub fn idle(layout: Layout, channels: [Pair]) -> List<Sensor> {
+  claim every sensor: Sensor {
+    result.has(sensor)
+      == (layout.sensors.has(sensor) and every channel in channels {
+        channel.source != sensor.holder and channel.detector != sensor.holder
+      })
+  }
+
   layout.sensors.filter(sensor => not channels.any(channel => channel.has(sensor.holder)))
 }
 
@@ -105,6 +121,13 @@ pub fn within_reach(sensor: Sensor, layout: Layout, limits: Limits, size: CapSiz
 
 // The cap sizes at which a pair is usable, from the smallest.
 pub fn usable_sizes(pair: Pair, limits: Limits) -> List<CapSize> {
+  claim every size: CapSize {
+    result.has(size)
+      == (limits.shortest * 10
+        <= cap.distance(pair.source, pair.detector, size)
+        <= limits.longest * 10)
+  }
+
   cap.sizes.filter(size => limits.fit(pair.length(size)) == :usable)
 }
 
