@@ -1,5 +1,7 @@
-// A slow, plain version of the rules, for tests to compare with. It knows holders by their names,
-// takes their positions from reference/holders.txt, and calls none of the page's geometry.
+// A slow, plain version of the rules, for tests to compare with. It takes the holders' names and
+// positions from reference/holders.txt, and calls none of the page's geometry.
+import ./rules/plan { Plan }
+import ./rules/sphere { Vector }
 
 // In degrees, down from the top of the head and around from the nose toward the right ear.
 pub data Site { name: Text, down: F64, around: F64 }
@@ -34,3 +36,91 @@ pub fn senses(source: Site, detector: Site, spot: Site) -> Bool {
 }
 
 fn cosine(a: Site, b: Site) -> F64 { arc(a, b).to_radians().cos() }
+
+pub fn site_at(spot: Vector) -> Site {
+  Site { name: "", down: spot.z.acos().to_degrees(), around: spot.x.atan2(spot.y).to_degrees() }
+}
+
+pub data Sensor { label: Text, site: Site }
+pub data Link { source: Sensor, detector: Sensor, length: Int }
+
+pub fn Link.label(self) -> Text { "{@source.label}–{@detector.label}" }
+pub fn Link.millimeters(self) -> Text { (F64(@length) / 10.0).to_fixed(1) }
+pub fn Link.senses(self, spot: Site) -> Bool { senses(@source.site, @detector.site, spot) }
+
+// A plan on a cap of one size. Its limits are in tenths of a millimeter.
+pub data Cap {
+  size: Int,
+  sources: List<Sensor> = [],
+  detectors: List<Sensor> = [],
+  shortest: Int,
+  longest: Int,
+  reach: Int,
+}
+
+pub fn Cap.of(plan: Plan, size: Int) -> Cap {
+  limits = plan.limits
+  var cap = Cap { size, shortest: limits.shortest * 10, longest: limits.longest * 10, reach: limits.reach * 10 }
+  for sensor in plan.layout.sensors {
+    site = sites[sensor.holder]
+    match sensor.kind {
+      :source => cap.sources.push(Sensor { label: "S{cap.sources.size + 1}", site })
+      :detector => cap.detectors.push(Sensor { label: "D{cap.detectors.size + 1}", site })
+    }
+  }
+
+  cap
+}
+
+pub fn Cap.links(self) -> List<Link> {
+  @sources.flat_map(source => @detectors.map(detector => Link {
+    source,
+    detector,
+    length: length(source.site, detector.site, @size),
+  }))
+}
+
+pub fn Cap.is_usable(self, link: Link) -> Bool { @shortest <= link.length <= @longest }
+pub fn Cap.channels(self) -> List<Link> { @links().filter(link => @is_usable(link)) }
+pub fn Cap.too_close(self) -> List<Link> { @links().filter(link => link.length < @shortest) }
+
+pub fn Cap.idle(self) -> List<Sensor> {
+  busy = @channels().flat_map(link => [link.source.label, link.detector.label])
+  (@sources + @detectors).filter(sensor => not busy.has(sensor.label))
+}
+
+// The share of some spots that the channels sense, as the page writes it.
+pub fn Cap.covered(self, spots: [Vector]) -> Text {
+  if spots.is_empty() { return "–" }
+  channels = @channels()
+  sensed = spots.count(spot => channels.any(link => link.senses(site_at(spot))))
+  "{sensed * 100 / spots.size}%"
+}
+
+// Whether no detector is reached by two sources that have the same turn. `turns` may stop short of
+// the last source.
+pub fn Cap.is_safe(self, turns: [Int]) -> Bool {
+  for detector in @detectors {
+    var taken = List<Int>()
+    for i, turn in turns {
+      if length(@sources[i].site, detector.site, @size) > @reach { continue }
+      if taken.has(turn) { return false }
+      taken.push(turn)
+    }
+  }
+
+  true
+}
+
+// Whether the sources can flash in this many groups, by trying every way.
+pub fn Cap.can_flash_in(self, groups: Int, turns: [Int] = []) -> Bool {
+  if not @is_safe(turns) { return false }
+  if turns.size == @sources.size { return true }
+
+  // The groups that are still empty are all alike, so only the first is tried.
+  for turn in 1..=min(groups, (turns.max() else 0) + 1) {
+    if @can_flash_in(groups, turns: turns + [turn]) { return true }
+  }
+
+  false
+}

@@ -46,11 +46,7 @@ test "the spot under a sensor is sensed, whichever end of the channel is the sou
 test "every channel that a cap can have leaves as many gaps as the model says" {
   source = each(holders.all)
   spots = scalp.spots()
-  sites = spots.map(spot => model.Site {
-    name: "",
-    down: spot.degrees_down(),
-    around: spot.degrees_around(),
-  })
+  sites = spots.map(spot => model.site_at(spot))
 
   for detector in holders.all {
     (from, to) = (model.sites[source], model.sites[detector])

@@ -1,0 +1,56 @@
+import ../model { Cap }
+import ../samples { plan_from }
+import ./layout { Layout }
+import ./limits { Limits, ReachMm }
+
+// The sizes at which a channel is usable, of which the table gives the smallest and the largest.
+fn usable_at(plan: Plan, label: Str) -> Text {
+  sizes = cap.sizes.filter(size => Cap.of(plan, size).channels().any(link => link.label() == label))
+  if sizes.size == 1 {
+    "{sizes[0]} cm"
+  } else {
+    "{sizes[0]} to {sizes[0] + 2 * (sizes.size - 1)} cm"
+  }
+}
+
+test "the CSV agrees with the model in every cell, and its groups are safe" (
+  seed: Int,
+  size: CapSize,
+) {
+  plan = plan_from(seed, size)
+  expected = Cap.of(plan, size)
+  turns = key_lines(plan).filter_map(line => line.group)
+  expect turns.size == expected.sources.size and expected.is_safe(turns)
+
+  rows = csv.rows(channel_csv(plan), ',')
+  expect rows[0].join("|")
+    == "Cap (cm)|Channel|Source|Source holder|Detector|Detector holder|Length (mm)|Flashing group|Senses|Usable at"
+  expect rows.size == expected.channels().size + 1
+  for i, link in expected.channels() {
+    group = turns[expected.sources.find(link.source) else panic("it's one of the sources")]
+    sensed = plan.regions.filter(
+      region => regions.spots_in([region.outline]).any(spot => link.senses(model.site_at(spot)))
+    )
+    expect rows[i + 1] == [
+      "{size}",
+      "{i + 1}",
+      link.source.label,
+      link.source.site.name,
+      link.detector.label,
+      link.detector.site.name,
+      link.millimeters(),
+      "{group}",
+      sensed.map(region => region.name).join(", "),
+      usable_at(plan, link.label()),
+    ]
+  }
+}
+
+test "the table's groups follow the plan's size and its reach" {
+  // Each source has a channel of its own. C2 is also an eighth of the circumference from C1, which
+  // is 60 mm at 48 cm.
+  (size, reach, groups) = each((48, 60, 2), (50, 60, 1), (56, 60, 1), (56, 70, 2), (44, 54, 1))
+  limits = Limits { reach: ReachMm(reach) }
+  plan = Plan { size: CapSize(size), limits, layout: Layout.of("C3 C2", "C1 C4") }
+  expect channel_rows(plan).map(row => row.group).sorted() == [1, groups]
+}
