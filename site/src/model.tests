@@ -97,6 +97,12 @@ pub fn Cap.covered(self, spots: [Vector]) -> Text {
   "{sensed * 100 / spots.size}%"
 }
 
+// The most sources that reach one detector.
+pub fn Cap.largest_crowd(self) -> Int {
+  lit = @links().filter(link => link.length <= @reach)
+  @detectors.map(detector => lit.count(link => link.detector == detector)).max() else 0
+}
+
 // Whether no detector is reached by two sources that have the same turn. `turns` may stop short of
 // the last source.
 pub fn Cap.is_safe(self, turns: [Int]) -> Bool {
