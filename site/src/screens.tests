@@ -2,7 +2,7 @@
 // limits, and compare each screen with the model.
 import csv
 import test_tabs { BrowserTab, css }
-import ./helpers { open_plan, position_of }
+import ./helpers { find_holder, open_plan, position_of }
 import ./model { Cap, Site }
 import ./rules/cap { CapSize }
 import ./rules/flashing
@@ -13,7 +13,7 @@ import ./samples { plan_from }
 
 with test_tabs
 
-// A page is slow to open, so each test tries this many plans at each size.
+// A page is slow to open, so a test tries at most this many plans at each size.
 const seeds = 3
 
 // The proved group of each source, from S1 on.
@@ -123,6 +123,45 @@ test "the channel table and its download have the plan's channels and the proved
   expect file.name == "untitled-plan-channels-{saved.size}cm.csv"
   expect csv.rows(file.text(), ',')[1..].map(cells => cells[..8].join("|"))
     == rows.map(row => "{saved.size}|{row}")
+}
+
+test "the comparison has each size's own channels and groups, whichever size is chosen" {
+  saved = plan_from(seeds, each(cap.sizes))
+  tab = open_plan(saved)
+  tab.click("Cap sizes")
+  expect tab.texts(css("#summary tbody td")).chunks(6).map(cells => cells.join("|"))
+    == cap.sizes.map(size => {
+      expected = Cap.of(saved, size)
+      groups = proved_turns(Plan { ..saved, size }).max() else 0
+      "{size} cm|{expected.channels().size}|{expected.covered(spots_of(saved))}|{groups}|{expected.too_close().size}|{expected.idle().size}"
+    })
+}
+
+test "a sensor's card lists all that it reaches, with the table's channel numbers" {
+  saved = plan_from(seeds, each(cap.sizes))
+  expected = Cap.of(saved, saved.size)
+  tab = open_plan(saved)
+  sensors = expected.sources + expected.detectors
+  for sensor in [sensors[0], sensors[sensors.size - 1]] {
+    var lines = List<Text>()
+    for link in expected.links() {
+      if link.length > expected.reach or (link.source != sensor and link.detector != sensor) {
+        continue
+      }
+
+      other = if link.source == sensor { link.detector } else { link.source }
+      verdict = match expected.channels().find(link) {
+        some(i) => "channel {i + 1}"
+        none if link.length < expected.shortest => "too close"
+        none => "stray light"
+      }
+
+      lines.push("{other.label} {link.millimeters()} mm {verdict}")
+    }
+
+    find_holder(tab, sensor.site.name)
+    expect tab.texts(css(".holder-card li")).sorted() == lines.sorted()
+  }
 }
 
 test "the diagram has the table's numbers in their places, and the proved groups" {
