@@ -60,7 +60,13 @@ pub data Cap {
 
 pub fn Cap.of(plan: Plan, size: Int) -> Cap {
   limits = plan.limits
-  var cap = Cap { size, shortest: limits.shortest * 10, longest: limits.longest * 10, reach: limits.reach * 10 }
+  var cap = Cap {
+    size,
+    shortest: limits.shortest * 10,
+    longest: limits.longest * 10,
+    reach: limits.reach * 10,
+  }
+
   for sensor in plan.layout.sensors {
     site = sites[sensor.holder]
     match sensor.kind {

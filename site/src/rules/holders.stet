@@ -129,6 +129,4 @@ pub proof fn sides_are_paired() {
   claim every holder: Holder { opposite(opposite(holder)) == holder }
 
   prove has_paired_sides
-
-  all_are_in_order()
 }

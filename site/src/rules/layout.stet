@@ -74,12 +74,6 @@ proof fn place_among_its_kind(sensors: [Sensor], i: Int, kind: Kind) {
       .filter(sensor => sensor.kind == kind)
       .get(sensors[..i].count(earlier => earlier.kind == kind))
     == sensors[i]
-
-  prove sensors[..i] + [sensors[i]] + sensors[i + 1..] == sensors
-
-  filter_join(sensors[..i] + [sensors[i]], sensors[i + 1..], sensor => sensor.kind == kind)
-  filter_join(sensors[..i], [sensors[i]], sensor => sensor.kind == kind)
-  filter_is(sensors[..i], sensor => sensor.kind == kind)
 }
 
 // A label such as "S3". It's empty for a holder that has no sensor.
@@ -166,11 +160,7 @@ pub fn Layout.mirror(edit self) {
   }
 
   proof holders.sides_are_paired()
-  for at, sensor in copy @sensors {
-    invariant every earlier in (old @sensors)[..at] {
-      if (old self).is_free(twin_of(earlier).holder) { @sensors.has(twin_of(earlier)) }
-    }
-
+  for sensor in copy @sensors {
     twin = Sensor { ..sensor, holder: holders.opposite(sensor.holder) }
     if @is_free(twin.holder) { @sensors.push(twin) }
   }

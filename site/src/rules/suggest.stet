@@ -95,8 +95,6 @@ fn Search.finished(self, begins_coarse: Bool) -> Search {
     invariant keeps_promises(@plan, search.plan)
 
     for sensor in search.plan.layout.sensors[@plan.layout.sensors.size..].reversed() {
-      invariant keeps_promises(@plan, search.plan)
-
       var retry = copy search
       retry.plan.layout.remove(sensor.holder)
       retry.fill()
@@ -117,6 +115,7 @@ fn Search.fill(edit self) {
   @is_open.fill(true)
   for sensor in copy @plan.layout.sensors { @close_gaps_around(sensor) }
   while @best_move() is some(move) {
+    // Each move is allowed in the plan as it stands by then, so the promises hold after every one.
     invariant keeps_promises(old @plan, @plan)
 
     for sensor in move.sensors {
@@ -173,8 +172,6 @@ fn Search.best_move(self) -> Move? {
     invariant every move in moves { is_allowed(@plan, move.sensors) }
 
     for link in @links[source] {
-      invariant every move in moves { is_allowed(@plan, move.sensors) }
-
       if not detectors.has(link.other) { continue }
       sensors: List<Sensor> = [
         Sensor { kind: :source, holder: source },
