@@ -90,6 +90,11 @@ pub fn Cap.is_usable(self, link: Link) -> Bool { @shortest <= link.length <= @lo
 pub fn Cap.channels(self) -> List<Link> { @links().filter(link => @is_usable(link)) }
 pub fn Cap.too_close(self) -> List<Link> { @links().filter(link => link.length < @shortest) }
 
+// It's empty if the pair isn't usable.
+pub fn Cap.usable_length(self, link: Link) -> Text {
+  if @is_usable(link) { link.millimeters() } else { "" }
+}
+
 pub fn Cap.idle(self) -> List<Sensor> {
   busy = @channels().flat_map(link => [link.source.label, link.detector.label])
   (@sources + @detectors).filter(sensor => not busy.has(sensor.label))

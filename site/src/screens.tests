@@ -137,6 +137,27 @@ test "the comparison has each size's own channels and groups, whichever size is 
     })
 }
 
+test "the pairs' table and its download mark what's usable at the plan's own limits" {
+  saved = plan_from(seeds, each(cap.sizes))
+  caps = cap.sizes.map(size => Cap.of(saved, size))
+  var rows = List<List<Text>>()
+  for i, _ in caps[0].links() {
+    lengths = caps.map(sized => sized.usable_length(sized.links()[i]))
+    if lengths.any(length => not length.is_empty()) { rows.push(lengths) }
+  }
+
+  tab = open_plan(saved)
+  tab.click("Cap sizes")
+  first_page = rows[..min(rows.size, 25)].flat_map(row => row)
+  expect tab.texts(css("#pairs .usable")) == first_page.filter(length => not length.is_empty())
+  if rows.is_empty() { return }
+
+  tab.click("Download CSV")
+  [file] = tab.downloads() else panic("one file was downloaded")
+  expect csv.rows(file.text(), ',')[1..].map(cells => cells[2..].join("|"))
+    == rows.map(row => row.join("|"))
+}
+
 test "a sensor's card lists all that it reaches, with the table's channel numbers" {
   saved = plan_from(seeds, each(cap.sizes))
   expected = Cap.of(saved, saved.size)

@@ -24,12 +24,7 @@ test "the CSV has the model's lengths, wherever a pair is usable" (seed: Int, ch
   caps = cap.sizes.map(size => Cap.of(plan, size))
   var expected = List<List<Text>>()
   for i, link in caps[0].links() {
-    lengths = caps.map(sized => if sized.is_usable(sized.links()[i]) {
-      sized.links()[i].millimeters()
-    } else {
-      ""
-    })
-
+    lengths = caps.map(sized => sized.usable_length(sized.links()[i]))
     names: List<Text> = [link.label(), "{link.source.site.name}–{link.detector.site.name}"]
     if lengths.any(length => not length.is_empty()) { expected.push(names + lengths) }
   }
