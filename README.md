@@ -18,15 +18,24 @@ It's written in Stet, whose pages are experimental. It has only been tried in Ch
 
 ## The rules that it keeps
 
-| Rule | How it's checked |
+| What's proved | Where the proof stops |
 |-|-|
-| Each holder takes at most one sensor. | **Proved** for every layout, however it was edited or loaded. It's also proved that a free holder never refuses a sensor, and that placing, moving or removing one leaves the others in their holders. |
-| Every channel joins exactly one source to one detector, and every such pair at the right distance is a channel. | **Proved**, along with no pair being listed twice. |
-| Two sources that reach the same detector never share a flashing group. | **Proved**, and so is that each source is in exactly one group. That the groups are few is only tested. |
-| Distances are measured along the head's curve. | **Only tested**, against lengths worked out by hand and a simulated tape. The two proofs above take these distances as given. |
-| The coverage is only given as 100% if no gap was found. | **Proved.** Finding the gaps is only tested. |
+| **Each holder takes at most one sensor,** however the layout was edited or loaded, and a free holder never refuses one. | |
+| **An edit changes only what it should.** Placing, moving, removing or exchanging a sensor leaves the others in their holders and their order. Mirror adds just the twins that there's room for, and Renumber only sorts the sensors into the holders' order. Each kind is numbered from 1 in the layout's order, with no holes. | Which holder is opposite which, and that the holders' order runs from the front, are only tested. |
+| **A saved list of sensors loads as the same sensors, in the same order.** It's refused just when it names a holder twice, or one that the cap doesn't have. | The JSON text, the rest of the plan, the browser's storage and Undo are only tested. |
+| **Every channel joins exactly one source to one detector,** every such pair at the right distance is a channel, and none is listed twice. The pairs that are too close and the idle sensors are found exactly too. | Every proof takes the distances as given. |
+| **Two sources that reach the same detector never share a flashing group,** and each source is in exactly one. | That the groups are few, and that none is empty, is only tested. |
+| **No safe grouping has fewer groups than `fewest_possible`.** | That the page says "No fewer groups would do" just when it has that many, and more than one, is only tested. |
+| **The channel table's rows, the diagram's key, the comparison of sizes and the cells of both CSVs give those same channels and groups,** at any size and limits. So no group in the table or the key has two sources that reach one detector. | The columns Senses and Usable at, and turning cells into CSV text, are only tested. |
+| **The gaps are exactly the spots that no channel senses.** The share that's covered is rounded down, so it's 100% only if there are spots and none is a gap. | Which spots are in a region, and which are in a channel's circle, are only tested. |
+| **Fill the gaps only adds sensors,** and changes nothing else in the plan. It adds none beyond what the instrument has, and none that's too close to one of the other kind at the chosen size. | That it closes gaps, and goes on while one more sensor could, is only tested. That it picks free holders is checked at run time. |
 
-The proofs are about the functions in site/src/rules, and hold for calls that return. Everything else is only tested: the holders' positions, the outlines, Fill the gaps, saving, and all that the page draws, lists and downloads. The page tests read those back and compare them with answers worked out by hand.
+The proofs are about the functions in site/src/rules, and hold for calls that return. A plan's size, limits and regions are checked at run time as it's loaded, and one that's out of bounds is refused.
+
+All the rest is **only tested**:
+
+- **Distances are measured along the head's curve.** All 128 positions, and every distance at all nine sizes, are compared with site/src/reference/holders.txt. The script beside it works that out from the definition of the 10-5 system, by another construction than the page's. It's no measurement of a real cap. A few lengths are also worked out by hand, and others with a simulated tape.
+- **What the page draws, lists and downloads,** and that it hands the rules the open plan. site/src/screens.tests opens generated plans at every size, with varied limits, and compares the sidebar, the tables, the CSVs and the diagram with the proved groups and with a plain model, site/src/model.tests. Other page tests have answers that were worked out by hand.
 
 ## What the brief left open
 
@@ -34,7 +43,7 @@ The proofs are about the functions in site/src/rules, and hold for calls that re
 - **The right distance** is 25 to 40 mm in a new plan, both ends included. Lengths are rounded to 0.1 mm before they're judged. There's one range, so a deliberate short channel is flagged as too close unless the range takes it in.
 - **A source reaches a detector** within 60 mm in a new plan, even one that's too close or too far to make a channel with it. The reach can't be less than the longest channel.
 - **Channel numbers and groups belong to one cap size,** which the channel table, its CSV and the diagram all give. The groups may not be the fewest possible, unless the page says that they are.
-- **A channel senses** the circle of scalp that has its two sensors at opposite ends. That's no model of light in tissue. Areas are counted in spots about 5 mm apart, so a smaller gap can be missed.
+- **A channel senses** the circle of scalp that has its two sensors at opposite ends, rim included. That's no model of light in tissue. Areas are counted in spots about 5 mm apart, so a smaller gap can be missed.
 - **Sensors are numbered** in the order that they were placed, with no holes, so removing one renumbers the later ones of its kind.
 - **Fill the gaps** only adds sensors, at the chosen size. It never uses more than the instrument has or makes a pair that's too close, and it can leave gaps that a person could close. By hand you can place more than the instrument has, and get a warning.
 - A plan has up to eight regions. Tabs share one plan, and a change in one clears Undo in the others.
@@ -47,5 +56,6 @@ The proofs are about the functions in site/src/rules, and hold for calls that re
 | drawing/ | The camera, and SVG paths for things on a sphere. |
 | state/ | The open plan and its history, what follows from it, and the pointer and the keys. |
 | views/ | The screens, each with its styles. |
+| reference/ | The holders' positions as the tests expect them, and the script that wrote them. |
 
 The page uses Stet's look, icons, data_table, zoomable, gestures, undo, uploads, tabs, menus, dialog, toasts, tooltips, shortcuts, combobox and range_slider. It leaves out two parts that might have fitted. The head isn't in a zoomable, since a drag there has to turn it or carry a sensor, so it uses gestures. And there are no panes, since the sidebar gains nothing from being wider, and has to go under the head on a phone.
