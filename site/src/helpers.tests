@@ -13,6 +13,10 @@ pub fn open_plan(saved: Plan) -> BrowserTab {
   tab
 }
 
+pub fn stored_plan(tab: BrowserTab) -> Plan {
+  json.try_decode<Plan>(tab.stored(:local, "plan") else "") else panic("a plan is stored")
+}
+
 // Opens a 56 cm cap that has these sensors, on the flat map, where all of them show.
 pub fn open_layout(sources: Str, detectors: Str) -> BrowserTab {
   tab = open_plan(Plan { layout: Layout.of(sources, detectors) })

@@ -1,5 +1,8 @@
 import test_tabs { BrowserTab, css }
-import ../helpers { drawn_at, drawn_channels, open_layout, point_to, sensor_in }
+import ../helpers {
+  drawn_at, drawn_channels, find_holder, open_layout, open_plan, point_to, sensor_in, stored_plan,
+}
+import ../rules/plan { Plan }
 
 with test_tabs
 
@@ -88,4 +91,40 @@ test "leaving for another screen in the middle of a drag drops it" {
   tab.pointer_up()
   expect tab.texts(css(".key")) == ["S1 Fz · group 1", "D1 C1"]
   expect tab.count(css(".channel-number")) == 0
+}
+
+// Draws a stroke through these points of the picture, and gives the holders in its region.
+fn outlined(tab: BrowserTab, stroke: [Point]) -> List<Holder> {
+  tab.click("Outline")
+  for i, point in stroke {
+    tab.point_at(picture, point.x, point.y)
+    if i == 0 { tab.pointer_down() }
+  }
+
+  tab.pointer_up()
+  region = stored_plan(tab).regions.first() else return []
+  holders.all.filter(holder => region.outline.contains(holders.position(holder)))
+}
+
+test "a loop that dips down to the neck makes a region of what it goes around" {
+  tab = open_plan(Plan.empty())
+  find_holder(tab, "Iz")
+  oval = List.filled_by(18, step => {
+    turn = (F64(step) * 20.0).to_radians()
+    Point { x: 140.0 * turn.sin(), y: 120.0 - 190.0 * turn.cos() }
+  })
+
+  expect outlined(tab, oval).has(holders.called("Iz"))
+}
+
+test "a stroke that's left open is closed by the straight line that was shown" {
+  // It's an arch from P9 to P10, so Oz is well inside it.
+  tab = open_plan(Plan.empty())
+  tab.click("Back")
+  arch = ["P9", "P5", "P3", "Pz", "P4", "P6", "P10"].map(holder => {
+    (x, y) = drawn_at(tab, holder)
+    Point { x, y }
+  })
+
+  expect outlined(tab, arch).has(holders.called("Oz"))
 }
