@@ -1,6 +1,7 @@
 // Plans for tests to try. Sensors that are scattered over the whole cap seldom meet, so these crowd
 // around one holder, as a real layout does.
 import random
+import ./drawing/camera { Seen }
 import ./model
 import ./rules/cap { CapSize }
 import ./rules/holders
@@ -8,6 +9,7 @@ import ./rules/layout { Layout, Sensor }
 import ./rules/limits { ChannelMm, Limits, ReachMm }
 import ./rules/plan { Kit, Plan, Sockets }
 import ./rules/regions { Outline }
+import ./rules/scalp { Point }
 
 // It has up to 14 sensors and two regions, and any limits that the sliders allow.
 pub fn plan_from(seed: Int, size: CapSize) -> Plan {
@@ -31,4 +33,36 @@ pub fn plan_from(seed: Int, size: CapSize) -> Plan {
   }
 
   plan
+}
+
+// A stroke of a few long sides, in the picture's units. It starts on the head, and may cross itself
+// or stray onto the face and the background.
+pub fn stroke_from(seed: Int) -> List<Point> {
+  var rng = random.new(seed)
+  var stroke = List<Point>()
+  for i in 0..rng.between(3, 7) {
+    spread = if i == 0 { 190 } else { 390 }
+    stroke.push(Point {
+      x: F64(rng.between(-spread, spread)),
+      y: F64(rng.between(-spread, spread)),
+    })
+  }
+
+  stroke
+}
+
+// Whether a place is in sight, and a stroke goes around it on the screen. It's none if the place is
+// too near the stroke or the head's rim to tell.
+pub fn is_lassoed(seen: Seen, stroke: [Point]) -> Bool? {
+  if seen.depth.abs() < 0.3 { return none }
+  if seen.depth < 0.0 { return false }
+  var swept = 0.0
+  for i, corner in stroke {
+    (from, to) = (corner - seen.at, stroke[(i + 1) % stroke.size] - seen.at)
+    if from.length() + to.length() < (to - from).length().hypot(16.0) { return none }
+    if min(from.length(), to.length()) < 16.0 { return none }
+    swept += (from.x * to.y - from.y * to.x).atan2(from.x * to.x + from.y * to.y)
+  }
+
+  swept.abs() > 3.0
 }

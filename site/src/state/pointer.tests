@@ -3,6 +3,7 @@ import ../helpers {
   drawn_at, drawn_channels, find_holder, open_layout, open_plan, point_to, sensor_in, stored_plan,
 }
 import ../rules/plan { Plan }
+import ../samples
 
 with test_tabs
 
@@ -127,4 +128,23 @@ test "a stroke that's left open is closed by the straight line that was shown" {
   })
 
   expect outlined(tab, arch).has(holders.called("Oz"))
+}
+
+test "from any side, a region holds the holders that its stroke goes around on the screen" {
+  seed = each(0..2)
+  facing = each("Iz", "P10", "FTT9h", "Fpz", "Oz", "C3")
+  tab = open_plan(Plan.empty())
+  find_holder(tab, facing)
+  tab.click("Deselect")
+  var seen_from = camera.Camera {}
+  seen_from.bring_into_view(holders.position(holders.called(facing)))
+  expect seen_from.see_holder(holders.called(facing)).at.x.is_near(drawn_at(tab, facing).0, 0.1)
+
+  stroke = samples.stroke_from(seed * holders.count + holders.called(facing))
+  held = outlined(tab, stroke)
+  for holder in holders.all {
+    if samples.is_lassoed(seen_from.see_holder(holder), stroke) is some(is_inside) {
+      expect held.has(holder) == is_inside
+    }
+  }
 }
