@@ -13,6 +13,8 @@ const map_units_per_degree = 2.9
 // The map stops a little beyond the cap, and what's farther down counts as behind it.
 const map_degrees = 128.0
 
+const stroke_step = 6.0
+
 // The head sits a little high, to leave room for the chin.
 const head_center = Point { y: -40.0 }
 
@@ -83,6 +85,36 @@ pub fn Camera.spot_at(self, point: Point) -> Vector {
   within = offset * (1.0 / max(offset.length(), @head_radius()))
   depth = max(0.0, 1.0 - within.x * within.x - within.y * within.y).sqrt()
   @rightward() * within.x - @upward() * within.y + @eye() * depth
+}
+
+// The loop on the cap that a stroke in the picture stands for. Its sides, and the one that closes
+// it, are straight in the picture and not on the map, so they're followed in short steps.
+pub fn Camera.loop_under(self, stroke: [Point]) -> List<Vector> {
+  var path = List<Vector>()
+  for i, from in stroke {
+    side = stroke[(i + 1) % stroke.size] - from
+    steps = (side.length() / stroke_step).ceil().to_int_clamped(1, 200)
+    for step in 0..steps {
+      path.push(@cap_spot_at(from + side * (F64(step) / F64(steps))))
+    }
+  }
+
+  path
+}
+
+// A point that's off the cap gives a place on the part of its edge that's in view. Going straight
+// up wouldn't do: a stroke under the chin would come out behind the head, and turn its loop inside
+// out.
+fn Camera.cap_spot_at(self, point: Point) -> Vector {
+  var outside = @spot_at(point)
+  if @projection == :map or scalp.is_on_cap(outside) { return scalp.onto_cap(outside) }
+  var inside = sphere.place(min(@down, 45.0), @around)
+  for _ in 0..12 {
+    middle = sphere.midpoint(inside, outside)
+    if scalp.is_on_cap(middle) { inside = middle } else { outside = middle }
+  }
+
+  inside
 }
 
 // Whether a point is on the head, and not on the background.

@@ -1,4 +1,6 @@
 import ../rules/holders { called }
+import ../rules/regions { Outline }
+import ../samples
 
 const from_the_front = Camera { down: 90.0, around: 0.0 }
 const flat = Camera { projection: :map }
@@ -58,5 +60,26 @@ test "any holder can be brought into view" {
     camera.bring_into_view(holders.position(holder))
     seen = camera.see_holder(holder)
     expect seen.is_in_view() and max(seen.at.x.abs(), seen.at.y.abs()) < picture_size / 2.0
+  }
+}
+
+type Down = Int where 0 <= it <= 110
+type Around = Int where -180 <= it <= 180
+
+test "a stroke's loop holds what the stroke goes around, however the head is turned and zoomed" (
+  seed: Int,
+  projection: Projection,
+  down: Down,
+  around: Around,
+  is_zoomed: Bool,
+) {
+  zoom = if is_zoomed { 2.0 } else { 1.0 }
+  camera = Camera { projection, down: F64(down), around: F64(around), zoom }
+  stroke = samples.stroke_from(seed)
+  outline = Outline.around(camera.loop_under(stroke)) else return
+  for holder in holders.all {
+    if samples.is_lassoed(camera.see_holder(holder), stroke) is some(is_inside) {
+      expect outline.contains(holders.position(holder)) == is_inside
+    }
   }
 }

@@ -15,10 +15,12 @@ pub fn hem() -> List<Vector> {
   })
 }
 
-// A place that's off the cap is brought back to its edge.
+pub fn is_on_cap(spot: Vector) -> Bool { spot.degrees_down() <= edge(spot.degrees_around()) }
+
+// A place that's off the cap is brought straight up to its edge.
 pub fn onto_cap(spot: Vector) -> Vector {
   around = spot.degrees_around()
-  if spot.degrees_down() <= edge(around) { spot } else { place(edge(around), around) }
+  if is_on_cap(spot) { spot } else { place(edge(around), around) }
 }
 
 // A point on the flat map, which shows the head from above with the nose toward +y. Its distance

@@ -3,7 +3,6 @@ import extra/gestures
 import ../drawing/camera { picture_size }
 import ../rules/holders { Holder }
 import ../rules/scalp { Point }
-import ../rules/sphere { Vector }
 import ./editor
 import ./panels
 import ./viewpoint
@@ -13,7 +12,7 @@ import ./workspace
 const snap_distance = 22.0
 const landing_distance = 50.0
 
-pub type Gesture = idle | turning | carrying(from: Holder, to: Holder) | outlining(List<Vector>)
+pub type Gesture = idle | turning | carrying(from: Holder, to: Holder) | outlining(List<Point>)
 
 var pointers = gestures.Pointers.new()
 pub var gesture = Gesture.idle
@@ -44,10 +43,6 @@ fn holder_under(event: PointerEvent) -> Holder? {
   viewpoint.camera.holder_at(in_picture(event, event.x, event.y), holders.all, snap_distance)
 }
 
-fn spot_under(event: PointerEvent) -> Vector {
-  scalp.onto_cap(viewpoint.camera.spot_at(in_picture(event, event.x, event.y)))
-}
-
 fn follow(event: PointerEvent, motion: gestures.Motion) {
   viewpoint.drag(Point { x: motion.dx, y: motion.dy } * units_per_pixel(event))
   viewpoint.zoom_by(motion.scale, fixed: in_picture(event, motion.x, motion.y))
@@ -64,9 +59,7 @@ pub fn press(event: PointerEvent) {
 
 fn gesture_for(event: PointerEvent) -> Gesture {
   point = in_picture(event, event.x, event.y)
-  if editor.tool == :outline and viewpoint.camera.is_on_head(point) {
-    return :outlining([spot_under(event)])
-  }
+  if editor.tool == :outline and viewpoint.camera.is_on_head(point) { return :outlining([point]) }
 
   match holder_under(event) {
     some(holder) if not workspace.plan.layout.is_free(holder) => :carrying(from: holder, to: holder)
@@ -80,7 +73,7 @@ pub fn move(event: PointerEvent) {
   match copy @gesture {
     :turning => follow(event, motion)
     :carrying(from, _) => @gesture = :carrying(from: from, to: landing(event, from))
-    :outlining(path) => @gesture = :outlining(path + [spot_under(event)])
+    :outlining(stroke) => @gesture = :outlining(stroke + [in_picture(event, event.x, event.y)])
     :idle => {}
   }
 }
@@ -99,7 +92,7 @@ pub fn lift(event: PointerEvent) {
     :idle => {}
     _ if is_tap => tap(event)
     :carrying(from, to) => editor.move(from, to)
-    :outlining(path) => editor.close_outline(path)
+    :outlining(stroke) => editor.close_outline(viewpoint.camera.loop_under(stroke))
     :turning => {}
   }
 }
@@ -120,6 +113,9 @@ pub fn leave() { @hovered = none }
 
 pub fn wheel(event: PointerEvent) {
   event.prevent_default()
+
+  // The head has to hold still under a stroke.
+  if @gesture is :outlining(_) { return }
   @hovered = none
   follow(event, gestures.wheel(event, always_zooms: true))
 }

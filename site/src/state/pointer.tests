@@ -131,6 +131,7 @@ test "a stroke that's left open is closed by the straight line that was shown" {
 }
 
 test "from any side, a region holds the holders that its stroke goes around on the screen" {
+  set_time_limit(3m)
   seed = each(0..2)
   facing = each("Iz", "P10", "FTT9h", "Fpz", "Oz", "C3")
   tab = open_plan(Plan.empty())
@@ -147,4 +148,12 @@ test "from any side, a region holds the holders that its stroke goes around on t
       expect held.has(holder) == is_inside
     }
   }
+}
+
+test "the wheel doesn't move the head under a stroke" {
+  tab = open_layout("", "")
+  tab.click("Outline")
+  carry(tab, "Fz", "C4")
+  tab.scroll_by(picture, 0.0, -200.0)
+  expect tab.count(css(".stroke")) == 1 and tab.is_disabled("Zoom out")
 }

@@ -54,8 +54,8 @@ pub view UnderSensors(camera: Camera) {
 }
 
 pub view OverSensors(camera: Camera) {
-  if pointer.gesture is :outlining(path) {
-    <path class="stroke" d={shapes.closed_line(camera, path)}/>
+  if pointer.gesture is :outlining(stroke) {
+    <path class="stroke" d={shapes.closed_line(camera, camera.loop_under(stroke))}/>
   }
   for pair in @measured key pair {
     seen = camera.see(pair.spot_at(0.5))

@@ -31,7 +31,7 @@ pub view Paints() {
 
 pub view Head(camera: Camera) {
   live far_pole = camera.far_pole()
-  live is_from_below = @far_pole.degrees_down() < scalp.edge(@far_pole.degrees_around())
+  live is_from_below = scalp.is_on_cap(@far_pole)
 
   if camera.projection == :head {
     features = mannequin.features(camera)
