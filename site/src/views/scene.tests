@@ -1,6 +1,9 @@
 import test_tabs { BrowserTab, css }
-import ../helpers { drawn_at, open_layout, position_of }
+import ../helpers { drawn_at, open_layout, open_plan, position_of }
+import ../rules/plan { Plan }
+import ../rules/regions { Outline }
 import ../rules/scalp { Point }
+import ../rules/sphere { place }
 
 with test_tabs
 
@@ -46,4 +49,25 @@ test "a region is drawn over the holders that it holds" {
   across = points_of(tab, "#picture .region .border").map(point => point.x)
   expect (across.min() else 0.0).is_near(holder_point(tab, "C5").x, 3.0)
   expect (across.max() else 0.0).is_near(holder_point(tab, "C1").x, 4.0)
+}
+
+// A plan whose one region goes around the top of the head, this far down and this many times.
+fn circled(down: F64, turns: Int) -> Plan {
+  path = List.filled_by(120, step => place(down, F64(step * turns) * 3.0))
+  var saved = Plan.empty()
+  saved.add_region(Outline.around(path) else panic("it has an inside"))
+  saved
+}
+
+// Whether a region's tint is painted at a point of the picture where nothing else is drawn.
+fn is_tinted(tab: BrowserTab, point: Point) -> Bool {
+  tab.point_at(css("#picture"), point.x, point.y)
+  expect tab.count(css("#picture :is(.inside, .area):hover")) == 1
+  tab.count(css("#picture .inside:hover")) == 1
+}
+
+test "a region that was circled twice is tinted inside" {
+  tab = open_plan(circled(30.0, 2))
+  tab.click("Top")
+  expect is_tinted(tab, Point { x: 0.0, y: -73.5 })
 }
