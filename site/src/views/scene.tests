@@ -1,5 +1,5 @@
 import test_tabs { BrowserTab, css }
-import ../helpers { drawn_at, open_layout, open_plan, position_of }
+import ../helpers { drawn_at, find_holder, open_layout, open_plan, position_of }
 import ../rules/plan { Plan }
 import ../rules/regions { Outline }
 import ../rules/scalp { Point }
@@ -70,4 +70,25 @@ test "a region that was circled twice is tinted inside" {
   tab = open_plan(circled(30.0, 2))
   tab.click("Top")
   expect is_tinted(tab, Point { x: 0.0, y: -73.5 })
+}
+
+test "a place is tinted just if it's in the region, however that was circled and is seen" {
+  set_time_limit(3m)
+  (edge, turns) = (each(45.0, 95.0), each(1, -1, 2, -2))
+  tab = open_plan(circled(edge, turns))
+
+  // From below Iz, the middle of the far side is inside the larger region.
+  views = [
+    ("Top", Camera { down: 0.0, around: 180.0 }),
+    ("Iz", Camera { down: 110.0, around: 180.0 }),
+    ("Flat map", Camera { projection: :map }),
+  ]
+
+  for (name, camera) in views {
+    if name == "Iz" { find_holder(tab, name) } else { tab.click(name) }
+    for down in [33.0, 57.0, 80.0, 104.0] {
+      seen = camera.see(place(down, 180.0))
+      if seen.depth > 0.5 { expect is_tinted(tab, seen.at) == (down < edge) }
+    }
+  }
 }
