@@ -27,10 +27,10 @@ pub fn closed_line(camera: Camera, path: [Vector]) -> Text {
   line(camera, path + [first])
 }
 
-// The visible part of the inside of a closed path, to be filled by the even-odd rule. Where the
-// path is behind the head, this follows the rim. If the path goes around the far pole, that traces
-// what's outside it, so adding the whole disc turns it back.
-pub fn area(camera: Camera, path: [Vector], holds_far_pole: Bool = false) -> Text {
+// The visible part of the inside of a closed path. Where the path is behind the head, this follows
+// the rim. That loses the `far_turns` that it makes around the far pole, counterclockwise, so the
+// whole disc is added for each one.
+pub fn area(camera: Camera, path: [Vector], far_turns: Int = 0) -> Text {
   radius = outer_radius(camera)
   arc = "A{radius.to_fixed(1)} {radius.to_fixed(1)} 0 0"
   var written = "", last = Point {}
@@ -48,7 +48,7 @@ pub fn area(camera: Camera, path: [Vector], holds_far_pole: Bool = false) -> Tex
     last = offset
   }
 
-  if holds_far_pole { "{written}Z{disc(camera)}" } else { "{written}Z" }
+  "{written}Z{disc(camera, is_clockwise: far_turns < 0).repeat(far_turns.abs())}"
 }
 
 // An area's seams are kept just outside the rim, where the picture clips them away.
@@ -59,9 +59,9 @@ fn on_rim(camera: Camera, offset: Point) -> Point {
   camera.center() + Point { x: angle.cos(), y: angle.sin() } * outer_radius(camera)
 }
 
-fn disc(camera: Camera) -> Text {
+fn disc(camera: Camera, is_clockwise: Bool = false) -> Text {
   across = Point { x: outer_radius(camera) }
-  arc = "A{across.x.to_fixed(1)} {across.x.to_fixed(1)} 0 0 0 "
+  arc = "A{across.x.to_fixed(1)} {across.x.to_fixed(1)} 0 0 {Int(is_clockwise)} "
   (left, right) = ((camera.center() - across).written(), (camera.center() + across).written())
   "M{left}{arc}{right}{arc}{left}Z"
 }
@@ -80,7 +80,7 @@ pub fn link(camera: Camera, pair: Pair) -> Text {
   line(camera, List.filled_by(9, step => pair.spot_at(F64(step) / 8.0)))
 }
 
-// The places that are `radius` radians from the center.
+// The places that are `radius` radians from the center, counterclockwise.
 pub fn circle(center: Vector, radius: F64) -> List<Vector> {
   across =
     center.cross(if center.z.abs() < 0.9 { Vector { z: 1.0 } } else { Vector { x: 1.0 } }).unit()
@@ -94,5 +94,5 @@ pub fn circle(center: Vector, radius: F64) -> List<Vector> {
 // A round patch of scalp. It's empty if the patch is wholly out of sight.
 pub fn patch(camera: Camera, center: Vector, radius: F64) -> Text {
   if camera.see(center).depth < -radius.sin() { return "" }
-  area(camera, circle(center, radius), holds_far_pole: center.dot(camera.far_pole()) > radius.cos())
+  area(camera, circle(center, radius), far_turns: Int(center.dot(camera.far_pole()) > radius.cos()))
 }

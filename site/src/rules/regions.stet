@@ -55,7 +55,10 @@ fn with_corners_cut(path: [Vector]) -> List<Vector> {
 
 // A place is inside if the outline winds around it, so a stroke that overshoots its start, or goes
 // round twice, leaves no hole.
-pub fn Outline.contains(self, spot: Vector) -> Bool {
+pub fn Outline.contains(self, spot: Vector) -> Bool { @turns_around(spot) != 0 }
+
+// Counterclockwise turns, as seen from outside the head, are positive.
+pub fn Outline.turns_around(self, spot: Vector) -> Int {
   here = scalp.flatten(spot)
   var winding = 0, from = @corners[@corners.size - 1].point() - here
   for corner in @corners {
@@ -66,7 +69,7 @@ pub fn Outline.contains(self, spot: Vector) -> Bool {
     from = to
   }
 
-  winding != 0
+  winding
 }
 
 // The outline on the scalp, in steps that are short enough to draw as straight lines.

@@ -8,6 +8,7 @@ pub fn edge(around: F64) -> F64 {
   99.0 + 22.5 * part * part * (3.0 - 2.0 * part)
 }
 
+// It runs clockwise, as seen from above.
 pub fn hem() -> List<Vector> {
   List.filled_by(120, step => {
     around = F64(step) * 3.0 - 180.0

@@ -12,12 +12,12 @@ pub view Regions(camera: Camera) {
 
 view Area(camera: Camera, region: Region) {
   live path = region.outline.path()
-  live holds_far_pole = region.outline.contains(camera.far_pole())
+  live far_turns = region.outline.turns_around(camera.far_pole())
 
   <g class="region" style.--region={region.color()}>
     <path
       class="inside on-{camera.projection.name}"
-      d={shapes.area(camera, @path, holds_far_pole: @holds_far_pole)}
+      d={shapes.area(camera, @path, far_turns: @far_turns)}
     />
     <path class="border" d={shapes.closed_line(camera, @path)}/>
   </g>

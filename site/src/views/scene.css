@@ -1,8 +1,6 @@
 text { text-anchor: middle; user-select: none; pointer-events: none }
 path { stroke-linecap: round; stroke-linejoin: round }
 
-.area { fill-rule: evenodd }
-
 .feature { fill: #a4acc6; stroke: #8a93b1; stroke-width: 2 }
 .expression { fill: none; stroke: #525b7a; stroke-width: 3.5 }
 .hem { fill: none; stroke: #56638f; stroke-width: 6 }
@@ -19,7 +17,7 @@ path { stroke-linecap: round; stroke-linejoin: round }
 .sensor text { fill: white; font-size: 12.5px; font-weight: 700; dominant-baseline: central }
 .idle :is(circle, rect) { stroke-dasharray: 3 4 }
 
-.glow path { fill: #ff4f64; fill-opacity: 0.12; fill-rule: evenodd }
+.glow path { fill: #ff4f64; fill-opacity: 0.12 }
 .glow path:last-child { stroke: #ff8f9d; stroke-opacity: 0.6 }
 .channel.dimmed { opacity: 0.2 }
 .source.dimmed circle { fill: #4d2c44; stroke: #8d7893 }

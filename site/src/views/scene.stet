@@ -30,8 +30,7 @@ pub view Paints() {
 }
 
 pub view Head(camera: Camera) {
-  live far_pole = camera.far_pole()
-  live is_from_below = scalp.is_on_cap(@far_pole)
+  live far_turns = if scalp.is_on_cap(camera.far_pole()) { -1 } else { 0 }
 
   if camera.projection == :head {
     features = mannequin.features(camera)
@@ -54,7 +53,7 @@ pub view Head(camera: Camera) {
   <path
     class="area on-{camera.projection.name}"
     fill="url(#fabric)"
-    d={shapes.area(camera, hem, holds_far_pole: @is_from_below)}
+    d={shapes.area(camera, hem, far_turns: @far_turns)}
   />
   <path class="hem" d={shapes.closed_line(camera, hem)}/>
 }
