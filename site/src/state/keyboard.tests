@@ -1,5 +1,5 @@
 import test_tabs { css }
-import ../helpers { drawn_channels, find_holder, open_layout, point_to, sensor_in }
+import ../helpers { drawn_channels, find_holder, open_layout, point_to, sensor_in, stored_plan }
 
 with test_tabs
 
@@ -46,4 +46,19 @@ test "Escape drops a drag or an outline, and letting go afterward does nothing" 
   expect sensor_in(tab, "Cz") == "S1" and tab.count(css(".stroke")) == 0
   tab.pointer_up()
   expect tab.is_disabled("Undo")
+}
+
+test "a region can be outlined with the keys alone" {
+  tab = open_layout("", "")
+  tab.press_in("The cap", "o")
+
+  // From Cz to FCz, FC2 and C2, and back.
+  for arrow in ["up", "up", "right", "down", "left"] {
+    tab.press(arrow)
+    tab.press("enter")
+  }
+
+  [region] = stored_plan(tab).regions else panic("there's one region")
+  expect region.outline.contains(holders.position(holders.called("FCC2h")))
+  expect not region.outline.contains(holders.position(holders.called("FCC1h")))
 }
