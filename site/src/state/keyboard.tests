@@ -62,3 +62,14 @@ test "a region can be outlined with the keys alone" {
   expect region.outline.contains(holders.position(holders.called("FCC2h")))
   expect not region.outline.contains(holders.position(holders.called("FCC1h")))
 }
+
+test "every tool can change the plan with the keys alone" {
+  tab = open_layout("C3", "")
+  tab.press_in("The cap", each(Tool.all).shortcut)
+  for holder in ["C3", "Fz", "C4", "C3"] {
+    find_holder(tab, holder)
+    tab.press("enter")
+  }
+
+  expect tab.is_enabled("Undo")
+}
