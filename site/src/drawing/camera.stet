@@ -13,8 +13,6 @@ const map_units_per_degree = 2.9
 // The map stops a little beyond the cap, and what's farther down counts as behind it.
 const map_degrees = 128.0
 
-const stroke_step = 6.0
-
 // The head sits a little high, to leave room for the chin.
 const head_center = Point { y: -40.0 }
 
@@ -90,16 +88,7 @@ pub fn Camera.spot_at(self, point: Point) -> Vector {
 // The loop on the cap that a stroke in the picture stands for. Its sides, and the one that closes
 // it, are straight in the picture and not on the map, so they're followed in short steps.
 pub fn Camera.loop_under(self, stroke: [Point]) -> List<Vector> {
-  var path = List<Vector>()
-  for i, from in stroke {
-    side = stroke[(i + 1) % stroke.size] - from
-    steps = (side.length() / stroke_step).ceil().to_int_clamped(1, 200)
-    for step in 0..steps {
-      path.push(@cap_spot_at(from + side * (F64(step) / F64(steps))))
-    }
-  }
-
-  path
+  scalp.along_sides(stroke, 6.0).map(point => @cap_spot_at(point))
 }
 
 // A point that's off the cap gives a place on the part of its edge that's in view. Going straight

@@ -73,17 +73,10 @@ pub fn Outline.turns_around(self, spot: Vector) -> Int {
 }
 
 // The outline on the scalp, in steps that are short enough to draw as straight lines.
-pub fn Outline.path(self) -> List<Vector> {
-  var path = List<Vector>()
-  for i, corner in @corners {
-    (from, to) = (corner.point(), @corners[(i + 1) % @corners.size].point())
-    steps = ((to - from).length() / 3.0).ceil().to_int_clamped(1, 200)
-    for step in 0..steps {
-      path.push(scalp.unflatten(from + (to - from) * (F64(step) / F64(steps))))
-    }
-  }
+pub fn Outline.path(self) -> List<Vector> { path_through(@corners.map(corner => corner.point())) }
 
-  path
+pub fn path_through(corners: [Point]) -> List<Vector> {
+  scalp.along_sides(corners, 3.0).map(point => scalp.unflatten(point))
 }
 
 // Roughly the middle of the outline, which is where to look to see it.

@@ -34,6 +34,18 @@ pub fn Point.length(self) -> F64 { @x.hypot(@y) }
 // As a point is written in an SVG path.
 pub fn Point.written(self) -> Text { "{@x.to_fixed(1)} {@y.to_fixed(1)}" }
 
+// Points along the sides of a polygon, about `spacing` apart or less.
+pub fn along_sides(corners: [Point], spacing: F64) -> List<Point> {
+  var points = List<Point>()
+  for i, from in corners {
+    side = corners[(i + 1) % corners.size] - from
+    steps = (side.length() / spacing).ceil().to_int_clamped(1, 200)
+    for step in 0..steps { points.push(from + side * (F64(step) / F64(steps))) }
+  }
+
+  points
+}
+
 pub fn flatten(spot: Vector) -> Point {
   around = spot.x.atan2(spot.y)
   Point { x: around.sin(), y: around.cos() } * spot.degrees_down()

@@ -14,19 +14,28 @@ pub table Tool | label: Str | shortcut: Str | places: Kind? | hint: Str {
   source       | "Source"   | "s"           | :source       | "Click a holder to add a source. Drag a sensor to move it, or the head to turn it."
   detector     | "Detector" | "d"           | :detector     | "Click a holder to add a detector. Drag a sensor to move it, or the head to turn it."
   erase        | "Erase"    | "e"           | none          | "Click a sensor to take it out."
-  outline      | "Outline"  | "o"           | none          | "Drag around a region of interest. Drag beside the head to turn it."
+  outline      | "Outline"  | "o"           | none          | "Drag around a region, or click its corners in a loop. Drag beside the head to turn it."
 }
 
 pub var tool = Tool.source
 pub var selected: Holder? = none
 
-pub fn pick_up(chosen: Tool) { @tool = chosen }
+// The corners that have been picked for an outline that isn't closed yet.
+pub var corners: List<Holder> = []
+
+pub fn pick_up(chosen: Tool) {
+  if chosen != @tool { drop_corners() }
+  @tool = chosen
+}
+
+pub fn drop_corners() { @corners = [] }
 pub fn select(holder: Holder?) { @selected = holder }
 
 pub fn open(opened: Plan) {
   way_back = if opened == workspace.plan { "" } else { " Undo brings back the plan before it." }
   workspace.change(it => it = copy opened)
   @selected = none
+  drop_corners()
   if opened.regions.first() is some(region) { show_region(region.outline) }
   toasts.show("Opened “{opened.title()}”.{way_back}")
 }
@@ -41,7 +50,14 @@ pub fn go_to(holder: Holder) {
 pub fn use_tool(holder: Holder) {
   @selected = holder
   if @tool == :erase { remove(holder) }
+  if @tool == :outline { pick_corner(holder) }
   if @tool.places is some(kind) and workspace.plan.layout.is_free(holder) { place(kind, holder) }
+}
+
+fn pick_corner(holder: Holder) {
+  if @corners.last() == holder { return }
+  if @corners.first() != holder { return @corners.push(holder) }
+  close_outline(@corners.map(corner => holders.position(corner)))
 }
 
 pub fn place(kind: Kind, holder: Holder) {
@@ -62,6 +78,7 @@ pub fn remove(holder: Holder) { workspace.change(it => it.layout.remove(holder))
 pub fn exchange(holder: Holder) { workspace.change(it => it.layout.exchange(holder)) }
 
 pub fn close_outline(path: [Vector]) {
+  drop_corners()
   match Outline.around(path) {
     some(outline) => store_region(outline, none)
     none => toasts.show("That's too small to be a region. Drag a loop around an area.")

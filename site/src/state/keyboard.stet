@@ -21,7 +21,7 @@ pub const commands: List<Command<Action>> = Tool.all.map(tool => tool_command(to
   Command { id: Action.swap_projection, label: "Switch between the head and the map", keys: "v" },
   Command { id: Action.zoom_in, label: "Zoom in", keys: "=" },
   Command { id: Action.zoom_out, label: "Zoom out", keys: "-" },
-  Command { id: Action.escape, label: "Cancel a drag, or deselect", keys: "escape" },
+  Command { id: Action.escape, label: "Cancel a drag or an outline, or deselect", keys: "escape" },
   Command { id: Action.undo, label: "Undo", keys: "mod+z" },
   Command { id: Action.redo, label: "Redo", keys: "mod+shift+z" },
 ]
@@ -41,7 +41,8 @@ pub fn press_anywhere(event: KeyEvent) {
     :swap_projection => viewpoint.swap_projection()
     :zoom_in => viewpoint.zoom_by(viewpoint.zoom_step)
     :zoom_out => viewpoint.zoom_by(1.0 / viewpoint.zoom_step)
-    :escape => if not was_dragging { editor.select(none) }
+    :escape if was_dragging => {}
+    :escape => if editor.corners.is_empty() { editor.select(none) } else { editor.drop_corners() }
   }
 }
 

@@ -1,5 +1,7 @@
 import test_tabs { css }
-import ../helpers { drawn_channels, find_holder, open_layout, point_to, sensor_in, stored_plan }
+import ../helpers {
+  click_holder, drawn_channels, find_holder, open_layout, point_to, sensor_in, stored_plan,
+}
 
 with test_tabs
 
@@ -72,4 +74,16 @@ test "every tool can change the plan with the keys alone" {
   }
 
   expect tab.is_enabled("Undo")
+}
+
+test "the corners show as they're picked, and Escape or another tool drops them" {
+  tab = open_layout("", "")
+  tab.click("Outline")
+  for holder in ["C3", "Fz", "Fz", "C4"] { click_holder(tab, holder) }
+  expect (tab.attribute(css(".corners"), "d") else "").split('M').list().size == 4
+  tab.press(each("escape", "s"))
+  expect tab.count(css(".corners")) == 0
+  tab.press("o")
+  click_holder(tab, "C3")
+  expect tab.count(css(".corners")) == 1 and tab.is_disabled("Undo")
 }

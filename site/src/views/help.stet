@@ -24,7 +24,8 @@ pub view HelpButton() {
           <h3>"Keys"</h3>
           <p>
             "On the head, the arrows go from holder to holder, and Shift with an arrow carries a sensor along. "
-            "Enter uses the tool, and Delete takes a sensor out."
+            "Enter uses the tool, and Delete takes a sensor out. "
+            "With Outline, press Enter at each corner, and then at the first again."
           </p>
           <shortcuts.Sheet commands={keyboard.commands}/>
         </section>

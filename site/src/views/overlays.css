@@ -13,6 +13,7 @@ text { text-anchor: middle; dominant-baseline: central; user-select: none }
 .name { fill: white; font-size: 12px; stroke: #283150; stroke-width: 4; paint-order: stroke }
 
 .stroke { fill: #ffffff14; stroke: white; stroke-width: 2.5; stroke-dasharray: 7 5; stroke-linejoin: round }
+.corners { stroke: white; stroke-width: 10; stroke-linecap: round }
 
 @media (max-width: 560px) {
   .length > * { scale: 1.35 }

@@ -5,6 +5,8 @@ import ../rules/cap
 import ../rules/channels { Pair }
 import ../rules/holders { Holder }
 import ../rules/layout { Sensor }
+import ../rules/regions
+import ../rules/scalp
 import ../state/editor
 import ../state/findings
 import ../state/pointer
@@ -56,6 +58,12 @@ pub view UnderSensors(camera: Camera) {
 pub view OverSensors(camera: Camera) {
   if pointer.gesture is :outlining(stroke) {
     <path class="stroke" d={shapes.closed_line(camera, camera.loop_under(stroke))}/>
+  }
+  if not editor.corners.is_empty() {
+    corners = editor.corners.map(holder => holders.position(holder))
+    sides = regions.path_through(corners.map(corner => scalp.flatten(corner)))
+    <path class="stroke" d={shapes.closed_line(camera, sides)}/>
+    <path class="corners" d={shapes.dots(camera, corners)}/>
   }
   for pair in @measured key pair {
     seen = camera.see(pair.spot_at(0.5))
