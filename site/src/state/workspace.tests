@@ -45,3 +45,10 @@ test "a tab that hasn't heard of a sensor can't put another in its holder" {
   tab.click("Add source")
   expect sensor_in(tab, "Cz") == "D1" and tab.is_visible("Cz already has a sensor.")
 }
+
+// Only the area :unsent outlasts a browser that's killed, which a test can't do to its own.
+test "a change is stored where a crash can't take it" {
+  tab = open_layout("C3", "")
+  tab.type("Plan name", "Pilot")
+  expect (tab.stored(:unsent, "plan") else "").contains("Pilot")
+}
