@@ -8,13 +8,13 @@ pub fn open_plan(saved: Plan) -> BrowserTab {
   tab = open_blank_tab()
   tab.resize(1280, 800)
   tab.visit("/")
-  tab.store(:local, "plan", json.encode(saved))
+  tab.store(:unsent, "plan", json.encode(saved))
   tab.reload()
   tab
 }
 
 pub fn stored_plan(tab: BrowserTab) -> Plan {
-  json.try_decode<Plan>(tab.stored(:local, "plan") else "") else panic("a plan is stored")
+  json.try_decode<Plan>(tab.stored(:unsent, "plan") else "") else panic("a plan is stored")
 }
 
 // Opens a 56 cm cap that has these sensors, on the flat map, where all of them show.

@@ -9,12 +9,16 @@ var history = undo.History<Plan>.new(max_steps: 200)
 // What the latest change was about, if more of the same should join its step.
 var last_topic: Text? = none
 
-// Undoing past another tab's change would erase it, so the history starts again from there.
+// Earlier versions of the page kept the plan here. It's only read, until there's one in the store.
+live old_store = storage.slot("plan", Example.finger_tapping.plan())
+
+// Only the area :unsent outlasts a crash of the browser. Undoing past another tab's change would
+// erase it, so the history starts again from there.
 live store =
-  storage.slot("plan", Example.finger_tapping.plan(), on.outside_change: forget_history())
+  storage.slot("plan", @old_store.value, area: :unsent, on.outside_change: forget_history())
 
 pub live plan: Plan = @store.value
-pub live is_unreadable = @store.is_unreadable
+pub live is_unreadable = @store.is_unreadable or (@store.found is none and @old_store.is_unreadable)
 pub live can_undo = @history.can_undo()
 pub live can_redo = @history.can_redo()
 

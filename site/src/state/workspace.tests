@@ -1,4 +1,4 @@
-import test_tabs { open_tab }
+import test_tabs { open_blank_tab, open_tab }
 import ../helpers { find_holder, open_layout, sensor_in }
 
 with test_tabs
@@ -41,7 +41,7 @@ test "two tabs work on one plan, and neither can undo the other's change" {
 test "a tab that hasn't heard of a sensor can't put another in its holder" {
   tab = open_layout("", "")
   find_holder(tab, "Cz")
-  tab.store(:local, "plan", `{"layout":[{"kind":"detector","holder":"Cz"}]}`, is_heard: false)
+  tab.store(:unsent, "plan", `{"layout":[{"kind":"detector","holder":"Cz"}]}`, is_heard: false)
   tab.click("Add source")
   expect sensor_in(tab, "Cz") == "D1" and tab.is_visible("Cz already has a sensor.")
 }
@@ -51,4 +51,14 @@ test "a change is stored where a crash can't take it" {
   tab = open_layout("C3", "")
   tab.type("Plan name", "Pilot")
   expect (tab.stored(:unsent, "plan") else "").contains("Pilot")
+}
+
+test "a plan that an earlier version of the page stored is taken over" {
+  tab = open_blank_tab()
+  tab.store(:local, "plan", `{"name":"Old","layout":[{"kind":"source","holder":"C4"}]}`)
+  tab.visit("/")
+  expect tab.value("Plan name") == "Old" and sensor_in(tab, "C4") == "S1"
+  tab.type("Plan name", "New")
+  tab.reload()
+  expect tab.value("Plan name") == "New" and sensor_in(tab, "C4") == "S1"
 }

@@ -1,4 +1,4 @@
-import test_tabs { BrowserTab, css }
+import test_tabs { BrowserTab, css, open_tab }
 import ../helpers { drawn_channels, open_layout, sensor_in }
 
 with test_tabs
@@ -54,11 +54,14 @@ test "a file that isn't a sound plan is refused, and the open plan stays" {
 }
 
 test "a saved plan that can't be read is reported" {
-  tab = open_layout("Cz", "C1")
+  tab = open_tab("/")
   expect tab.count(css(".alert")) == 0
-  tab.store(:local, "plan", "\{\"layout\": 7}")
+  tab.store(each(:unsent, :local), "plan", "\{\"layout\": 7}")
   tab.reload()
   expect tab.is_visible(
     "The plan that was saved in this browser can't be read, so this is an example."
   )
+
+  tab.type("Plan name", "Afresh")
+  expect tab.count(css(".alert")) == 0
 }
