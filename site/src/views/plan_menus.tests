@@ -65,3 +65,12 @@ test "a saved plan that can't be read is reported" {
   tab.type("Plan name", "Afresh")
   expect tab.count(css(".alert")) == 0
 }
+
+test "a plan that an example replaced can still be had after a reload" {
+  tab = open_layout("Cz", "C1")
+  tab.type("Plan name", "Pilot")
+  choose(tab, "Plan", "Example: Working memory")
+  tab.reload()
+  choose(tab, "Plan", "Reopen: Pilot, 2 sensors")
+  expect tab.value("Plan name") == "Pilot" and sensor_in(tab, "Cz") == "S1"
+}
