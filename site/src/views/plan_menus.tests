@@ -1,5 +1,7 @@
+import json
 import test_tabs { BrowserTab, css, open_tab }
-import ../helpers { drawn_channels, open_layout, sensor_in }
+import ../helpers { drawn_channels, open_layout, open_plan, sensor_in, stored_plan }
+import ../samples
 
 with test_tabs
 
@@ -73,4 +75,36 @@ test "a plan that an example replaced can still be had after a reload" {
   tab.reload()
   choose(tab, "Plan", "Reopen: Pilot, 2 sensors")
   expect tab.value("Plan name") == "Pilot" and sensor_in(tab, "Cz") == "S1"
+}
+
+type Opening = empty | example | file
+type Mishap = reload | edit_elsewhere | undo_and_redo
+
+test "however plans are replaced, and whatever happens to Undo, each one can be had again" {
+  set_time_limit(3m)
+  (opening, mishap) = (each(Opening.all), each(Mishap.all))
+  tab = open_plan(samples.plan_from(Int(mishap), 52))
+  other = open_tab("/")
+  var made = List<Plan>()
+  for i, opener in [tab, other, tab] {
+    opener.type("Plan name", "Plan {i}")
+    made.push(stored_plan(tab))
+    match opening {
+      :empty => choose(opener, "Plan", "New, empty plan")
+      :example => choose(opener, "Plan", "Example: Working memory")
+      :file => drop_file(opener, json.encode(samples.plan_from(i, 56)).bytes)
+    }
+
+    match mishap {
+      :reload => opener.reload()
+      :edit_elsewhere => (if opener == tab { other } else { tab }).type("Plan name", "Elsewhere")
+      :undo_and_redo => for button in ["Undo", "Redo"] { opener.click(button) }
+    }
+  }
+
+  for wanted in made {
+    tab.click("Plan")
+    tab.click(css("[role=menuitem]", showing: wanted.name))
+    expect stored_plan(tab) == wanted
+  }
 }
