@@ -33,7 +33,7 @@ pub fn select(holder: Holder?) { @selected = holder }
 
 pub fn open(opened: Plan) {
   way_back = if opened == workspace.plan { "" } else { " Undo brings back the plan before it." }
-  workspace.change(it => it = copy opened)
+  workspace.open(opened)
   @selected = none
   drop_corners()
   if opened.regions.first() is some(region) { show_region(region.outline) }

@@ -3,6 +3,7 @@ import storage
 import extra/undo
 import ../rules/examples { Example }
 import ../rules/plan { Plan }
+import ../rules/shelf { Shelf }
 
 var history = undo.History<Plan>.new(max_steps: 200)
 
@@ -17,7 +18,10 @@ live old_store = storage.slot("plan", Example.finger_tapping.plan())
 live store =
   storage.slot("plan", @old_store.value, area: :unsent, on.outside_change: forget_history())
 
+live put_aside = storage.slot("shelf", Shelf {}, area: :unsent)
+
 pub live plan: Plan = @store.value
+pub live earlier_plans = @put_aside.value.plans.filter(earlier => earlier != @plan)
 pub live is_unreadable = @store.is_unreadable or (@store.found is none and @old_store.is_unreadable)
 pub live can_undo = @history.can_undo()
 pub live can_redo = @history.can_redo()
@@ -38,6 +42,15 @@ pub fn change(make_change: fn(edit Plan), topic: Str? = none) {
   if new_topic is none or new_topic != @last_topic { @history.record(copy @plan) }
   @last_topic = new_topic
   @store.set(changed)
+}
+
+// The open plan goes on the shelf, unless it's one that the menu offers anyway.
+pub fn open(opened: Plan) {
+  @store.read_again()
+  current = copy @plan
+  is_stock = current == Plan.empty() or Example.all.any(example => example.plan() == current)
+  if current != opened and not is_stock { @put_aside.change(it => it.keep(current)) }
+  change(it => it = copy opened)
 }
 
 pub fn undo() {

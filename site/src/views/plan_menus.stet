@@ -19,6 +19,12 @@ pub view PlanMenu() {
         "Example: {example.label}"
       </menus.MenuItem>
     }
+    if not workspace.earlier_plans.is_empty() { <hr/> }
+    for i, earlier in workspace.earlier_plans key i {
+      <menus.MenuItem class="earlier" on.click={editor.open(earlier)}>
+        "Reopen: {earlier.title()}, {earlier.layout.sensors.size.with_noun("sensor", "sensors")}"
+      </menus.MenuItem>
+    }
   </menus.Menu>
   <uploads.FileButton
     class="ghost icon"

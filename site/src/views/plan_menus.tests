@@ -1,5 +1,5 @@
 import json
-import test_tabs { BrowserTab, css, open_tab }
+import test_tabs { BrowserTab, css, open_tab, role }
 import ../helpers { drawn_channels, open_layout, open_plan, sensor_in, stored_plan }
 import ../samples
 
@@ -87,7 +87,7 @@ test "however plans are replaced, and whatever happens to Undo, each one can be 
   other = open_tab("/")
   var made = List<Plan>()
   for i, opener in [tab, other, tab] {
-    opener.type("Plan name", "Plan {i}")
+    opener.type("Plan name", "#{i}")
     made.push(stored_plan(tab))
     match opening {
       :empty => choose(opener, "Plan", "New, empty plan")
@@ -97,7 +97,7 @@ test "however plans are replaced, and whatever happens to Undo, each one can be 
 
     match mishap {
       :reload => opener.reload()
-      :edit_elsewhere => (if opener == tab { other } else { tab }).type("Plan name", "Elsewhere")
+      :edit_elsewhere => (if opener == tab { other } else { tab }).type("Plan name", "x")
       :undo_and_redo => for button in ["Undo", "Redo"] { opener.click(button) }
     }
   }
@@ -107,4 +107,14 @@ test "however plans are replaced, and whatever happens to Undo, each one can be 
     tab.click(css("[role=menuitem]", showing: wanted.name))
     expect stored_plan(tab) == wanted
   }
+}
+
+test "looking through the examples puts only one's own plan aside" {
+  tab = open_layout("Cz", "")
+  for item in ["Example: Finger tapping", "New, empty plan", "Example: Working memory"] {
+    choose(tab, "Plan", item)
+  }
+
+  tab.click("Plan")
+  expect tab.texts(role(:menuitem))[4..] == ["Reopen: Untitled plan, 1 sensor"]
 }
