@@ -1,4 +1,4 @@
-import test_tabs { BrowserTab, css }
+import test_tabs { BrowserTab, css, wait }
 import ../helpers { open_plan, position_of }
 import ../rules/layout { Layout }
 import ../rules/plan { Plan }
@@ -48,4 +48,22 @@ test "the download is an SVG file that stands by itself" {
   expect file.name == "cats-dogs-diagram-56cm.svg"
   expect file.text().starts_with(`<svg xmlns="http://www.w3.org/2000/svg"`)
   expect file.text().contains("Cats &amp; &lt;dogs&gt;") and not file.text().contains("var(")
+}
+
+// Whether all of the diagram is inside the frame that would crop it.
+fn is_whole(tab: BrowserTab) -> Bool {
+  (frame, drawing) = (tab.bounding_box(css(".sheet")), tab.bounding_box(css("#diagram")))
+  drawing.x >= frame.x - 1.0
+    and drawing.y >= frame.y - 1.0
+    and drawing.x + drawing.width <= frame.x + frame.width + 1.0
+    and drawing.y + drawing.height <= frame.y + frame.height + 1.0
+}
+
+test "the whole diagram is printed after zooming in on it" {
+  tab = open_diagram()
+  tab.click("Zoom in")
+  wait(1s)
+  expect not is_whole(tab)
+  tab.set_printing(true)
+  expect is_whole(tab)
 }
