@@ -67,3 +67,19 @@ test "the whole diagram is printed after zooming in on it" {
   tab.set_printing(true)
   expect is_whole(tab)
 }
+
+test "the printed diagram is the same however the one on the screen was moved" {
+  tab = open_diagram()
+  tab.resize(each(1280, 390), 800)
+  tab.set_printing(true)
+  unmoved = tab.bounding_box(css("#diagram"))
+  expect is_whole(tab) and unmoved.width > 300.0
+
+  tab.set_printing(false)
+  tab.focus(css(".zoomable-frame"))
+  for key in each("+ + +", "+ left up", "+ + right down").split(' ') { tab.press(key) }
+  wait(1s)
+  expect not is_whole(tab)
+  tab.set_printing(true)
+  expect tab.bounding_box(css("#diagram")) == unmoved
+}
