@@ -10,4 +10,7 @@
   header { display: none }
   .sheet { border: 0 }
   .sheet :global(button) { display: none }
+
+  /* Zooming is for the screen. On paper it would cut off the cap's size and the key. */
+  .sheet :global(:has(#diagram)) { scale: none !important; translate: none !important; transition: none !important }
 }
