@@ -83,3 +83,16 @@ test "the printed diagram is the same however the one on the screen was moved" {
   tab.set_printing(true)
   expect tab.bounding_box(css("#diagram")) == unmoved
 }
+
+fn downloaded_svg(tab: BrowserTab) -> Text {
+  tab.click("Diagram")
+  tab.click("Download SVG")
+  [file] = tab.downloads() else panic("one file was downloaded")
+  file.text()
+}
+
+test "a line break that's pasted from a slide doesn't spoil the SVG file" {
+  tab = open_plan(Plan.empty())
+  tab.paste("Plan name", "Pilot\u{b}study")
+  expect downloaded_svg(tab).contains(">Pilot study<")
+}
