@@ -96,3 +96,20 @@ test "a line break that's pasted from a slide doesn't spoil the SVG file" {
   tab.paste("Plan name", "Pilot\u{b}study")
   expect downloaded_svg(tab).contains(">Pilot study<")
 }
+
+test "whatever is in the names, the SVG file has only characters that XML allows" {
+  var name = "Größe 脳 🧠"
+  for code in List.filled_by(0xa1, code => code) + [0xd7ff, 0xe000, 0xfffe, 0xffff, 0x10ffff] {
+    name.push_char(Char(code))
+  }
+
+  var saved = Plan { name, layout: Layout() }
+  saved.add_region(Preset.visual.outline(), name: name)
+  svg = downloaded_svg(open_plan(saved))
+  expect svg.split_text("Größe 脳 🧠").list().size == 3
+
+  // This is the rule Char of XML 1.0.
+  for letter in svg.chars {
+    expect Int(letter) is 0x9 | 0xa | 0xd | 0x20..=0xd7ff | 0xe000..=0xfffd | 0x10000..=0x10ffff
+  }
+}
