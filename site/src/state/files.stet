@@ -31,8 +31,14 @@ pub fn download_channels() {
 
 pub fn download_sizes() { download_csv(comparison.pair_csv(workspace.plan), "sizes") }
 
+// A pasted name can hold characters that XML forbids, and one of them makes the whole file invalid.
 pub fn download_diagram(svg: Str) {
-  download(svg, "diagram-{workspace.plan.size}cm.svg", "image/svg+xml")
+  var valid = ""
+  for letter in svg.chars {
+    valid.push_char(if Int(letter) is 0..=0x1f | 0xfffe | 0xffff { ' ' } else { letter })
+  }
+
+  download(valid, "diagram-{workspace.plan.size}cm.svg", "image/svg+xml")
 }
 
 // Excel only reads a file as UTF-8 if it begins with a byte order mark.
