@@ -112,3 +112,13 @@ test "Fill the gaps says when the instrument has run out of sensors" {
   tab.click("Fill the gaps")
   expect tab.is_visible("Too few sensors are left. Free some, or allow more under Instrument.")
 }
+
+test "a region that has no spot to measure isn't given a share" {
+  var saved = Plan { layout: Layout.of("C3", "C1") }
+  saved.add_region(Outline.through("FCC3h FCC3h FCC3h"), name: "Speck")
+  tab = open_plan(saved)
+  expect tab.texts(css(".regions .gap")) == ["Too small to measure"]
+  expect tab.texts(css(".percent")) == ["–"] and tab.texts(css(".totals dd"))[3] == "–"
+  tab.click("Diagram")
+  expect tab.texts(css(".region-key")) == ["Speck, too small to measure"]
+}
