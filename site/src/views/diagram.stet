@@ -75,7 +75,10 @@ view RegionKey(plan: Plan) {
     <g transform="translate({32 + i % 2 * 420} {820 + i / 2 * 22})">
       <rect y="-11" width="20" height="12" rx="6" fill={region.color()}/>
       <text class="region-key" x="28" font-size="13">
-        "{region.title()}, {findings.region_coverages[i].percent() else 0}% covered"
+        match findings.region_coverages[i].percent() {
+          some(percent) => "{region.title()}, {percent}% covered"
+          none => "{region.title()}, too small to measure"
+        }
       </text>
     </g>
   }

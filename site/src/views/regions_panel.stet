@@ -48,7 +48,7 @@ pub view RegionsPanel() {
 }
 
 view RegionRow(region: Region, coverage: Coverage) {
-  live percent = coverage.percent() else 0
+  live percent = coverage.percent()
 
   <li style.--region={region.color()}>
     <span class="ring"></span>
@@ -60,7 +60,9 @@ view RegionRow(region: Region, coverage: Coverage) {
       value={region.name}
       on.input={editor.rename_region(region.hue, value)}
     />
-    <b class="percent">"{@percent}%"</b>
+    <b class="percent">
+      if @percent is some(percent) { "{percent}%" } else { "–" }
+    </b>
     <menus.Menu class="ghost small icon" aria-label="Options for {region.title()}">
       view label() { <Icon name={icons.ellipsis}/> }
       <menus.MenuItem on.click={editor.show_region(region.outline)}>
@@ -74,7 +76,7 @@ view RegionRow(region: Region, coverage: Coverage) {
       </menus.MenuItem>
       <menus.MenuItem on.click={editor.remove_region(region.hue)}>"Delete region"</menus.MenuItem>
     </menus.Menu>
-    <div class="meter"><div style.width="{@percent}%"></div></div>
+    <div class="meter"><div style.width="{@percent else 0}%"></div></div>
     <small class="gap">
       if coverage.worst_holder() is some(holder) {
         "{scalp.area(coverage.gaps.size, findings.size).to_fixed(1)} cm² missed, most of all near "
