@@ -2,7 +2,7 @@ import ./examples { Example }
 import ./layout { Layout }
 import ./limits { Limits }
 import ./plan { Kit }
-import ./regions { Preset }
+import ./regions { Corner, Outline, Preset }
 
 fn percent_covered(plan: Plan) -> Int {
   wanted = regions.spots_in(plan.regions.map(region => region.outline))
@@ -100,4 +100,14 @@ test "on any plan, it closes gaps if it adds anything, and stops only when no on
       expect coverage.measure(left, usable).gaps.size == left.size
     }
   }
+}
+
+test "a sensor that a later choice has left in no channel is taken out again" {
+  var plan = Plan { size: 58, layout: Layout.of("F2 F4 AFF2h", "FFC4h F8 Fp2 AF4 AFp4h") }
+  corners = [Corner { x: 273, y: 686 }, Corner { x: 306, y: 345 }, Corner { x: 188, y: 454 }]
+  plan.add_region(Outline { corners })
+  plan.add_region(Preset.prefrontal.outline())
+  fill_gaps(edit plan)
+  idle = channels.idle(plan.layout, channels.find(plan.layout, plan.limits, plan.size))
+  expect plan.layout.sensors[8..].all(added => not idle.has(added))
 }
