@@ -1,3 +1,4 @@
+import ../samples { plan_from }
 import ./examples { Example }
 import ./layout { Layout }
 import ./limits { Limits }
@@ -110,4 +111,19 @@ test "a sensor that a later choice has left in no channel is taken out again" {
   fill_gaps(edit plan)
   idle = channels.idle(plan.layout, channels.find(plan.layout, plan.limits, plan.size))
   expect plan.layout.sensors[8..].all(added => not idle.has(added))
+}
+
+test "every sensor that's added is needed, so taking it out opens a gap" {
+  set_time_limit(2m)
+  plan = Plan { ..plan_from(each(0..4), each(cap.sizes)), limits: Limits {}, kit: Kit {} }
+  var filled = copy plan
+  filled.add_region(each(Preset.prefrontal, Preset.parietal).outline())
+  fill_gaps(edit filled)
+  wanted = regions.spots_in(filled.regions.map(region => region.outline))
+  usable = channels.find(filled.layout, filled.limits, filled.size)
+  left = coverage.measure(wanted, usable).gaps.size
+  for added in filled.layout.sensors[plan.layout.sensors.size..] {
+    without = usable.filter(channel => not channel.has(added.holder))
+    expect coverage.measure(wanted, without).gaps.size > left
+  }
 }
