@@ -90,19 +90,20 @@ fn Search.finished(self, begins_coarse: Bool) -> Search {
   search.is_coarse = false
 
   // An early choice can block better ones, or be made needless by them. So each added sensor is
-  // taken out in turn, to see if the search does better from there.
-  for _ in 0..2 {
+  // taken out in turn, to see if the search does better from there, until none of them helps.
+  loop {
     invariant keeps_promises(@plan, search.plan)
 
+    before = search.cost()
     for sensor in search.plan.layout.sensors[@plan.layout.sensors.size..].reversed() {
       var retry = copy search
       retry.plan.layout.remove(sensor.holder)
       retry.fill()
       if retry.cost() < search.cost() { search = retry }
     }
-  }
 
-  search
+    if search.cost() == before { return search }
+  }
 }
 
 fn Search.cost(self) -> (Size, Size) {
