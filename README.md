@@ -9,12 +9,18 @@ It's written in Stet, whose pages are experimental. It has only been tried in Ch
     stet test --thorough --scripts    # some of the tests need Chromium
     stet release                      # writes the site to site/dist
 
+## Open questions
+
+1. **Should one set of flashing groups be safe at every cap size?** Groups and channel numbers are worked out for the chosen size alone, and light reaches more detectors on a smaller head. Working memory's groups for 56 cm confuse a detector at 50 cm and below, though its table calls channels usable there, and only the Flashing panel warns of it. Grouping for the smallest cap would be safe on all of them, but can make scans slower. For now, download a table for each size.
+2. **Should the channel table list a source that's in no channel?** Its light can still confuse a detector, and it has a group, but only the diagram's key and the Flashing panel give it.
+3. **Should a crowded diagram move its numbers off their channels?** Each is kept on its channel, so where neighboring holders are all filled, one can hide another. Lines to the numbers would cure that, at the cost of more clutter.
+
 ## Using it
 
-- **Design.** Pick a tool and click a holder. Drag a sensor to move it, or the head to turn it, and click the small picture for the flat map. Draw a region with Outline, or add a common one. Amber dots are gaps, and Fill the gaps proposes sensors for them. The bars choose the cap size, Flashing plays the groups on the head, and Instrument sets the distances.
+- **Design.** Pick a tool and click a holder. Drag a sensor to move it, or the head to turn it, and click the small picture for the flat map. Draw a region with Outline, pick holders as its corners, or add a common one. Amber dots are gaps, and Fill the gaps proposes sensors for them. The bars choose the cap size, Flashing plays the groups on the head, and Instrument sets the distances.
 - **Channels** has the channel table, and **Cap sizes** compares all nine sizes. Both download as CSV.
 - **Diagram** has the numbered cap diagram, to print or to download as SVG.
-- The top bar has examples, Undo, and a plan file to save or open. Help lists the keys.
+- The top bar has examples, the plans that you had open before, Undo, and a plan file to save or open. Help lists the keys.
 
 ## The rules that it keeps
 
@@ -28,13 +34,15 @@ It's written in Stet, whose pages are experimental. It has only been tried in Ch
 | **No safe grouping has fewer groups than `fewest_possible`.** | That the page says "No fewer groups would do" just when it has that many, and more than one, is only tested. |
 | **The channel table's rows, the diagram's key, the comparison of sizes and the cells of both CSVs give those same channels and groups,** at any size and limits. So no group in the table or the key has two sources that reach one detector. | The columns Senses and Usable at, and turning cells into CSV text, are only tested. |
 | **The gaps are exactly the spots that no channel senses.** The share that's covered is rounded down, so it's 100% only if there are spots and none is a gap. | Which spots are in a region, and which are in a channel's circle, are only tested. |
-| **Fill the gaps only adds sensors,** and changes nothing else in the plan. It adds none beyond what the instrument has, and none that's too close to one of the other kind at the chosen size. | That it closes gaps, and goes on while one more sensor could, is only tested. That it picks free holders is checked at run time. |
+| **Fill the gaps only adds sensors,** and changes nothing else in the plan. It adds none beyond what the instrument has, and none that's too close to one of the other kind at the chosen size. | That it closes gaps, goes on while one more sensor could, and adds none that isn't needed, is only tested. That it picks free holders is checked at run time. |
+| **A plan that's put aside stays** until the list of earlier plans is full of later ones. | That the list holds ten, that opening a plan puts the one before aside, and that it's stored, are only tested. |
 
 The proofs are about the functions in site/src/rules, and hold for calls that return. A plan's size, limits and regions are checked at run time as it's loaded, and one that's out of bounds is refused.
 
 All the rest is **only tested**:
 
 - **Distances are measured along the head's curve.** All 128 positions, and every distance at all nine sizes, are compared with site/src/reference/holders.txt. The script beside it works that out from the definition of the 10-5 system, by another construction than the page's. It's no measurement of a real cap. A few lengths are also worked out by hand, and others with a simulated tape.
+- **A drawn region is what the stroke goes around** in the picture, from any side. Generated strokes are compared with a lasso on the screen, apart from places that are very near the stroke or the head's rim.
 - **What the page draws, lists and downloads,** and that it hands the rules the open plan. site/src/screens.tests opens generated plans at every size, with varied limits, and compares the sidebar, the tables, the CSVs and the diagram with the proved groups and with a plain model, site/src/model.tests. Other page tests have answers that were worked out by hand.
 
 ## What the brief left open
@@ -43,16 +51,19 @@ All the rest is **only tested**:
 - **The right distance** is 25 to 40 mm in a new plan, both ends included. Lengths are rounded to 0.1 mm before they're judged. There's one range, so a deliberate short channel is flagged as too close unless the range takes it in.
 - **A source reaches a detector** within 60 mm in a new plan, even one that's too close or too far to make a channel with it. The reach can't be less than the longest channel.
 - **Channel numbers and groups belong to one cap size,** which the channel table, its CSV and the diagram all give. The groups may not be the fewest possible, unless the page says that they are.
-- **A channel senses** the circle of scalp that has its two sensors at opposite ends, rim included. That's no model of light in tissue. Areas are counted in spots about 5 mm apart, so a smaller gap can be missed.
+- **A channel senses** the circle of scalp that has its two sensors at opposite ends, rim included. That's no model of light in tissue. Areas are counted in spots about 5 mm apart, so a region at 100% can still have slivers that no channel senses.
 - **Sensors are numbered** in the order that they were placed, with no holes, so removing one renumbers the later ones of its kind.
 - **Fill the gaps** only adds sensors, at the chosen size. It never uses more than the instrument has or makes a pair that's too close, and it can leave gaps that a person could close. By hand you can place more than the instrument has, and get a warning.
-- A plan has up to eight regions. Tabs share one plan, and a change in one clears Undo in the others.
+- A plan has up to eight regions. Sides between picked corners are straight on the flat map.
+- **Tabs share one plan,** which outlasts a crash of the browser. A reload clears Undo, and so does a change in another tab.
+- **Opening a plan puts the one before aside,** unless it's empty or an untouched example. The Plan menu has the ten latest, so save a file of any that has to last.
+- A stored plan that can't be read is reported, and another is shown. At the next change its text moves to the browser's key "plan.unread", which the page doesn't offer.
 
 ## The code
 
 | In site/src | |
 |-|-|
-| rules/ | Geometry, layouts, channels, groups, coverage and reports, with no vars or views. The claims are here. |
+| rules/ | Geometry, layouts, channels, groups, coverage, reports and earlier plans, with no vars or views. The claims are here. |
 | drawing/ | The camera, and SVG paths for things on a sphere. |
 | state/ | The open plan and its history, what follows from it, and the pointer and the keys. |
 | views/ | The screens, each with its styles. |
