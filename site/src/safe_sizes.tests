@@ -2,11 +2,14 @@
 import csv
 import test_tabs { BrowserTab, css }
 import ./helpers { open_plan }
+import ./model { Cap }
 import ./rules/cap { CapSize }
 import ./rules/examples { Example }
 import ./rules/layout { Layout }
 import ./rules/limits { Limits, ReachMm }
 import ./rules/plan { Plan }
+import ./rules/report
+import ./samples { plan_from }
 
 with test_tabs
 
@@ -62,4 +65,24 @@ test "with no sources, no screen speaks of safe groups" {
   tab = open_plan(Plan { layout: Layout.of("", "C1") })
   tab.click(each("Flashing", "Channels", "Diagram"))
   expect tab.count(css(".safe-sizes")) == 0 and not tab.has_text(css("body"), "safe")
+}
+
+// The caps that a reader would take some words to mean, as in "52 to 60 cm".
+fn sizes_in(words: Str) -> List<CapSize> {
+  ends = words.split(' ').list().filter_map(word => word.to_int())
+  cap.sizes.filter(size => ends.any(end => end <= size) and ends.any(end => end >= size))
+}
+
+test "wherever groups are given, they're called safe on just the caps where they are" {
+  set_time_limit(3m)
+  saved = plan_from(each(0..3), each(cap.sizes))
+  turns = report.key_lines(saved).filter_map(line => line.group)
+  expected = Cap.of(saved, saved.size)
+  safe = cap.sizes.filter(size => Cap.of(saved, size).is_safe(turns))
+
+  tab = open_plan(saved)
+  expect notices(tab).map(sizes_in) == List.filled(if turns.is_empty() { 0 } else { 3 }, safe)
+  if expected.channels().is_empty() { return }
+  expect downloaded_rows(tab)[1..].map(cells => sizes_in(cells[cells.size - 1]))
+    == List.filled(expected.channels().size, safe)
 }
