@@ -11,9 +11,8 @@ It's written in Stet, whose pages are experimental. It has only been tried in Ch
 
 ## Open questions
 
-1. **Should one set of flashing groups be safe at every cap size?** Groups and channel numbers are worked out for the chosen size alone, and light reaches more detectors on a smaller head. Working memory's groups for 56 cm confuse a detector at 50 cm and below, though its table calls channels usable there, and only the Flashing panel warns of it. Grouping for the smallest cap would be safe on all of them, but can make scans slower. For now, download a table for each size.
-2. **Should the channel table list a source that's in no channel?** Its light can still confuse a detector, and it has a group, but only the diagram's key and the Flashing panel give it.
-3. **Should a crowded diagram move its numbers off their channels?** Each is kept on its channel, so where neighboring holders are all filled, one can hide another. Lines to the numbers would cure that, at the cost of more clutter.
+1. **Should the channel table list a source that's in no channel?** Its light can still confuse a detector, and it has a group, but only the diagram's key and the Flashing panel give it.
+2. **Should a crowded diagram move its numbers off their channels?** Each is kept on its channel, so where neighboring holders are all filled, one can hide another. Lines to the numbers would cure that, at the cost of more clutter.
 
 ## Using it
 
@@ -31,6 +30,7 @@ It's written in Stet, whose pages are experimental. It has only been tried in Ch
 | **A saved list of sensors loads as the same sensors, in the same order.** It's refused just when it names a holder twice, or one that the cap doesn't have. | The JSON text, the rest of the plan, the browser's storage and Undo are only tested. |
 | **Every channel joins exactly one source to one detector,** every such pair at the right distance is a channel, and none is listed twice. The pairs that are too close and the idle sensors are found exactly too. | Every proof takes the distances as given. |
 | **Two sources that reach the same detector never share a flashing group,** and each source is in exactly one. | That the groups are few, and that none is empty, is only tested. |
+| **The groups are found safe on a cap exactly when no two sources that flash together reach one detector there,** counting sensors that are in no channel. They're always safe on the chosen cap. | Writing those caps as a range, such as "52 to 60 cm", is only tested. It counts on no distance being shorter on a larger cap, which is tested for every pair. |
 | **No safe grouping has fewer groups than `fewest_possible`.** | That the page says "No fewer groups would do" just when it has that many, and more than one, is only tested. |
 | **The channel table's rows, the diagram's key, the comparison of sizes and the cells of both CSVs give those same channels and groups,** at any size and limits. So no group in the table or the key has two sources that reach one detector. | The columns Senses and Usable at, and turning cells into CSV text, are only tested. |
 | **The gaps are exactly the spots that no channel senses.** The share that's covered is rounded down, so it's 100% only if there are spots and none is a gap. | Which spots are in a region, and which are in a channel's circle, are only tested. |
@@ -51,6 +51,7 @@ All the rest is **only tested**:
 - **The right distance** is 25 to 40 mm in a new plan, both ends included. Lengths are rounded to 0.1 mm before they're judged. There's one range, so a deliberate short channel is flagged as too close unless the range takes it in.
 - **A source reaches a detector** within 60 mm in a new plan, even one that's too close or too far to make a channel with it. The reach can't be less than the longest channel.
 - **Channel numbers and groups belong to one cap size,** which the channel table, its CSV and the diagram all give. The groups may not be the fewest possible, unless the page says that they are.
+- **Groups can be unsafe on a smaller cap,** where light reaches more detectors, even if their channels are usable there. So the Flashing panel, the Channels screen and the diagram say "Groups safe at 52 to 60 cm", unless there are no sources, and the channel CSV has it as its last column.
 - **A channel senses** the circle of scalp that has its two sensors at opposite ends, rim included. That's no model of light in tissue. Areas are counted in spots about 5 mm apart, so a region at 100% can still have slivers that no channel senses.
 - **Sensors are numbered** in the order that they were placed, with no holes, so removing one renumbers the later ones of its kind.
 - **Fill the gaps** only adds sensors, at the chosen size. It never uses more than the instrument has or makes a pair that's too close, and it can leave gaps that a person could close. By hand you can place more than the instrument has, and get a warning.

@@ -1,7 +1,7 @@
 // Wherever the flashing groups are given, the page says on which caps they're safe.
 import csv
 import test_tabs { BrowserTab, css }
-import ./helpers { open_plan }
+import ./helpers { open_layout, open_plan, point_to }
 import ./model { Cap }
 import ./rules/cap { CapSize }
 import ./rules/examples { Example }
@@ -65,6 +65,16 @@ test "with no sources, no screen speaks of safe groups" {
   tab = open_plan(Plan { layout: Layout.of("", "C1") })
   tab.click(each("Flashing", "Channels", "Diagram"))
   expect tab.count(css(".safe-sizes")) == 0 and not tab.has_text(css("body"), "safe")
+}
+
+test "the panel's sizes follow a sensor that's being dragged, as its groups do" {
+  tab = open_layout("C3 C4", "C1")
+  tab.click("Flashing")
+  expect tab.is_visible("Groups safe at 44 to 60 cm")
+  point_to(tab, "C4")
+  tab.pointer_down()
+  point_to(tab, "C2")
+  expect tab.is_visible("Groups safe at 50 to 60 cm")
 }
 
 // The caps that a reader would take some words to mean, as in "52 to 60 cm".

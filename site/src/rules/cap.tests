@@ -32,8 +32,7 @@ test "every distance at every size is the one that the reference positions give"
   }
 }
 
-// The table's "Usable at" gives only the ends of a range, and the flashing panel only warns about
-// smaller caps. Both count on this.
+// "Usable at" and "Groups safe at" give only the ends of a range, so both count on this.
 test "no pair is shorter on a larger cap" {
   step = each(1..sizes.size)
   for a in holders.all {

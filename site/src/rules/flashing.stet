@@ -85,6 +85,43 @@ fn by_color(sources: [Holder], colors: [Size]) -> List<List<Holder>> {
   found
 }
 
+// No two sources that flash together reach one detector, whether or not they're in a channel.
+spec fn are_safe(together: [List<Holder>], layout: Layout, limits: Limits, size: CapSize) -> Bool {
+  every group in together {
+    every a in group {
+      every b in group {
+        every sensor in layout.sensors {
+          a == b
+            or sensor.kind != :detector
+            or cap.distance(a, sensor.holder, size) > limits.reach * 10
+            or cap.distance(b, sensor.holder, size) > limits.reach * 10
+        }
+      }
+    }
+  }
+}
+
+// The caps on which these groups can be used as they are, from the smallest.
+pub fn safe_sizes(together: [List<Holder>], layout: Layout, limits: Limits) -> List<CapSize> {
+  claim every size: CapSize { result.has(size) == are_safe(together, layout, limits, size) }
+
+  cap.sizes.filter(size => not has_confusion(together, layout, limits, size))
+}
+
+fn has_confusion(together: [List<Holder>], layout: Layout, limits: Limits, size: CapSize) -> Bool {
+  claim result == not are_safe(together, layout, limits, size)
+
+  for sensor in layout.sensors {
+    if sensor.kind != :detector { continue }
+    for group in together {
+      shining = group.filter(source => reaches(source, sensor.holder, limits, size))
+      if shining.any(source => source != shining[0]) { return true }
+    }
+  }
+
+  false
+}
+
 // Groups are numbered from 1.
 pub fn number_of(source: Holder, among: [List<Holder>]) -> Int {
   claim 1 <= result <= among.size and among[result - 1].has(source)
@@ -147,4 +184,9 @@ pub proof fn no_channel_is_confused(layout: Layout, limits: Limits, size: CapSiz
       }
     }
   }
+}
+
+// A plan's groups are always called safe on the cap that they were worked out for.
+pub proof fn safe_at_own_size(layout: Layout, limits: Limits, size: CapSize) {
+  claim safe_sizes(groups(layout, limits, size), layout, limits).has(size)
 }

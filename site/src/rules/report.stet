@@ -6,7 +6,8 @@ import ./channels { Pair }
 import ./coverage { Patch }
 import ./flashing
 import ./holders { Holder }
-import ./layout { Kind }
+import ./layout { Kind, Layout }
+import ./limits { Limits }
 import ./plan { Plan }
 import ./regions
 
@@ -89,7 +90,13 @@ pub fn channel_rows(plan: Plan) -> List<ChannelRow> {
   rows
 }
 
-// A pair grows with the cap, so the sizes at which it's usable have no holes.
+// The caps on which some groups are safe, as in "52 to 60 cm".
+pub fn safe_range(together: [List<Holder>], layout: Layout, limits: Limits) -> Text {
+  size_range(flashing.safe_sizes(together, layout, limits))
+}
+
+// Every distance grows with the cap, so neither a pair's usable sizes nor the groups' safe ones
+// have holes.
 fn size_range(sizes: [CapSize]) -> Text {
   match (sizes.first(), sizes.last()) {
     (some(smallest), some(largest)) if smallest < largest => "{smallest} to {largest} cm"
@@ -117,18 +124,25 @@ fn channel_sheet(plan: Plan) -> List<List<Text>> {
       and cell(result, i, "Flashing group") == "{row.group}"
   }
 
+  spec together = flashing.groups(plan.layout, plan.limits, plan.size)
+  claim every i in 0..rows.size {
+    cell(result, i, "Groups safe at") == safe_range(together, plan.layout, plan.limits)
+  }
+
   var sheet: List<List<Text>> = [
     [
       "Cap (cm)", "Channel", "Source", "Source holder", "Detector", "Detector holder",
       "Length (mm)",
-      "Flashing group", "Senses", "Usable at",
+      "Flashing group", "Senses", "Usable at", "Groups safe at",
     ],
   ]
 
+  groups = flashing.groups(plan.layout, plan.limits, plan.size)
+  safe_at = safe_range(groups, plan.layout, plan.limits)
   for row in channel_rows(plan) {
     sheet.push([
       "{plan.size}", "{row.number}", row.source, row.source_holder, row.detector,
-      row.detector_holder, "{row.length}", "{row.group}", row.senses, row.usable_at,
+      row.detector_holder, "{row.length}", "{row.group}", row.senses, row.usable_at, safe_at,
     ])
   }
 

@@ -3,9 +3,9 @@ import ../samples { plan_from }
 import ./layout { Layout }
 import ./limits { Limits, ReachMm }
 
-// The sizes at which a channel is usable, of which the table gives the smallest and the largest.
-fn usable_at(plan: Plan, label: Str) -> Text {
-  sizes = cap.sizes.filter(size => Cap.of(plan, size).channels().any(link => link.label() == label))
+// The sizes at which something holds, of which the table gives the smallest and the largest.
+fn sizes_where(plan: Plan, holds: fn(Cap) -> Bool) -> Text {
+  sizes = cap.sizes.filter(size => holds(Cap.of(plan, size)))
   if sizes.size == 1 {
     "{sizes[0]} cm"
   } else {
@@ -24,7 +24,7 @@ test "the CSV agrees with the model in every cell, and its groups are safe" (
 
   rows = csv.rows(channel_csv(plan), ',')
   expect rows[0].join("|")
-    == "Cap (cm)|Channel|Source|Source holder|Detector|Detector holder|Length (mm)|Flashing group|Senses|Usable at"
+    == "Cap (cm)|Channel|Source|Source holder|Detector|Detector holder|Length (mm)|Flashing group|Senses|Usable at|Groups safe at"
   expect rows.size == expected.channels().size + 1
   for i, link in expected.channels() {
     group = turns[expected.sources.find(link.source) else panic("it's one of the sources")]
@@ -41,7 +41,8 @@ test "the CSV agrees with the model in every cell, and its groups are safe" (
       link.millimeters(),
       "{group}",
       sensed.map(region => region.name).join(", "),
-      usable_at(plan, link.label()),
+      sizes_where(plan, sized => sized.channels().any(other => other.label() == link.label())),
+      sizes_where(plan, sized => sized.is_safe(turns)),
     ]
   }
 }

@@ -5,6 +5,7 @@ import ../rules/flashing
 import ../rules/holders { Holder }
 import ../rules/layout { Layout }
 import ../rules/regions
+import ../rules/report
 import ./pointer
 import ./workspace
 
@@ -23,6 +24,13 @@ pub live usable = channels.find(@layout, @limits, @size)
 pub live too_close = channels.too_close(@layout, @limits, @size)
 pub live idle = channels.idle(@layout, @usable)
 pub live groups = flashing.groups(@layout, @limits, @size)
+
+// This goes wherever the groups are given, since light reaches more detectors on a smaller cap.
+pub live safe_notice: Text? = if @groups.is_empty() {
+  none
+} else {
+  "Groups safe at {report.safe_range(@groups, @layout, @limits)}"
+}
 
 live outlines = workspace.plan.regions.map(region => region.outline)
 live region_spots = @outlines.map(outline => regions.spots_in([outline]))

@@ -3,6 +3,7 @@ import icons { Icon }
 import extra/data_table { DataTable }
 import ../rules/report
 import ../state/files
+import ../state/findings
 import ../state/workspace
 import ./size_chart { SizeSelect }
 
@@ -29,6 +30,7 @@ pub view ChannelTable() {
           "{@rows.size.with_noun("channel", "channels")} of {workspace.plan.limits.shortest} to "
           "{workspace.plan.limits.longest} mm, measured along the head's curve."
         </p>
+        if findings.safe_notice is some(notice) { <p><b class="safe-sizes">{notice}</b></p> }
       </hgroup>
       <div class="row">
         <SizeSelect/>

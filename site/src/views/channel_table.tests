@@ -33,9 +33,9 @@ test "the CSV has the same rows, and a region's name can't run as a formula" {
   [file] = tab.downloads() else panic("one file was downloaded")
   expect file.name == "pilot-no-2-channels-56cm.csv"
   expect csv.rows(file.text(), ',')[1..].map(cells => cells.join("|")) == [
-    "56|1|S1|C3|D2|C1|35.0|1|'=Hand, left|44 to 60 cm",
-    "56|2|S2|Cz|D2|C1|35.0|2||44 to 60 cm",
-    "56|3|S3|Fpz|D1|Fp1|28.0|1||50 to 60 cm",
+    "56|1|S1|C3|D2|C1|35.0|1|'=Hand, left|44 to 60 cm|44 to 60 cm",
+    "56|2|S2|Cz|D2|C1|35.0|2||44 to 60 cm|44 to 60 cm",
+    "56|3|S3|Fpz|D1|Fp1|28.0|1||50 to 60 cm|44 to 60 cm",
   ]
 }
 

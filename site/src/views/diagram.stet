@@ -68,6 +68,9 @@ view Heading(plan: Plan) {
     "{plan.size} cm cap · {@channel_count} of {plan.limits.shortest} to {plan.limits.longest} mm · "
     "{@group_count} at a reach of {plan.limits.reach} mm"
   </text>
+  if findings.safe_notice is some(notice) {
+    <text class="safe-sizes" x="32" y="90" font-size="14" font-weight="700">{notice}</text>
+  }
 }
 
 view RegionKey(plan: Plan) {

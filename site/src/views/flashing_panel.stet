@@ -53,8 +53,9 @@ pub view FlashingPanel() {
       </ol>
       <small class="muted">
         "Two sources within {findings.limits.reach} mm of one detector never share a group. "
-        "These groups are for the {findings.size} cm cap, and may not be safe on a smaller one."
+        "These groups are for the {findings.size} cm cap."
       </small>
+      if findings.safe_notice is some(notice) { <b class="safe-sizes">{notice}</b> }
     </div>
   }
 }
