@@ -35,6 +35,19 @@ pub fn plan_from(seed: Int, size: CapSize) -> Plan {
   plan
 }
 
+// Every holder is filled, with 64 sensors of each kind, at the limits that make the most channels.
+pub fn full_cap(seed: Int) -> Plan {
+  var rng = random.new(seed), shuffled = holders.all
+  rng.shuffle(edit shuffled)
+  var plan = Plan { size: 44, limits: Limits { shortest: 10, longest: 60 }, layout: Layout() }
+  for i, holder in shuffled {
+    sensor = Sensor { kind: if i % 2 == 0 { :source } else { :detector }, holder }
+    plan.layout.place(sensor) catch _ { panic("a sample has no holder twice") }
+  }
+
+  plan
+}
+
 // A stroke of a few long sides, in the picture's units. It starts on the head, and may cross itself
 // or stray onto the face and the background.
 pub fn stroke_from(seed: Int) -> List<Point> {
