@@ -12,7 +12,6 @@ It's written in Stet, whose pages are experimental. It has only been tried in Ch
 ## Open questions
 
 1. **Should the channel table list a source that's in no channel?** Its light can still confuse a detector, and it has a group, but only the diagram's key and the Flashing panel give it.
-2. **Should a crowded diagram move its numbers off their channels?** Each is kept on its channel, so where neighboring holders are all filled, one can hide another. Lines to the numbers would cure that, at the cost of more clutter.
 
 ## Using it
 
@@ -33,11 +32,12 @@ It's written in Stet, whose pages are experimental. It has only been tried in Ch
 | **The groups are found safe on a cap exactly when no two sources that flash together reach one detector there,** counting sensors that are in no channel. They're always safe on the chosen cap. | Writing those caps as a range, such as "52 to 60 cm", is only tested. It counts on no distance being shorter on a larger cap, which is tested for every pair. |
 | **No safe grouping has fewer groups than `fewest_possible`.** | That the page says "No fewer groups would do" just when it has that many, and more than one, is only tested. |
 | **The channel table's rows, the diagram's key, the comparison of sizes and the cells of both CSVs give those same channels and groups,** at any size and limits. So no group in the table or the key has two sources that reach one detector. | The columns Senses and Usable at, and turning cells into CSV text, are only tested. |
+| **Every channel's number is on the diagram exactly once,** on its channel or in the list, which is in order. One on the cap is clear of every sensor and of every other number. One is only listed if something is in the way at each place that the page tries. | Where those places are, how much room counts as clear, and that the page draws the numbers there, are only tested, by measuring the shapes in a browser. |
 | **The gaps are exactly the spots that no channel senses.** The share that's covered is rounded down, so it's 100% only if there are spots and none is a gap. | Which spots are in a region, and which are in a channel's circle, are only tested. |
 | **Fill the gaps only adds sensors,** and changes nothing else in the plan. It adds none beyond what the instrument has, and none that's too close to one of the other kind at the chosen size. | That it closes gaps, goes on while one more sensor could, and adds none that isn't needed, is only tested. That it picks free holders is checked at run time. |
 | **A plan that's put aside stays** until the list of earlier plans is full of later ones. | That the list holds ten, that opening a plan puts the one before aside, and that it's stored, are only tested. |
 
-The proofs are about the functions in site/src/rules, and hold for calls that return. A plan's size, limits and regions are checked at run time as it's loaded, and one that's out of bounds is refused.
+The proofs are about the functions in site/src/rules and site/src/drawing/labels.stet, and hold for calls that return. A plan's size, limits and regions are checked at run time as it's loaded, and one that's out of bounds is refused.
 
 All the rest is **only tested**:
 
@@ -52,6 +52,7 @@ All the rest is **only tested**:
 - **A source reaches a detector** within 60 mm in a new plan, even one that's too close or too far to make a channel with it. The reach can't be less than the longest channel.
 - **Channel numbers and groups belong to one cap size,** which the channel table, its CSV and the diagram all give. The groups may not be the fewest possible, unless the page says that they are.
 - **Groups can be unsafe on a smaller cap,** where light reaches more detectors, even if their channels are usable there. So the Flashing panel, the Channels screen and the diagram say "Groups safe at 52 to 60 cm", unless there are no sources, and the channel CSV has it as its last column.
+- **A number that has no room on its channel** is listed below the cap under "Numbers that didn't fit", as in "10 S4–D4", and its channel is still drawn. Numbers are placed in order, each as near the middle of its channel as it fits, and none is moved for a later one. So a person might find room where the page doesn't.
 - **A channel senses** the circle of scalp that has its two sensors at opposite ends, rim included. That's no model of light in tissue. Areas are counted in spots about 5 mm apart, so a region at 100% can still have slivers that no channel senses.
 - **Sensors are numbered** in the order that they were placed, with no holes, so removing one renumbers the later ones of its kind.
 - **Fill the gaps** only adds sensors, at the chosen size. It never uses more than the instrument has or makes a pair that's too close, and it can leave gaps that a person could close. By hand you can place more than the instrument has, and get a warning.
@@ -64,8 +65,8 @@ All the rest is **only tested**:
 
 | In site/src | |
 |-|-|
-| rules/ | Geometry, layouts, channels, groups, coverage, reports and earlier plans, with no vars or views. The claims are here. |
-| drawing/ | The camera, and SVG paths for things on a sphere. |
+| rules/ | Geometry, layouts, channels, groups, coverage, reports and earlier plans, with no vars or views. Most of the claims are here. |
+| drawing/ | The camera, SVG paths for things on a sphere, and where the diagram's numbers go. |
 | state/ | The open plan and its history, what follows from it, and the pointer and the keys. |
 | views/ | The screens, each with its styles. |
 | reference/ | The holders' positions as the tests expect them, and the script that wrote them. |

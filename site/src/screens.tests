@@ -210,10 +210,12 @@ test "the diagram has the table's numbers in their places, and the proved groups
       < 0.05
   }
 
-  // A number is on its channel if going by way of it is no detour.
-  expect tab.count(css(".channel-number")) == expected.channels().size
+  // A number that isn't listed is on its channel, so going by way of it is no detour.
+  listed = tab.texts(css(".listed-number"))
+  expect tab.count(css(".channel-number")) + listed.size == expected.channels().size
   expect tab.count(css(".channel-line")) == expected.channels().size
   for i, link in expected.channels() {
+    if listed.has("{i + 1} {link.label()}") { continue }
     (from, to) = (link.source.site, link.detector.site)
     number = site_under(tab, css(".channel-number", text: "{i + 1}"))
     expect model.arc(from, number) + model.arc(number, to) - model.arc(from, to) < 0.01

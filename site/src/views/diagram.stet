@@ -1,6 +1,6 @@
 // The numbered cap diagram. It's styled by attributes alone, so that it looks the same as a file.
 import ../drawing/camera { Camera }
-import ../drawing/labels
+import ../drawing/labels { Placed }
 import ../drawing/mannequin
 import ../drawing/shapes
 import ../rules/holders { Holder }
@@ -23,10 +23,17 @@ fn color_of(kind: Kind) -> Literal {
 const lines_per_column = 32
 const column_width = 170
 
+// The numbers that didn't fit run down in as many columns as there's room for, under all the rest.
+const list_column_width = 100
+const list_line_height = 16
+
 pub view Diagram(plan: Plan) {
   live keyed = report.key_lines(plan)
   live width = 800 + max(1, @keyed.size.ceil_div(lines_per_column)) * column_width
-  live height = 824 + plan.regions.size.ceil_div(2) * 22
+  live numbers = labels.place(flat, findings.usable, findings.layout.sensors)
+  live list_top = 824 + plan.regions.size.ceil_div(2) * 22
+  live list_lines = @numbers.listed.size.ceil_div((@width - 64) / list_column_width)
+  live height = @list_top + if @list_lines == 0 { 0 } else { 44 + @list_lines * list_line_height }
 
   <svg
     id="diagram"
@@ -40,7 +47,7 @@ pub view Diagram(plan: Plan) {
     <Heading plan={plan}/>
     <g transform="translate(400 430)" text-anchor="middle">
       <Cap plan={plan}/>
-      <Channels/>
+      <Channels numbers={@numbers.on_cap}/>
       <Sensors/>
     </g>
     for i, line in @keyed key i {
@@ -56,6 +63,9 @@ pub view Diagram(plan: Plan) {
       </text>
     }
     <RegionKey plan={plan}/>
+    if @list_lines > 0 {
+      <NumberList numbers={@numbers.listed} top={@list_top} lines={@list_lines}/>
+    }
   </svg>
 }
 
@@ -87,6 +97,22 @@ view RegionKey(plan: Plan) {
   }
 }
 
+view NumberList(numbers: [Int], top: Int, lines: Int) {
+  <g transform="translate(32 {top})" font-size="12">
+    <text y="16" font-size="14" font-weight="700">"Numbers that didn't fit"</text>
+    for i, number in numbers key i {
+      <text
+        class="listed-number"
+        x={i / lines * list_column_width}
+        y={38 + i % lines * list_line_height}
+      >
+        <tspan font-weight="700">{number}</tspan>
+        " {findings.usable[number - 1].label(findings.layout)}"
+      </text>
+    }
+  </g>
+}
+
 view Cap(plan: Plan) {
   <path d={mannequin.map_features(flat)} fill="white" stroke={faint_ink} stroke-width="1.5"/>
   <path d={shapes.area(flat, scalp.hem())} fill="#f7f8fc" stroke={faint_ink} stroke-width="2"/>
@@ -109,10 +135,7 @@ view EmptyHolder(holder: Holder) {
   </g>
 }
 
-view Channels() {
-  live occupied = findings.layout.sensors.map(sensor => sensor.holder)
-  live spots = labels.positions(flat, findings.usable, @occupied)
-
+view Channels(numbers: [Placed]) {
   for channel in findings.usable key channel {
     <path
       class="channel-line"
@@ -122,11 +145,11 @@ view Channels() {
       stroke-width="1.75"
     />
   }
-  for i, spot in @spots key i {
-    <g class="channel-number" transform="translate({spot.written()})">
-      <circle r="9" fill="white" stroke={ink}/>
-      <text y="3.5" font-size={if i < 99 { 10 } else { 8 }} font-weight="700">
-        {i + 1}
+  for placed in numbers key placed.number {
+    <g class="channel-number" transform="translate({placed.at.written()})">
+      <circle r={labels.number_radius} fill="white" stroke={ink}/>
+      <text y="3.5" font-size={if placed.number < 100 { 10 } else { 8 }} font-weight="700">
+        {placed.number}
       </text>
     </g>
   }
@@ -134,9 +157,15 @@ view Channels() {
 
 view Sensors() {
   for sensor in findings.layout.sensors key sensor.holder {
-    rounding = if sensor.kind == :source { 13 } else { 5 }
     <g class="numbered-sensor" transform="translate({flat.see_holder(sensor.holder).at.written()})">
-      <rect x="-13" y="-13" width="26" height="26" rx={rounding} fill={color_of(sensor.kind)}/>
+      <rect
+        x={-labels.sensor_radius}
+        y={-labels.sensor_radius}
+        width={2.0 * labels.sensor_radius}
+        height={2.0 * labels.sensor_radius}
+        rx={labels.corner_radius(sensor.kind)}
+        fill={color_of(sensor.kind)}
+      />
       <text y="4" font-size="11" font-weight="700" fill="white">
         {findings.layout.label_at(sensor.holder)}
       </text>

@@ -5,6 +5,7 @@ import ../model { Cap }
 import ../rules/cap
 import ../rules/examples { Example }
 import ../rules/layout { Layout }
+import ../rules/regions { Preset }
 import ../samples { full_cap, plan_from }
 
 with test_tabs
@@ -23,9 +24,10 @@ fn crowded_temple() -> Plan {
 }
 
 test "a number that would be half hidden is listed, and its channel is still drawn" {
+  // Number 10 just fits between D4 and D8, which is the only room on channel 12.
   tab = open_diagram(crowded_temple())
-  expect tab.texts(css(".listed-number")).has("10 S4–D4")
-  expect not tab.texts(css(".channel-number")).has("10")
+  expect tab.texts(css(".listed-number")) == ["12 S5–D5"]
+  expect tab.texts(css(".channel-number")).join(" ") == "1 2 3 4 5 6 7 8 9 10 11 13"
   expect tab.is_visible("Numbers that didn't fit") and tab.count(css(".channel-line")) == 13
 }
 
@@ -90,4 +92,41 @@ test "each number is on the cap or in the list, once, and overlaps no sensor or 
 test "the numbers of the most crowded caps are each there once, and overlap nothing" {
   set_time_limit(3m)
   expect_readable_numbers(each(crowded_temple(), full_cap(1), full_cap(2)))
+}
+
+fn is_inside(box: BoundingBox, outer: BoundingBox) -> Bool {
+  box.x >= outer.x
+    and box.y >= outer.y
+    and box.x + box.width <= outer.x + outer.width
+    and box.y + box.height <= outer.y + outer.height
+}
+
+test "the whole list is inside the diagram and clear of the rest, on screen, on paper and as a file" {
+  set_time_limit(3m)
+  var saved = each(crowded_temple(), full_cap(1))
+  for preset in Preset.all[..7] { saved.add_region(preset.outline()) }
+  tab = open_diagram(saved)
+  listed = tab.texts(css(".listed-number"))
+  tab.click("Download SVG")
+  [file] = tab.downloads() else panic("one file was downloaded")
+  lines = file.text().split_text(`class="listed-number"`).list()[1..]
+  expect lines.map(line => without_tags(line.cut_text("</text>").0)) == listed
+
+  for is_printing in [false, true] {
+    tab.set_printing(is_printing)
+    expect tab.texts(css(".listed-number")) == listed
+
+    // The white background fills the file's bounds.
+    bounds = tab.bounding_box(css("#diagram > rect"))
+    var taken = tab.bounding_boxes(css("#diagram :is(.key, .region-key, .numbered-sensor)"))
+    for box in tab.bounding_boxes(css(".listed-number")) {
+      expect is_inside(box, bounds) and not taken.any(other => other.overlaps(box))
+      taken.push(box)
+    }
+  }
+}
+
+// The text of some markup that starts inside a tag.
+fn without_tags(markup: Str) -> Text {
+  markup.split('<').list().map(piece => piece.cut('>').1 else "").join("")
 }
