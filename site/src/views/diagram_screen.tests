@@ -3,6 +3,7 @@ import ../helpers { open_plan, position_of }
 import ../rules/layout { Layout }
 import ../rules/plan { Plan }
 import ../rules/regions { Outline, Preset }
+import ../samples { full_cap }
 
 with test_tabs
 
@@ -111,5 +112,19 @@ test "whatever is in the names, the SVG file has only characters that XML allows
   // This is the rule Char of XML 1.0.
   for letter in svg.chars {
     expect Int(letter) is 0x9 | 0xa | 0xd | 0x20..=0xd7ff | 0xe000..=0xfffd | 0x10000..=0x10ffff
+  }
+}
+
+test "a diagram with a long list fits one sheet of paper, so no page break cuts a line" {
+  set_time_limit(3m)
+  tab = open_plan(full_cap(1))
+  tab.click("Diagram")
+  tab.set_printing(true)
+
+  // This is what letter paper has inside its margins, upright and on its side.
+  for (width, height) in [(740, 980), (980, 740)] {
+    tab.resize(width, height)
+    expect is_whole(tab) and tab.bounding_box(css("#diagram")).height > 700.0
+    expect tab.bounding_box(css("html")).height <= F64(height)
   }
 }
