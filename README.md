@@ -17,7 +17,7 @@ It's written in Stet, whose pages are experimental. It has only been tried in Ch
 
 - **Design.** Pick a tool and click a holder. Drag a sensor to move it, or the head to turn it, and click the small picture for the flat map. Draw a region with Outline, pick holders as its corners, or add a common one. Amber dots are gaps, and Fill the gaps proposes sensors for them. The bars choose the cap size, Flashing plays the groups on the head, and Instrument sets the distances.
 - **Channels** has the channel table, and **Cap sizes** compares all nine sizes. Both download as CSV.
-- **Diagram** has the numbered cap diagram, to print or to download as SVG.
+- **Diagram** has the numbered cap diagram, to print or to download as SVG. It shrinks to fit one sheet, so a very crowded one needs large paper.
 - The top bar has examples, the plans that you had open before, Undo, and a plan file to save or open. Help lists the keys.
 
 ## The rules that it keeps

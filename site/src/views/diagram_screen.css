@@ -11,6 +11,11 @@
   .sheet { border: 0 }
   .sheet :global(button) { display: none }
 
+  /* It shrinks to fit one sheet, since a page break would cut through a line of its text. */
+  main { padding-block: 0 }
+  .sheet { margin-block: 0 }
+  .sheet :global(#diagram) { max-height: 99vh }
+
   /* Zooming is for the screen. On paper it would cut off the cap's size and the key. */
   .sheet :global(:has(#diagram)) { scale: none !important; translate: none !important; transition: none !important }
 }
