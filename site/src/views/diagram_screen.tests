@@ -1,6 +1,7 @@
 import test_tabs { BrowserTab, css, wait }
 import ../helpers { open_plan, position_of }
 import ../rules/layout { Layout }
+import ../rules/limits { Limits }
 import ../rules/plan { Plan }
 import ../rules/regions { Outline, Preset }
 import ../samples { full_cap }
@@ -127,4 +128,15 @@ test "a diagram with a long list fits one sheet of paper, so no page break cuts 
     expect is_whole(tab) and tab.bounding_box(css("#diagram")).height > 700.0
     expect tab.bounding_box(css("html")).height <= F64(height)
   }
+}
+
+fn is_under_a_button(tab: BrowserTab, target: Str) -> Bool {
+  buttons = tab.bounding_boxes(css(".sheet button"))
+  tab.bounding_boxes(target).any(box => buttons.any(button => button.overlaps(box)))
+}
+
+test "the zoom buttons don't cover the end of a long key" {
+  tab = open_plan(Plan { ..full_cap(1), limits: Limits { shortest: 10, longest: 10 } })
+  tab.click("Diagram")
+  expect not is_under_a_button(tab, css(".key"))
 }
