@@ -140,3 +140,14 @@ test "the zoom buttons don't cover the end of a long key" {
   tab.click("Diagram")
   expect not is_under_a_button(tab, css(".key"))
 }
+
+test "the zoom buttons cover nothing of the unzoomed diagram, whatever its shape or the window's" {
+  set_time_limit(3m)
+  tab = open_plan(each(Plan.empty(), full_cap(1)))
+  tab.click("Diagram")
+  for (width, height) in [(1280, 800), (360, 740), (740, 360), (2400, 1400)] {
+    tab.resize(width, height)
+    expect tab.count(css(".sheet button")) == 3 and is_whole(tab)
+    expect not is_under_a_button(tab, css("#diagram"))
+  }
+}
