@@ -55,6 +55,27 @@ test "a file that isn't a sound plan is refused, and the open plan stays" {
   expect drawn_channels(tab) == 1 and tab.is_disabled("Undo")
 }
 
+test "a refused plan file is told what's wrong, and the open plan and Undo stay as they were" {
+  (contents, reason) = each(
+    (
+      `{"layout":[{"kind":"source","holder":"Cz"},{"kind":"detector","holder":"Cz"}]}`,
+      " Holder Cz is taken twice.",
+    ),
+    (`{"layout":[{"kind":"source","holder":"C9"}]}`, " The cap has no holder C9."),
+    (`{"size":55,"layout":[]}`, " Its size is 55, but sizes are the even numbers from 44 to 60."),
+    ("hello", ""),
+  )
+
+  tab = open_layout("Cz", "C1")
+  tab.type("Plan name", "Pilot")
+  before = stored_plan(tab)
+  drop_file(tab, contents.bytes)
+  expect tab.is_visible("plan.json isn't a cap plan that this page can open.{reason}")
+  expect stored_plan(tab) == before and drawn_channels(tab) == 1
+  tab.click("Undo")
+  expect tab.value("Plan name") == "" and tab.is_disabled("Undo")
+}
+
 test "a saved plan that can't be read is reported" {
   tab = open_tab("/")
   expect tab.count(css(".alert")) == 0
