@@ -26,7 +26,7 @@ It's written in Stet, whose pages are experimental. It has only been tried in Ch
 |-|-|
 | **Each holder takes at most one sensor,** however the layout was edited or loaded, and a free holder never refuses one. | |
 | **An edit changes only what it should.** Placing, moving, removing or exchanging a sensor leaves the others in their holders and their order. Mirror adds just the twins that there's room for, and Renumber only sorts the sensors into the holders' order. Each kind is numbered from 1 in the layout's order, with no holes. | Which holder is opposite which, and that the holders' order runs from the front, are only tested. |
-| **A saved list of sensors loads as the same sensors, in the same order.** It's refused just when it names a holder twice, or one that the cap doesn't have. | The JSON text, the rest of the plan, the browser's storage and Undo are only tested. |
+| **A saved list of sensors loads as the same sensors, in the same order.** It's refused just when it names a holder twice, or one that the cap doesn't have. Such a holder is then always found, to name in the message. | The message's words, its other reasons, the JSON text, the rest of the plan, the browser's storage and Undo are only tested. |
 | **Every channel joins exactly one source to one detector,** every such pair at the right distance is a channel, and none is listed twice. The pairs that are too close and the idle sensors are found exactly too. | Every proof takes the distances as given. |
 | **Two sources that reach the same detector never share a flashing group,** and each source is in exactly one. | That the groups are few, and that none is empty, is only tested. |
 | **The groups are found safe on a cap exactly when no two sources that flash together reach one detector there,** counting sensors that are in no channel. They're always safe on the chosen cap. | Writing those caps as a range, such as "52 to 60 cm", is only tested. It counts on no distance being shorter on a larger cap, which is tested for every pair. |
@@ -59,13 +59,14 @@ All the rest is **only tested**:
 - A plan has up to eight regions. Sides between picked corners are straight on the flat map.
 - **Tabs share one plan,** which outlasts a crash of the browser. A reload clears Undo, and so does a change in another tab.
 - **Opening a plan puts the one before aside,** unless it's empty or an untouched example. The Plan menu has the ten latest, so save a file of any that has to last.
+- **A refused plan file is told one thing that's wrong,** such as a holder that's taken twice or a size that's out of bounds, with what's allowed. The open plan stays. A file counts as no plan at all, and gets no reason, unless it's a well-formed JSON object that has a list as its "layout".
 - A stored plan that can't be read is reported, and another is shown. At the next change its text moves to the browser's key "plan.unread", which the page doesn't offer.
 
 ## The code
 
 | In site/src | |
 |-|-|
-| rules/ | Geometry, layouts, channels, groups, coverage, reports and earlier plans, with no vars or views. Most of the claims are here. |
+| rules/ | Geometry, layouts, channels, groups, coverage, reports, earlier plans and why a file is refused, with no vars or views. Most of the claims are here. |
 | drawing/ | The camera, SVG paths for things on a sphere, and where the diagram's numbers go. |
 | state/ | The open plan and its history, what follows from it, and the pointer and the keys. |
 | views/ | The screens, each with its styles. |

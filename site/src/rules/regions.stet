@@ -4,9 +4,10 @@ import ./scalp { Point }
 import ./sphere { Vector }
 
 pub const most_corners = 400
+pub const most_coordinate = 1300
 
 // Corners are kept in tenths of a degree, which is finer than a hand can draw.
-pub type Coordinate = Int where -1300 <= it <= 1300
+pub type Coordinate = Int where -most_coordinate <= it <= most_coordinate
 pub data Corner { x: Coordinate, y: Coordinate }
 
 pub data Outline { corners: List<Corner> } where 3 <= corners.size <= most_corners
@@ -14,8 +15,8 @@ pub data Outline { corners: List<Corner> } where 3 <= corners.size <= most_corne
 fn corner_at(spot: Vector) -> Corner {
   point = scalp.flatten(scalp.onto_cap(spot)) * 10.0
   Corner {
-    x: point.x.round().to_int_clamped(-1300, 1300),
-    y: point.y.round().to_int_clamped(-1300, 1300),
+    x: point.x.round().to_int_clamped(-most_coordinate, most_coordinate),
+    y: point.y.round().to_int_clamped(-most_coordinate, most_coordinate),
   }
 }
 

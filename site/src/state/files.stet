@@ -3,6 +3,7 @@ import json
 import widgets/toasts
 import ../rules/comparison
 import ../rules/plan { Plan }
+import ../rules/refusal
 import ../rules/report
 import ./editor
 import ./workspace
@@ -16,8 +17,16 @@ pub action open_plan(file: File) {
   text = if Files.size(file) <= most_plan_bytes { await Files.read_text(file) } else { none }
   match json.try_decode<Plan>(text else "") {
     some(opened) => editor.open(opened)
-    none =>
-      toasts.show("{Files.name(file)} isn't a cap plan that this page can open.", kind: :error)
+    none => say_refused(Files.name(file), refusal.reason(text else ""))
+  }
+}
+
+// A reason stays for longer, since it has to be read with the file in hand.
+fn say_refused(name: Str, reason: Text?) {
+  refused = "{name} isn't a cap plan that this page can open."
+  match reason {
+    some(sentence) => toasts.show("{refused} {sentence}", kind: :error, duration: 20s)
+    none => toasts.show(refused, kind: :error)
   }
 }
 

@@ -47,10 +47,9 @@ test "a plan that's saved as a file opens again" {
   expect sensor_in(tab, "Cz") == "S1" and drawn_channels(tab) == 1
 }
 
-test "a file that isn't a sound plan is refused, and the open plan stays" {
+test "a file that's no plan at all is refused, and the open plan stays" {
   tab = open_layout("Cz", "C1")
-  doubled = `{"layout":[{"kind":"source","holder":"Fz"},{"kind":"detector","holder":"Fz"}]}`
-  drop_file(tab, each(doubled, "", "[1, 2]", "not a plan").bytes)
+  drop_file(tab, each("", "[1, 2]", "not a plan").bytes)
   expect tab.is_visible("plan.json isn't a cap plan that this page can open.")
   expect drawn_channels(tab) == 1 and tab.is_disabled("Undo")
 }

@@ -1,0 +1,94 @@
+import json { Sample }
+import ../samples { plan_from }
+import ./cap { CapSize }
+
+fn with_setting(setting: Str) -> Text { "\{\"layout\": [], {setting}}" }
+
+fn with_holders(names: [Str]) -> Text {
+  sensors = names.map(name => json.fill(`{"kind": "source", "holder": ?}`, name))
+  "\{\"layout\": [{sensors.join(",")}]}"
+}
+
+fn with_regions(hues: [Int], corners: Int = 3, name: Str = "Top") -> Text {
+  outline = "\{\"corners\": [{List.filled(corners, `{"x": 1, "y": 2}`).join(",")}]}"
+  listed = hues.map(hue => "\{\"name\": \"{name}\", \"hue\": {hue}, \"outline\": {outline}}")
+  with_setting("\"regions\": [{listed.join(",")}]")
+}
+
+test "a holder that's unknown or taken twice is named" {
+  expect reason(with_holders(["C3", "Cz", "C4", "Cz"])) == "Holder Cz is taken twice."
+  expect reason(with_holders(["C3", "C9", "C9"])) == "The cap has no holder C9."
+  expect reason(with_holders(["Cz "])) == "The cap has no holder “Cz ”."
+  expect reason(with_holders([""])) == "The cap has no holder “”."
+  expect reason(with_holders(["C".repeat(9000)])) == "The cap has no holder {"C".repeat(40)}…."
+}
+
+test "a setting that's out of bounds is named, with what's allowed" {
+  expect reason(with_setting(`"size": 62`))
+    == "Its size is 62, but sizes are the even numbers from 44 to 60."
+  expect reason(with_setting(`"limits": {"reach": 101}`))
+    == "Its limit “reach” is 101, but has to be a whole number from 10 to 100."
+  expect reason(with_setting(`"kit": {"detectors": 0}`))
+    == "Its instrument's count of detectors is 0, but has to be a whole number from 1 to 64."
+}
+
+test "limits that are out of order are named, even one that the file left out" {
+  expect reason(with_setting(`"limits": {"shortest": 31, "longest": 30.0}`))
+    == "Its limit “shortest” is 31 mm, but can't be more than “longest”, which is 30 mm."
+  expect reason(with_setting(`"limits": {"reach": 39}`))
+    == "Its limit “longest” is 40 mm, but can't be more than “reach”, which is 39 mm."
+}
+
+test "a region that's out of bounds is named, with what's allowed" {
+  expect reason(with_regions([0, 1, 2, 3, 4, 5, 6, 7, each(0, 8)]))
+    == "It has 9 regions, but a plan has room for 8."
+  expect reason(with_regions(List.filled(9000, 0)))
+    == "It has 9,000 regions, but a plan has room for 8."
+  expect reason(with_regions([0, 8], name: " "))
+    == "The hue of region 2 is 8, but has to be a whole number from 0 to 7."
+  expect reason(with_regions([4, 2, 4]))
+    == "The hue of region 3 (“Top”) is that of region 1 (“Top”), but each needs its own, from 0 to 7."
+
+  corners = each(2, 401, 9000)
+  expect reason(with_regions([0], corners: corners))
+    == "The outline of region 1 (“Top”) has {corners.with_commas()} corners, but has to have 3 to 400."
+}
+
+test "a part that's missing, repeated or of the wrong form is named too" {
+  expect reason(`{"layout": [{"kind": "source"}]}`) == "Its “layout[0].holder” is needed."
+  expect reason(with_setting(`"size": 56, "size": 58`)) == "Its “size” appears twice."
+  expect reason(with_setting(`"limits": null`)) == "Its “limits” is null."
+}
+
+test "a file that's no plan at all gets no reason" {
+  expect reason(each("", "hello", "[1, 2]", `{"size": 55}`, `{"layout": "wide"}`, `{"layout": [`))
+    is none
+}
+
+// Every place in a plan's file but the layout itself, as a path.
+fn paths_in(value: Node, path: List<Text> = []) -> List<List<Text>> {
+  var found: List<List<Text>> = if path.is_empty() or path == ["layout"] { [] } else { [path] }
+  for member in value.as_object() else json.no_members {
+    found += paths_in(member.value, path: path + [Text(member.name)])
+  }
+
+  for i, item in (value.as_list() else json.no_items).list() {
+    found += paths_in(item, path: path + ["{i}"])
+  }
+
+  found
+}
+
+test "however a plan is damaged, it gets a reason just when it's refused" (
+  seed: Int,
+  size: CapSize,
+  damage: Sample,
+) {
+  sound = json.parse(json.encode(plan_from(seed, size)))
+  for path in paths_in(sound.root()) {
+    var damaged = sound.tree()
+    expect damaged.put_at(path.map(step => step[..]), damage.tree())
+    text = damaged.json()
+    expect (reason(text) is none) == (json.try_decode<Plan>(text) is not none)
+  }
+}
