@@ -58,7 +58,7 @@ All the rest is **only tested**:
 - **Fill the gaps** only adds sensors, at the chosen size. It never uses more than the instrument has or makes a pair that's too close, and it can leave gaps that a person could close. By hand you can place more than the instrument has, and get a warning.
 - A plan has up to eight regions. Sides between picked corners are straight on the flat map.
 - **Tabs share one plan,** which outlasts a crash of the browser. A reload clears Undo, and so does a change in another tab.
-- **Opening a plan puts the one before aside,** unless it's empty or an untouched example. The Plan menu has the ten latest, so save a file of any that has to last.
+- **Opening a plan puts the one before aside,** unless it's empty or an untouched example. Ten are enough, and above them the Plan menu says "The ten latest are kept. Save a file to keep one for good."
 - **A refused plan file is told one thing that's wrong,** such as a holder that's taken twice or a size that's out of bounds, with what's allowed. The open plan stays. A file counts as no plan at all, and gets no reason, unless it's a well-formed JSON object that has a list as its "layout".
 - A stored plan that can't be read is reported, and another is shown. At the next change its text moves to the browser's key "plan.unread", which the page doesn't offer.
 

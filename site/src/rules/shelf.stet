@@ -3,6 +3,7 @@
 import json { Json }
 import ./plan { Plan }
 
+// The Plan menu gives this number in words.
 pub const most_plans = 10
 
 // The latest comes first.

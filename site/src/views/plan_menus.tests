@@ -1,6 +1,6 @@
 import json
 import test_tabs { BrowserTab, css, open_tab, role }
-import ../helpers { drawn_channels, open_layout, open_plan, sensor_in, stored_plan }
+import ../helpers { click_holder, drawn_channels, open_layout, open_plan, sensor_in, stored_plan }
 import ../samples
 
 with test_tabs
@@ -137,4 +137,21 @@ test "looking through the examples puts only one's own plan aside" {
 
   tab.click("Plan")
   expect tab.texts(role(:menuitem))[4..] == ["Reopen: Untitled plan, 1 sensor"]
+}
+
+test "the menu says how many earlier plans are kept, above them, once there are any" {
+  sentence = "The ten latest are kept. Save a file to keep one for good."
+  tab = open_layout("", "")
+  click_holder(tab, "Cz")
+  tab.click("Plan")
+  expect not tab.is_visible(sentence)
+  tab.click("Example: Working memory")
+  tab.click("Plan")
+  expect tab.texts(css("[role=menu] > :not(hr)"))[4..]
+    == [sentence, "Reopen: Untitled plan, 1 sensor"]
+
+  // The keys pass over it.
+  tab.press("end")
+  tab.press("up")
+  expect tab.is_focused("Example: Infant speech perception")
 }
