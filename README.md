@@ -9,9 +9,13 @@ It's written in Stet, whose pages are experimental. It has only been tried in Ch
     stet test --thorough --scripts    # some of the tests need Chromium
     stet release                      # writes the site to site/dist
 
-## Open questions
+## What the owner has settled
 
-1. **Should the channel table list a source that's in no channel?** Its light can still confuse a detector, and it has a group, but only the diagram's key and the Flashing panel give it.
+- **Groups are worked out for the chosen size,** and the page says on which caps they're safe.
+- **The channel table has one row for each channel,** so a source that's in none stays out of it. The diagram's key and the Flashing panel give its group.
+- **The diagram has no lines to its numbers.** One that has no room is listed.
+- **Ten earlier plans are enough.** Above them the Plan menu says "The ten latest are kept. Save a file to keep one for good."
+- **An unreadable stored plan, renumbering after a removal, and a short channel being flagged as too close** all stay as "What the brief left open" describes them.
 
 ## Using it
 
@@ -58,7 +62,7 @@ All the rest is **only tested**:
 - **Fill the gaps** only adds sensors, at the chosen size. It never uses more than the instrument has or makes a pair that's too close, and it can leave gaps that a person could close. By hand you can place more than the instrument has, and get a warning.
 - A plan has up to eight regions. Sides between picked corners are straight on the flat map.
 - **Tabs share one plan,** which outlasts a crash of the browser. A reload clears Undo, and so does a change in another tab.
-- **Opening a plan puts the one before aside,** unless it's empty or an untouched example. Ten are enough, and above them the Plan menu says "The ten latest are kept. Save a file to keep one for good."
+- **Opening a plan puts the one before aside,** unless it's empty or an untouched example. The Plan menu has the ten latest.
 - **A refused plan file is told one thing that's wrong,** such as a holder that's taken twice or a size that's out of bounds, with what's allowed. The open plan stays. A file counts as no plan at all, and gets no reason, unless it's a well-formed JSON object that has a list as its "layout".
 - A stored plan that can't be read is reported, and another is shown. At the next change its text moves to the browser's key "plan.unread", which the page doesn't offer.
 
