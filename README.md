@@ -11,9 +11,10 @@ It's written in Stet, whose pages are experimental. It has only been tried in Ch
 
 ## What the owner has settled
 
-- **Groups are worked out for the chosen size,** and the page says on which caps they're safe.
+- **Groups are worked out for the chosen size,** or for a study's smallest, and the page says on which caps they're safe.
 - **The channel table has one row for each channel,** so a source that's in none stays out of it. The diagram's key and the Flashing panel give its group.
-- **The diagram has no lines to its numbers.** One that has no room is listed.
+- **The diagram has no lines to its numbers.** One that has no room is listed, and one may lie where another channel crosses its own.
+- **A file that isn't well-formed JSON gets no reason** for being refused.
 - **Ten earlier plans are enough.** Above them the Plan menu says "The ten latest are kept. Save a file to keep one for good."
 - **An unreadable stored plan, renumbering after a removal, and a short channel being flagged as too close** all stay as "What the brief left open" describes them.
 
@@ -23,6 +24,18 @@ It's written in Stet, whose pages are experimental. It has only been tried in Ch
 - **Channels** has the channel table, and **Cap sizes** compares all nine sizes. Both download as CSV.
 - **Diagram** has the numbered cap diagram, to print or to download as SVG. It shrinks to fit one sheet, so a very crowded one needs large paper.
 - The top bar has examples, the plans that you had open before, Undo, and a plan file to save or open. Help lists the keys.
+
+## A study
+
+A lab runs one channel list and one flashing order on every participant. So a plan can have a study, which is a smallest cap, a larger one and every size between. It's set under the size bars, and a file has it as `"study":{"smallest":52,"largest":60}`. Without one, a plan is for the chosen size alone.
+
+- **Only the study's sizes can be chosen.** A size outside it moves to the nearer end, in a file too. The bars and Cap sizes still give each of the nine sizes by itself.
+- **A pair is a channel if it's usable on at least one of the study's caps,** and has the same number on all of them. The head, the table and the holder's card show where it isn't usable on the chosen cap.
+- **The groups are those of the smallest cap,** and no two sources that flash together reach one detector on any of the study's caps.
+- **A spot is covered only if every cap senses it,** each by a channel that's usable there. Areas are measured on the chosen cap.
+- **Fill the gaps** makes no pair that's too close on any of the caps, and adds the same sensors whichever is chosen.
+- **Checks** lists a pair that's too close on any cap once, with its length on the smallest. It lists a sensor once, with the caps on which it has no usable channel.
+- **The channel CSV and the diagram are the same whichever size is chosen.** The CSV has a column of lengths for each cap, and the diagram dashes a channel that's usable on only some.
 
 ## The rules that it keeps
 
@@ -54,12 +67,12 @@ All the rest is **only tested**:
 - **The head is a sphere** of 44 to 60 cm around, with 128 holders of the 10-5 system. No real head is one, so check the distances on your own cap. The common regions are rough guides, and not an atlas.
 - **The right distance** is 25 to 40 mm in a new plan, both ends included. Lengths are rounded to 0.1 mm before they're judged. There's one range, so a deliberate short channel is flagged as too close unless the range takes it in.
 - **A source reaches a detector** within 60 mm in a new plan, even one that's too close or too far to make a channel with it. The reach can't be less than the longest channel.
-- **Channel numbers and groups belong to one cap size,** which the channel table, its CSV and the diagram all give. The groups may not be the fewest possible, unless the page says that they are.
+- **Channel numbers and groups belong to one cap size, or to one study,** which the channel table, its CSV and the diagram all give. The groups may not be the fewest possible, unless the page says that they are.
 - **Groups can be unsafe on a smaller cap,** where light reaches more detectors, even if their channels are usable there. So the Flashing panel, the Channels screen and the diagram say "Groups safe at 52 to 60 cm", unless there are no sources, and the channel CSV has it as its last column.
 - **A number that has no room on its channel** is listed below the cap under "Numbers that didn't fit", as in "10 S4–D4", and its channel is still drawn. Numbers are placed in order, each as near the middle of its channel as it fits, and none is moved for a later one. So a person might find room where the page doesn't.
 - **A channel senses** the circle of scalp that has its two sensors at opposite ends, rim included. That's no model of light in tissue. Areas are counted in spots about 5 mm apart, so a region at 100% can still have slivers that no channel senses.
 - **Sensors are numbered** in the order that they were placed, with no holes, so removing one renumbers the later ones of its kind.
-- **Fill the gaps** only adds sensors, at the chosen size. It never uses more than the instrument has or makes a pair that's too close, and it can leave gaps that a person could close. By hand you can place more than the instrument has, and get a warning.
+- **Fill the gaps** only adds sensors, for the chosen size or the study. It never uses more than the instrument has or makes a pair that's too close, and it can leave gaps that a person could close. By hand you can place more than the instrument has, and get a warning.
 - A plan has up to eight regions. Sides between picked corners are straight on the flat map.
 - **Tabs share one plan,** which outlasts a crash of the browser. A reload clears Undo, and so does a change in another tab.
 - **Opening a plan puts the one before aside,** unless it's empty or an untouched example. The Plan menu has the ten latest.
