@@ -5,6 +5,7 @@ import ./cap { CapSize }
 import ./layout { Kind, Layout }
 import ./limits { Limits }
 import ./regions { Outline }
+import ./study { Study }
 
 // Each region has a color of its own, which also identifies it, and there are this many.
 pub const most_regions = 8
@@ -34,6 +35,7 @@ pub fn Kit.count(self, kind: Kind) -> Int {
 pub data Plan {
   name: Text = "",
   size: CapSize = 56,
+  study: Study? = none,
   limits: Limits = Limits {},
   kit: Kit = Kit {},
   layout: Layout,
@@ -64,6 +66,25 @@ pub fn Plan.file_stem(self) -> Text {
   words = spaced.split(' ').list().filter(word => not word.is_empty())
   if words.is_empty() { "plan" } else { words.join("-") }
 }
+
+// A size that's outside the study moves to the nearer end of it.
+pub fn Plan.with_size(self, wanted: CapSize) -> Plan {
+  claim identical(result, Plan { ..self, size: result.size })
+  claim match @study {
+    none => result.size == wanted
+    some(range) => range.smallest <= result.size <= range.largest and every size: CapSize {
+      if range.has(size) { (result.size - wanted).abs() <= (size - wanted).abs() }
+    }
+  }
+
+  range = @study else return Plan { ..self, size: wanted }
+  Plan { ..self, size: min(max(wanted, range.smallest), range.largest) }
+}
+
+// A plan that was written by hand may have a size that's outside its study.
+pub fn Plan.within_study(self) -> Plan { @with_size(@size) }
+
+pub fn Plan.with_study(self, range: Study?) -> Plan { Plan { ..self, study: range }.within_study() }
 
 pub fn Plan.has_room_for_region(self) -> Bool { @regions.size < most_regions }
 

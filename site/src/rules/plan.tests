@@ -11,12 +11,13 @@ test "a plan reads back as it was saved" {
 test "any plan reads back as it was saved" (
   name: Text,
   size: CapSize,
+  range: Study?,
   limits: Limits,
   kit: Kit,
   layout: Layout,
   presets: List<Preset>,
 ) {
-  var plan = Plan { name, size, limits, kit, layout }
+  var plan = Plan { name, size, study: range, limits, kit, layout }
   for preset in presets { plan.add_region(preset.outline(), name: name) }
   expect json.try_decode<Plan>(json.encode(plan)) == plan
 }
@@ -41,6 +42,17 @@ test "a file is loaded with every setting that it has, and its sensors in its or
   expect region.name == "Top" and region.hue == 4
   expect region.outline.corners.map(corner => (corner.x, corner.y))
     == [(0, 200), (150, -100), (-150, -90)]
+}
+
+test "new plans, examples and old files have no study, and none is written for them" {
+  plan = each([Plan.empty(), json.decode<Plan>(`{"layout":[]}`)] + Example.all.map(it => it.plan()))
+  expect plan.study is none and not json.encode(plan).contains("study")
+}
+
+test "a size outside the study moves to the nearer end, and stays there once the study is gone" {
+  (wanted, kept) = each((44, 50), (48, 50), (50, 50), (52, 52), (54, 54), (60, 54))
+  plan = Plan.empty().with_size(CapSize(wanted)).with_study(Study { smallest: 50, largest: 54 })
+  expect plan.size == kept and plan.with_study(none).size == kept
 }
 
 test "every sensor of an example is in a channel" {

@@ -23,8 +23,9 @@ fn explain(file: Node, path: Str) -> Text? {
   dotted = path.replace("[", ".").replace("]", "")
   steps = dotted.split('.').list()
   match steps {
-    ["size"] => "Its size is {shown(file.at("size"))}, but sizes are the even numbers from "
-      + "{cap.sizes[0]} to {cap.sizes[cap.sizes.size - 1]}."
+    ["size"] => not_a_size("Its size", file.at("size"))
+    ["study"] => study_out_of_order(file.at("study"))
+    ["study", end] => not_a_size("Its study's {end} size", file.at("study").at(end))
     ["limits"] => limits_out_of_order(file.at("limits"))
     ["limits", name] => out_of_bounds(
       "Its limit “{name}”",
@@ -49,6 +50,17 @@ fn explain(file: Node, path: Str) -> Text? {
     [""] | ["regions"] => too_many_regions(file) else shared_hue(file)
     else => none
   }
+}
+
+fn not_a_size(what: Str, value: Node) -> Text {
+  "{what} is {shown(value)}, but sizes are the even numbers from "
+    + "{cap.sizes[0]} to {cap.sizes[cap.sizes.size - 1]}."
+}
+
+fn study_out_of_order(given: Node) -> Text? {
+  (smallest, largest) = (try given.at("smallest").as_float(), try given.at("largest").as_float())
+  "Its study is from {smallest.to_fixed(0)} to {largest.to_fixed(0)} cm, "
+    + "but the smallest has to be less than the largest."
 }
 
 fn out_of_bounds(what: Str, value: Node, least: Int, most: Int) -> Text {

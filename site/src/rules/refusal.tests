@@ -1,6 +1,7 @@
 import json { Sample }
 import ../samples { plan_from }
 import ./cap { CapSize }
+import ./study { Study }
 
 fn with_setting(setting: Str) -> Text { "\{\"layout\": [], {setting}}" }
 
@@ -37,6 +38,19 @@ test "limits that are out of order are named, even one that the file left out" {
     == "Its limit “shortest” is 31 mm, but can't be more than “longest”, which is 30 mm."
   expect reason(with_setting(`"limits": {"reach": 39}`))
     == "Its limit “longest” is 40 mm, but can't be more than “reach”, which is 39 mm."
+}
+
+test "a study is refused unless both ends are cap sizes, and the first is smaller" {
+  expect reason(with_setting(`"study": {"smallest": 52, "largest": 55}`))
+    == "Its study's largest size is 55, but sizes are the even numbers from 44 to 60."
+  expect reason(with_setting(`"study": {"smallest": 62, "largest": 52}`))
+    == "Its study's smallest size is 62, but sizes are the even numbers from 44 to 60."
+  expect reason(with_setting(`"study": {"smallest": 60, "largest": 52}`))
+    == "Its study is from 60 to 52 cm, but the smallest has to be less than the largest."
+  expect reason(with_setting(`"study": {"smallest": 56, "largest": 56}`))
+    == "Its study is from 56 to 56 cm, but the smallest has to be less than the largest."
+  expect reason(with_setting(`"study": {"smallest": 52}`)) == "Its “study.largest” is needed."
+  expect reason(with_setting(`"study": [52, 60]`)) == "Its “study” must be an object."
 }
 
 test "a region that's out of bounds is named, with what's allowed" {
@@ -82,9 +96,10 @@ fn paths_in(value: Node, path: List<Text> = []) -> List<List<Text>> {
 test "however a plan is damaged, it gets a reason just when it's refused" (
   seed: Int,
   size: CapSize,
+  range: Study?,
   damage: Sample,
 ) {
-  sound = json.parse(json.encode(plan_from(seed, size)))
+  sound = json.parse(json.encode(plan_from(seed, size).with_study(range)))
   for path in paths_in(sound.root()) {
     var damaged = sound.tree()
     expect damaged.put_at(path.map(step => step[..]), damage.tree())

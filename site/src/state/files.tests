@@ -3,7 +3,8 @@ import test_tabs { css, open_tab, wait }
 with test_tabs
 
 const sound_file = """
-  \{"size": 48, "limits": \{"shortest": 20, "longest": 33, "reach": 71},
+  \{"size": 48, "study": \{"smallest": 46, "largest": 50},
+   "limits": \{"shortest": 20, "longest": 33, "reach": 71},
    "kit": \{"sources": 3, "detectors": 5},
    "layout": [\{"kind": "detector", "holder": "Oz"}, \{"kind": "source", "holder": "P10"}],
    "regions": [\{"name": "Top", "hue": 4, "outline":
@@ -14,6 +15,8 @@ test "whichever value of a plan file is wrong, the message names it and says wha
   set_time_limit(3m)
   (path, words) = each(
     ("size", "size|even numbers from 44 to 60"),
+    ("study smallest", "study|smallest|even numbers from 44 to 60"),
+    ("study largest", "study|largest|even numbers from 44 to 60"),
     ("limits shortest", "shortest|10 to 60"),
     ("limits longest", "longest|10 to 60"),
     ("limits reach", "reach|10 to 100"),

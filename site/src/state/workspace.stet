@@ -20,7 +20,7 @@ live store =
 
 live put_aside = storage.slot("shelf", Shelf {}, area: :unsent)
 
-pub live plan: Plan = @store.value
+pub live plan: Plan = @store.value.within_study()
 pub live earlier_plans = @put_aside.value.plans.filter(earlier => earlier != @plan)
 pub live is_unreadable = @store.is_unreadable or (@store.found is none and @old_store.is_unreadable)
 pub live can_undo = @history.can_undo()

@@ -1,6 +1,7 @@
 import json
 import test_tabs { BrowserTab, css, open_tab, role }
 import ../helpers { click_holder, drawn_channels, open_layout, open_plan, sensor_in, stored_plan }
+import ../rules/study { Study }
 import ../samples
 
 with test_tabs
@@ -47,6 +48,40 @@ test "a plan that's saved as a file opens again" {
   expect sensor_in(tab, "Cz") == "S1" and drawn_channels(tab) == 1
 }
 
+test "a study is kept by a file, a reload and the earlier plans" {
+  saved = Example.working_memory.plan().with_study(Study { smallest: 52, largest: 60 })
+  tab = open_plan(saved)
+  tab.click("Save as a file")
+  [file] = tab.downloads() else panic("one file was downloaded")
+  expect file.text().contains(`"study":{"smallest":52,"largest":60}`)
+
+  choose(tab, "Plan", "New, empty plan")
+  expect stored_plan(tab).study is none
+  if each(true, false) {
+    drop_file(tab, file.body)
+  } else {
+    choose(tab, "Plan", "Reopen: Working memory, 15 sensors")
+  }
+
+  tab.reload()
+  tab.type("Plan name", "Again")
+  expect stored_plan(tab) == Plan { ..saved, name: "Again" }
+}
+
+test "a plan whose size is outside its study opens at the nearer end, from a file or the browser" {
+  text = `{"size":56,"study":{"smallest":44,"largest":48},"layout":[]}`
+  tab = open_layout("Cz", "C1")
+  if each(true, false) {
+    drop_file(tab, text.bytes)
+    expect stored_plan(tab).size == 48
+  } else {
+    tab.store(:unsent, "plan", text)
+    tab.reload()
+  }
+
+  expect tab.texts(css(".bars [aria-pressed=true] .size")) == ["48"]
+}
+
 test "a file that's no plan at all is refused, and the open plan stays" {
   tab = open_layout("Cz", "C1")
   drop_file(tab, each("", "[1, 2]", "not a plan").bytes)
@@ -62,6 +97,18 @@ test "a refused plan file is told what's wrong, and the open plan and Undo stay 
     ),
     (`{"layout":[{"kind":"source","holder":"C9"}]}`, " The cap has no holder C9."),
     (`{"size":55,"layout":[]}`, " Its size is 55, but sizes are the even numbers from 44 to 60."),
+    (
+      `{"study":{"smallest":52,"largest":55},"layout":[]}`,
+      " Its study's largest size is 55, but sizes are the even numbers from 44 to 60.",
+    ),
+    (
+      `{"study":{"smallest":60,"largest":52},"layout":[]}`,
+      " Its study is from 60 to 52 cm, but the smallest has to be less than the largest.",
+    ),
+    (
+      `{"study":{"smallest":56,"largest":56},"layout":[]}`,
+      " Its study is from 56 to 56 cm, but the smallest has to be less than the largest.",
+    ),
     ("hello", ""),
   )
 
