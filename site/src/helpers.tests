@@ -24,6 +24,13 @@ pub fn open_layout(sources: Str, detectors: Str) -> BrowserTab {
   tab
 }
 
+pub fn set_study(tab: BrowserTab, smallest: Int, largest: Int) {
+  tab.click(css("#set-study"))
+  tab.type("Smallest cap", "{smallest} cm")
+  tab.type("Largest cap", "{largest} cm")
+  tab.click("Set study")
+}
+
 pub fn find_holder(tab: BrowserTab, name: Str) {
   tab.type("Find a holder", name)
   tab.press("enter")

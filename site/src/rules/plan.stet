@@ -67,6 +67,10 @@ pub fn Plan.file_stem(self) -> Text {
   if words.is_empty() { "plan" } else { words.join("-") }
 }
 
+pub fn Plan.is_in_study(self, size: CapSize) -> Bool { @study is some(range) and range.has(size) }
+
+pub fn Plan.allows_size(self, size: CapSize) -> Bool { @study is none or @is_in_study(size) }
+
 // A size that's outside the study moves to the nearer end of it.
 pub fn Plan.with_size(self, wanted: CapSize) -> Plan {
   claim identical(result, Plan { ..self, size: result.size })

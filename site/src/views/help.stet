@@ -48,6 +48,11 @@ view Explanation() {
     </p>
     <h3>"Flashing groups"</h3>
     <p>"A detector can't tell two sources apart, so those whose light reaches it take turns."</p>
+    <h3>"Study"</h3>
+    <p>
+      "A study is a range of cap sizes that share one channel list and one flashing order. "
+      "A pair is a channel if it's usable on any of them, and a spot is covered if all of them sense it."
+    </p>
     <h3>"The model"</h3>
     <p>
       "The cap has 128 holders of the 10-5 system, on a sphere. No real head is one, "

@@ -3,6 +3,7 @@ import ../rules/cap { CapSize }
 import ../rules/channels
 import ../state/findings
 import ../state/workspace
+import ./study_setting { StudySetting }
 
 pub view SizeChart() {
   live counts = cap.sizes.map(size => channels.find(findings.layout, findings.limits, size).size)
@@ -14,6 +15,8 @@ pub view SizeChart() {
       for i, size in cap.sizes key size {
         <button
           class="plain"
+          class.in-study={workspace.plan.is_in_study(size)}
+          disabled={not workspace.plan.allows_size(size)}
           aria-label="{size} cm, {@counts[i].with_noun("channel", "channels")}"
           aria-pressed={size == findings.size}
           data-size={size}
@@ -25,6 +28,7 @@ pub view SizeChart() {
         </button>
       }
     </div>
+    <StudySetting/>
   </section>
 }
 
@@ -34,8 +38,8 @@ pub view SizeSelect() {
     value={Int(findings.size)}
     on.change={if CapSize.of(value) is some(size) { choose(size) }}
   >
-    for size in cap.sizes { <option value={size}>"{size} cm cap"</option> }
+    for size in cap.sizes if workspace.plan.allows_size(size) { <option value={size}>"{size} cm cap"</option> }
   </select>
 }
 
-fn choose(size: CapSize) { workspace.change(it => it.size = size, topic: "size") }
+fn choose(size: CapSize) { workspace.change(it => it = it.with_size(size), topic: "size") }

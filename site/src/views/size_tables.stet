@@ -1,8 +1,9 @@
 // How the layout fares at every cap size.
 import icons { Icon }
 import extra/data_table { Column }
-import ../rules/cap
+import ../rules/cap { CapSize }
 import ../rules/comparison
+import ../rules/plan { Plan }
 import ../state/files
 import ../state/workspace
 
@@ -36,7 +37,12 @@ view Summary() {
   <data_table.Table id="summary" table={@table} label="Totals at each size" cards={false}>
     view cell(row, field) {
       match field {
-        "size" => <span class.chosen={row.size == workspace.plan.size}>"{row.size} cm"</span>
+        "size" => {
+          if workspace.plan.is_in_study(CapSize(row.size)) {
+            <span class="badge primary">"Study"</span> " "
+          }
+          <span class.chosen={row.size == workspace.plan.size}>"{row.size} cm"</span>
+        }
         "covered" => if row.covered is some(percent) { "{percent}%" } else { "–" }
         else => "{@table.cell_text(row, field)}"
       }
@@ -44,17 +50,17 @@ view Summary() {
   </data_table.Table>
 }
 
-fn pair_columns() -> List<Column> {
+fn pair_columns(open: Plan) -> List<Column> {
   names: List<Column> = [data_table.column("pair", "Pair"), data_table.column("holders", "Holders")]
-  names + List.filled_by(
-    cap.sizes.size,
-    i => data_table.column("lengths.{i}", "{cap.sizes[i]} cm", numeric: true, has_data: false),
-  )
+  names + List.filled_by(cap.sizes.size, i => {
+    mark = if open.is_in_study(cap.sizes[i]) { " (study)" } else { "" }
+    data_table.column("lengths.{i}", "{cap.sizes[i]} cm{mark}", numeric: true, has_data: false)
+  })
 }
 
 view Pairs() {
   live rows = comparison.pair_rows(workspace.plan)
-  live columns = pair_columns()
+  live columns = pair_columns(workspace.plan)
   live table = data_table.table(@rows, row => row.pair, @columns)
 
   <section>

@@ -1,6 +1,6 @@
 import csv
 import test_tabs { BrowserTab, css }
-import ../helpers { open_layout, open_plan }
+import ../helpers { open_layout, open_plan, set_study }
 import ../rules/layout { Layout }
 import ../rules/limits { Limits }
 import ../rules/plan { Plan }
@@ -41,6 +41,20 @@ test "each pair's length is shown at each size, and marked if it isn't usable" {
   tab.click("Download CSV")
   expect csv.rows(tab.downloads()[0].text(), ',')[2].join("|")
     == "S3–D2|Fpz–Fp1||||25.0|26.0|27.0|28.0|29.0|30.0"
+}
+
+test "a study's sizes are marked, and each of the nine is still given by itself" {
+  tab = open_sizes()
+  figures = css("#summary td:not(:first-child), #pairs td")
+  alone = tab.texts(figures)
+  expect not tab.has_text(css("main"), "study")
+  tab.click("Design")
+  set_study(tab, 48, 52)
+  tab.click("Cap sizes")
+  expect tab.texts(figures) == alone
+  expect column(tab, 1) == "44 cm 46 cm Study 48 cm Study 50 cm Study 52 cm 54 cm 56 cm 58 cm 60 cm"
+  expect tab.texts(css("#pairs th")).filter(title => title.contains("study"))
+    == ["48 cm (study)", "50 cm (study)", "52 cm (study)"]
 }
 
 test "an empty cap has nothing to compare" {
