@@ -72,7 +72,7 @@ pub fn Plan.is_in_study(self, size: CapSize) -> Bool { @study is some(range) and
 pub fn Plan.allows_size(self, size: CapSize) -> Bool { @study is none or @is_in_study(size) }
 
 // A size that's outside the study moves to the nearer end of it.
-pub fn Plan.with_size(self, wanted: CapSize) -> Plan {
+pub fn Plan.with_size(take self, wanted: CapSize) -> Plan {
   claim identical(result, Plan { ..self, size: result.size })
   claim match @study {
     none => result.size == wanted
@@ -86,9 +86,9 @@ pub fn Plan.with_size(self, wanted: CapSize) -> Plan {
 }
 
 // A plan that was written by hand may have a size that's outside its study.
-pub fn Plan.within_study(self) -> Plan { @with_size(@size) }
+pub fn Plan.within_study(take self) -> Plan { @with_size(@size) }
 
-pub fn Plan.with_study(self, range: Study?) -> Plan { Plan { ..self, study: range }.within_study() }
+pub fn Plan.with_study(take self, range: Study?) -> Plan { Plan { ..self, study: range }.within_study() }
 
 pub fn Plan.has_room_for_region(self) -> Bool { @regions.size < most_regions }
 
