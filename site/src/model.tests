@@ -141,3 +141,13 @@ pub fn Cap.can_flash_in(self, groups: Int, turns: [Int] = []) -> Bool {
 
   false
 }
+
+// A plan on each cap of its study, from the smallest.
+pub data Montage { caps: List<Cap> }
+
+pub fn Montage.of(plan: Plan) -> Montage {
+  study = plan.study else panic("the plan has a study")
+  var caps = List<Cap>()
+  for size in study.smallest..=study.largest by 2 { caps.push(Cap.of(plan, size)) }
+  Montage { caps }
+}

@@ -10,6 +10,7 @@ import ./rules/limits { ChannelMm, Limits, ReachMm }
 import ./rules/plan { Kit, Plan, Sockets }
 import ./rules/regions { Outline }
 import ./rules/scalp { Point }
+import ./rules/study { Study }
 
 // It has up to 14 sensors and two regions, and any limits that the sliders allow.
 pub fn plan_from(seed: Int, size: CapSize) -> Plan {
@@ -33,6 +34,21 @@ pub fn plan_from(seed: Int, size: CapSize) -> Plan {
   }
 
   plan
+}
+
+// The chosen size is anywhere in the study.
+pub fn study_from(seed: Int, range: Study) -> Plan {
+  size = CapSize(random.new(seed).between(range.smallest / 2, range.largest / 2) * 2)
+  plan_from(seed, size).with_study(range)
+}
+
+// A page is slow to open, so its tests try just these, which go from the narrowest to the widest.
+pub fn some_studies() -> List<Plan> {
+  ranges = [(44, 46), (58, 60), (48, 54), (52, 60), (44, 56), (46, 60), (44, 60), (44, 60)]
+  List.filled_by(
+    ranges.size,
+    i => study_from(i, Study { smallest: CapSize(ranges[i].0), largest: CapSize(ranges[i].1) }),
+  )
 }
 
 // Every holder is filled, with 64 sensors of each kind, at the limits that make the most channels.

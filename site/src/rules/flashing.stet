@@ -190,3 +190,12 @@ pub proof fn no_channel_is_confused(layout: Layout, limits: Limits, size: CapSiz
 pub proof fn safe_at_own_size(layout: Layout, limits: Limits, size: CapSize) {
   claim safe_sizes(groups(layout, limits, size), layout, limits).has(size)
 }
+
+// The groups of a study's smallest cap are safe on every larger one.
+pub proof fn safe_on_larger_caps(layout: Layout, limits: Limits, smallest: CapSize) {
+  claim every size: CapSize {
+    size < smallest or are_safe(groups(layout, limits, smallest), layout, limits, size)
+  }
+
+  cap.never_shorter_than_on(smallest)
+}

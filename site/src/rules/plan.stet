@@ -71,6 +71,21 @@ pub fn Plan.is_in_study(self, size: CapSize) -> Bool { @study is some(range) and
 
 pub fn Plan.allows_size(self, size: CapSize) -> Bool { @study is none or @is_in_study(size) }
 
+// A plan is for every cap of its study, or else for the chosen one.
+pub spec fn Plan.is_for(self, size: CapSize) -> Bool {
+  match @study {
+    some(range) => range.smallest <= size <= range.largest
+    none => size == @size
+  }
+}
+
+// Its sensors are closest together on this one, so its light reaches the most detectors.
+pub fn Plan.smallest_size(self) -> CapSize {
+  claim @is_for(result) and every size: CapSize { size >= result or not @is_for(size) }
+
+  @study?.smallest else @size
+}
+
 // A size that's outside the study moves to the nearer end of it.
 pub fn Plan.with_size(take self, wanted: CapSize) -> Plan {
   claim identical(result, Plan { ..self, size: result.size })

@@ -28,19 +28,22 @@ pub data ChannelRow {
 pub ChannelRow is fields.Fields
 
 spec fn is_in_group(source: Holder, number: Int, plan: Plan) -> Bool {
-  groups = flashing.groups(plan.layout, plan.limits, plan.size)
+  groups = flashing.groups(plan.layout, plan.limits, plan.smallest_size())
   1 <= number <= groups.size and groups[number - 1].has(source)
 }
 
-// Whether the holders with these names are one and the same, or have no detector in reach of both.
+// Whether the holders with these names are one and the same, or have no detector in reach of both
+// on any of the plan's caps.
 spec fn can_flash_together(one: Str, other: Str, plan: Plan) -> Bool {
   every a: Holder {
     every b: Holder {
       every sensor in plan.layout.sensors {
         if holders.name(a) == one and holders.name(b) == other and sensor.kind == :detector {
-          a == b
-            or cap.distance(a, sensor.holder, plan.size) > plan.limits.reach * 10
-            or cap.distance(b, sensor.holder, plan.size) > plan.limits.reach * 10
+          a == b or every size: CapSize {
+            not plan.is_for(size)
+              or cap.distance(a, sensor.holder, size) > plan.limits.reach * 10
+              or cap.distance(b, sensor.holder, size) > plan.limits.reach * 10
+          }
         }
       }
     }
@@ -68,7 +71,7 @@ pub fn channel_rows(plan: Plan) -> List<ChannelRow> {
   }
 
   proof holders.names_are_distinct()
-  groups = flashing.groups(plan.layout, plan.limits, plan.size)
+  groups = flashing.groups(plan.layout, plan.limits, plan.smallest_size())
   areas = plan.regions.map(region => (Text(region.title()), regions.spots_in([region.outline])))
   var rows = List<ChannelRow>()
   for i, channel in channels.find(plan.layout, plan.limits, plan.size) {
@@ -124,7 +127,7 @@ fn channel_sheet(plan: Plan) -> List<List<Text>> {
       and cell(result, i, "Flashing group") == "{row.group}"
   }
 
-  spec together = flashing.groups(plan.layout, plan.limits, plan.size)
+  spec together = flashing.groups(plan.layout, plan.limits, plan.smallest_size())
   claim every i in 0..rows.size {
     cell(result, i, "Groups safe at") == safe_range(together, plan.layout, plan.limits)
   }
@@ -137,7 +140,7 @@ fn channel_sheet(plan: Plan) -> List<List<Text>> {
     ],
   ]
 
-  groups = flashing.groups(plan.layout, plan.limits, plan.size)
+  groups = flashing.groups(plan.layout, plan.limits, plan.smallest_size())
   safe_at = safe_range(groups, plan.layout, plan.limits)
   for row in channel_rows(plan) {
     sheet.push([
@@ -181,7 +184,7 @@ pub fn key_lines(plan: Plan) -> List<KeyLine> {
   }
 
   proof holders.names_are_distinct()
-  groups = flashing.groups(plan.layout, plan.limits, plan.size)
+  groups = flashing.groups(plan.layout, plan.limits, plan.smallest_size())
   sources = plan.layout.holders_of(:source)
     .map(holder => key_line(plan, :source, holder, flashing.number_of(holder, groups)))
 

@@ -1,4 +1,4 @@
-// What follows from the plan, at the cap size that's chosen.
+// What follows from the plan, for its study if it has one, and else at the cap size that's chosen.
 import ../rules/channels
 import ../rules/coverage
 import ../rules/flashing
@@ -19,11 +19,19 @@ live carried: (Holder, Holder)? = if pointer.gesture is :carrying(from, to) {
 pub live layout = as_if_dropped(workspace.plan.layout, @carried)
 pub live limits = workspace.plan.limits
 pub live size = workspace.plan.size
+pub live study = workspace.plan.study
+pub live smallest = workspace.plan.smallest_size()
 
 pub live usable = channels.find(@layout, @limits, @size)
 pub live too_close = channels.too_close(@layout, @limits, @size)
 pub live idle = channels.idle(@layout, @usable)
-pub live groups = flashing.groups(@layout, @limits, @size)
+pub live groups = flashing.groups(@layout, @limits, @smallest)
+
+// The caps that the plan is for, as a sentence names them.
+pub live caps_named = match @study {
+  some(range) => "caps of {range.range()} cm"
+  none => "the {@size} cm cap"
+}
 
 // This goes wherever the groups are given, since light reaches more detectors on a smaller cap.
 pub live safe_notice: Text? = if @groups.is_empty() {

@@ -7,7 +7,7 @@ import ../state/playback
 pub view FlashingPanel() {
   live steps = findings.groups.size
   live sources = findings.layout.holders_of(:source).size
-  live fewest = flashing.fewest_possible(findings.layout, findings.limits, findings.size)
+  live fewest = flashing.fewest_possible(findings.layout, findings.limits, findings.smallest)
 
   if @steps == 0 {
     <p class="empty">"Add some sources to see which of them can flash together."</p>
@@ -53,7 +53,7 @@ pub view FlashingPanel() {
       </ol>
       <small class="muted">
         "Two sources within {findings.limits.reach} mm of one detector never share a group. "
-        "These groups are for the {findings.size} cm cap."
+        "These groups are for {findings.caps_named}."
       </small>
       if findings.safe_notice is some(notice) { <b class="safe-sizes">{notice}</b> }
     </div>

@@ -1,5 +1,5 @@
 import test_tabs { BrowserTab, css, wait }
-import ../helpers { find_holder, open_layout }
+import ../helpers { find_holder, open_layout, set_study }
 
 with test_tabs
 
@@ -42,6 +42,21 @@ test "a smaller cap regroups the sources" {
   expect tab.texts(css(".groups li")) == ["Group 1 S1 S2"]
   tab.click("48 cm, 1 channel")
   expect tab.texts(css(".groups li")) == ["Group 1 S1", "Group 2 S2"]
+}
+
+test "a study has the groups of its smallest cap, whichever size is chosen" {
+  // C2 is 60.0 mm from C1 at 48 cm, and 62.5 mm at 50 cm.
+  tab = open_groups("C3 C2", "C1")
+  set_study(tab, 50, 60)
+  expect tab.texts(css(".groups li")) == ["Group 1 S1 S2"]
+  expect tab.is_visible("Groups safe at 50 to 60 cm")
+
+  set_study(tab, 48, 60)
+  expect tab.texts(css(".groups li")) == ["Group 1 S1", "Group 2 S2"]
+  expect tab.is_visible("Each source needs a turn of its own. No fewer groups would do.")
+  expect tab.is_visible("Groups safe at 44 to 60 cm")
+  expect tab.screen().contains("These groups are for caps of 48 to 60 cm.")
+  expect tab.attribute(css("[data-size='56']"), "aria-pressed") == "true"
 }
 
 test "the lit group can be taken away while it's playing" {
