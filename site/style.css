@@ -6,6 +6,7 @@
   --source: #e5384f;
   --detector: #2277e8;
   --channel: #8cf0cf;
+  --unusable: #c3c9de;
   --gap: #ffb224;
 }
 

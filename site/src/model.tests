@@ -143,11 +143,36 @@ pub fn Cap.can_flash_in(self, groups: Int, turns: [Int] = []) -> Bool {
 }
 
 // A plan on each cap of its study, from the smallest.
-pub data Montage { caps: List<Cap> }
+pub data Montage { caps: List<Cap>, chosen: Cap }
 
 pub fn Montage.of(plan: Plan) -> Montage {
   study = plan.study else panic("the plan has a study")
   var caps = List<Cap>()
   for size in study.smallest..=study.largest by 2 { caps.push(Cap.of(plan, size)) }
-  Montage { caps }
+  Montage { caps, chosen: Cap.of(plan, plan.size) }
+}
+
+// The same pair, with its length on this cap.
+pub fn Cap.fitted(self, link: Link) -> Link {
+  Link { ..link, length: length(link.source.site, link.detector.site, @size) }
+}
+
+pub fn Montage.caps_using(self, link: Link) -> Int {
+  @caps.count(sized => sized.is_usable(sized.fitted(link)))
+}
+
+// Each has its length on the chosen cap.
+pub fn Montage.channels(self) -> List<Link> {
+  @chosen.links().filter(link => @caps_using(link) > 0)
+}
+
+pub fn Montage.on_every_cap(self) -> Int {
+  @channels().count(link => @caps_using(link) == @caps.size)
+}
+
+// It's none for a channel that's usable on the chosen cap.
+pub fn Montage.fault(self, link: Link) -> Text? {
+  if link.length < @chosen.shortest { return "too close" }
+  if link.length > @chosen.longest { return "too long" }
+  none
 }

@@ -1,6 +1,6 @@
 // These tests open generated plans that have a study, and compare each screen with the model.
 import test_tabs { BrowserTab, css }
-import ./helpers { open_plan }
+import ./helpers { find_holder, open_plan }
 import ./model { Montage }
 import ./rules/plan { Plan }
 import ./samples { some_studies }
@@ -26,4 +26,32 @@ test "the groups are those of the smallest cap by itself, and are safe on every 
   })
 
   expect expected.caps.all(sized => sized.is_safe(turns))
+}
+
+test "the sidebar, the head and the cards have every cap's channels, under one set of numbers" {
+  set_time_limit(3m)
+  saved = each(some_studies())
+  expected = Montage.of(saved)
+  numbered = expected.channels()
+  tab = open_plan(saved)
+  tab.click("Flat map")
+  expect tab.texts(css(".totals dd"))[2] == "{numbered.size} {expected.on_every_cap()} on every cap"
+  expect tab.count(css("#picture .channel")) == numbered.size
+  for link in numbered {
+    look = if expected.fault(link) is none { ":not(.unusable)" } else { ".unusable" }
+    expect tab.count(css("#picture {look}[data-pair='{link.label()}']")) == 1
+  }
+
+  for source in expected.chosen.sources[..min(expected.chosen.sources.size, 3)] {
+    var lines = List<Text>()
+    for i, link in numbered {
+      if link.source != source { continue }
+      fault = expected.fault(link).map(words => ", {words}") else ""
+      lines.push("{link.detector.label} {link.millimeters()} mm channel {i + 1}{fault}")
+    }
+
+    find_holder(tab, source.site.name)
+    expect tab.texts(css(".holder-card li")).filter(line => line.contains("channel")).sorted()
+      == lines.sorted()
+  }
 }

@@ -22,6 +22,14 @@ pub fn Pair.spot_at(self, part: F64) -> Vector {
   (holders.position(@source) * (1.0 - part) + holders.position(@detector) * part).unit()
 }
 
+pub fn Pair.is_usable(self, limits: Limits, size: CapSize) -> Bool {
+  limits.fit(@length(size)) == :usable
+}
+
+pub fn Pair.is_channel(self, limits: Limits, sizes: [CapSize]) -> Bool {
+  sizes.any(size => @is_usable(limits, size))
+}
+
 pub fn Pair.has(self, holder: Holder) -> Bool { @source == holder or @detector == holder }
 
 pub fn Pair.holder_of(self, kind: Kind) -> Holder {
@@ -63,7 +71,7 @@ pub fn all_pairs(layout: Layout) -> List<Pair> {
   pairs
 }
 
-// The channels of a cap of this size. A channel's number is its place in this list, from 1.
+// The channels of a cap of this size by itself.
 pub fn find(layout: Layout, limits: Limits, size: CapSize) -> List<Pair> {
   // Every channel joins one source to one detector at the right distance, and every such pair is a
   // channel.
@@ -82,6 +90,32 @@ pub fn find(layout: Layout, limits: Limits, size: CapSize) -> List<Pair> {
   claim every channel in result { channel.source != channel.detector }
 
   all_pairs(layout).filter(pair => limits.fit(pair.length(size)) == :usable)
+}
+
+// The channels that these caps share. A channel's number is its place in this list, from 1.
+pub fn numbered(layout: Layout, limits: Limits, sizes: [CapSize]) -> List<Pair> {
+  // Every pair that's usable on any of the caps has exactly one number, and no other pair has one.
+  claim every pair: Pair {
+    result.has(pair) == any size in sizes { find(layout, limits, size).has(pair) }
+  }
+
+  claim has_no_repeats(result)
+
+  // One cap by itself keeps the numbers that it always had.
+  claim if sizes is [only] { result == find(layout, limits, only) }
+
+  all_pairs(layout).filter(pair => pair.is_channel(limits, sizes))
+}
+
+pub fn on_every_cap(layout: Layout, limits: Limits, sizes: [CapSize]) -> List<Pair> {
+  claim every pair: Pair {
+    result.has(pair)
+      == (not sizes.is_empty() and every size in sizes { find(layout, limits, size).has(pair) })
+  }
+
+  claim has_no_repeats(result)
+
+  numbered(layout, limits, sizes).filter(pair => sizes.all(size => pair.is_usable(limits, size)))
 }
 
 // The pairs that are so close that the light hardly enters the brain, and may dazzle the detector.
@@ -110,13 +144,20 @@ pub fn idle(layout: Layout, channels: [Pair]) -> List<Sensor> {
   layout.sensors.filter(sensor => not channels.any(channel => channel.has(sensor.holder)))
 }
 
-// The pairs that a sensor's light would pass through, from the shortest. It needn't be in the
-// layout yet, so this can show what placing it would do.
-pub fn within_reach(sensor: Sensor, layout: Layout, limits: Limits, size: CapSize) -> List<Pair> {
+// The pairs that a sensor's light would pass through on the chosen cap, and those that are channels
+// on any of `sizes`, from the shortest. It needn't be in the layout yet, so this can show what
+// placing it would do.
+pub fn partners(
+  sensor: Sensor,
+  layout: Layout,
+  limits: Limits,
+  chosen: CapSize,
+  sizes: [CapSize],
+) -> List<Pair> {
   layout.holders_of(sensor.kind.other())
     .map(other => Pair.joining(sensor, other))
-    .filter(pair => pair.length(size) <= limits.reach * 10)
-    .sorted_by(pair => pair.length(size))
+    .filter(pair => pair.length(chosen) <= limits.reach * 10 or pair.is_channel(limits, sizes))
+    .sorted_by(pair => pair.length(chosen))
 }
 
 // The cap sizes at which a pair is usable, from the smallest.

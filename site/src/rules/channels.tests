@@ -31,3 +31,14 @@ test "a pair that suits a large cap can be too close on a small one" {
   expect too_close(forehead, Limits {}, 48) == [pair] and find(forehead, Limits {}, 48).is_empty()
   expect too_close(forehead, Limits {}, 50).is_empty() and find(forehead, Limits {}, 50) == [pair]
 }
+
+test "a pair that's usable at neither end of a study, but between them, is a channel" {
+  // It's 32.5, 33.8, 35.0, 36.3 and 37.5 mm long.
+  layout = Layout.of("C3", "C1")
+  sizes: List<CapSize> = [52, 54, 56, 58, 60]
+  expect labels(layout, numbered(layout, Limits { shortest: 33, longest: 35 }, sizes)) == "S1–D1"
+  expect on_every_cap(layout, Limits { shortest: 33, longest: 35 }, sizes).is_empty()
+
+  // It passes 33 mm between two caps, so it's usable on none.
+  expect numbered(layout, Limits { shortest: 33, longest: 33 }, sizes).is_empty()
+}

@@ -15,6 +15,13 @@ pub data Limits { shortest: ChannelMm = 25, longest: ChannelMm = 40, reach: Reac
 
 pub type Fit = too_close | usable | too_far
 
+// What's wrong with a study's channel on a cap where it isn't usable.
+pub table fault(fit: Fit) -> Str? {
+  :too_close => "too close"
+  :usable    => none
+  :too_far   => "too long"
+}
+
 pub fn Limits.fit(self, length: Tenths) -> Fit {
   if length < @shortest * 10 {
     :too_close

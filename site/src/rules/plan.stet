@@ -79,6 +79,15 @@ pub spec fn Plan.is_for(self, size: CapSize) -> Bool {
   }
 }
 
+// From the smallest.
+pub fn Plan.sizes(self) -> List<CapSize> {
+  claim every size: CapSize { result.has(size) == @is_for(size) }
+  claim every i in 1..result.size { result[i - 1] < result[i] }
+
+  range = @study else return [@size]
+  cap.sizes.filter(size => range.has(size))
+}
+
 // Its sensors are closest together on this one, so its light reaches the most detectors.
 pub fn Plan.smallest_size(self) -> CapSize {
   claim @is_for(result) and every size: CapSize { size >= result or not @is_for(size) }

@@ -1,5 +1,9 @@
 import test_tabs { css }
-import ../helpers { click_holder, drawn_channels, find_holder, open_layout, sensor_in }
+import ../helpers {
+  click_holder, drawn_channels, find_holder, open_layout, open_plan, sensor_in, set_study,
+}
+import ../rules/layout { Layout }
+import ../rules/limits { Limits }
 
 with test_tabs
 
@@ -41,6 +45,29 @@ test "the card lists what a sensor's light reaches, from the nearest" {
   tab = open_layout("Cz Fpz", "C1 AF7 F7 Fp2")
   find_holder(tab, "S2")
   expect tab.texts(css(".holder-card li")) == ["D4 28.0 mm channel 2", "D2 56.0 mm stray light"]
+}
+
+test "a study's channel keeps its number on a cap where it's too close" {
+  tab = open_layout("Fpz C3", "Fp1 C1")
+  set_study(tab, 48, 52)
+  tab.click("48 cm, 1 channel")
+  expect tab.texts(css(".totals dd"))[2] == "2 1 on every cap"
+  expect tab.is_visible("Channel, not usable at 48 cm")
+  find_holder(tab, "S1")
+  expect tab.texts(css(".holder-card li")) == ["D1 24.0 mm channel 1, too close"]
+  expect tab.texts(css(".length")) == ["24.0"]
+  find_holder(tab, "S2")
+  expect tab.texts(css(".holder-card li")) == ["D2 30.0 mm channel 2"]
+}
+
+test "the card has a study's channel even where it's beyond the light's reach" {
+  limits = Limits { longest: 30, reach: 30 }
+  tab = open_plan(Plan { limits, layout: Layout.of("C3", "C1") })
+  set_study(tab, 48, 56)
+  tab.click("Flat map")
+  find_holder(tab, "D1")
+  expect tab.texts(css(".holder-card li")) == ["S1 35.0 mm channel 1, too long"]
+  expect tab.texts(css(".length.too-long")) == ["35.0"]
 }
 
 test "finding a holder turns the head toward it" {

@@ -1,9 +1,10 @@
 // What follows from the plan, for its study if it has one, and else at the cap size that's chosen.
-import ../rules/channels
+import ../rules/channels { Pair }
 import ../rules/coverage
 import ../rules/flashing
 import ../rules/holders { Holder }
-import ../rules/layout { Layout }
+import ../rules/layout { Layout, Sensor }
+import ../rules/limits { Fit }
 import ../rules/regions
 import ../rules/report
 import ./pointer
@@ -20,11 +21,20 @@ pub live layout = as_if_dropped(workspace.plan.layout, @carried)
 pub live limits = workspace.plan.limits
 pub live size = workspace.plan.size
 pub live study = workspace.plan.study
+pub live sizes = workspace.plan.sizes()
 pub live smallest = workspace.plan.smallest_size()
 
+pub live numbered = channels.numbered(@layout, @limits, @sizes)
+pub live on_every_cap = channels.on_every_cap(@layout, @limits, @sizes)
+
+// This goes wherever a study's channels are counted.
+pub live every_cap_notice: Text? = if @study is none { none } else { "{@on_every_cap.size} on every cap" }
+
+// These are what the head shows of the chosen cap by itself.
 pub live usable = channels.find(@layout, @limits, @size)
 pub live too_close = channels.too_close(@layout, @limits, @size)
 pub live idle = channels.idle(@layout, @usable)
+
 pub live groups = flashing.groups(@layout, @limits, @smallest)
 
 // The caps that the plan is for, as a sentence names them.
@@ -46,6 +56,12 @@ pub live wanted_spots = regions.spots_in(@outlines)
 
 pub live region_coverages = @region_spots.map(spots => coverage.measure(spots, @usable))
 pub live total_coverage = coverage.measure(@wanted_spots, @usable)
+
+pub fn fit(pair: Pair) -> Fit { @limits.fit(pair.length(@size)) }
+
+pub fn partners(sensor: Sensor) -> List<Pair> {
+  channels.partners(sensor, @layout, @limits, @size, @sizes)
+}
 
 fn as_if_dropped(take moved: Layout, move: (Holder, Holder)?) -> Layout {
   if move is some((from, to)) and moved.is_free(to) {

@@ -1,6 +1,7 @@
 import test_tabs { BrowserTab, css }
 import ../helpers {
-  drawn_at, drawn_channels, find_holder, open_layout, open_plan, point_to, sensor_in, stored_plan,
+  drawn_at, drawn_channels, find_holder, open_layout, open_plan, point_to, sensor_in, set_study,
+  stored_plan,
 }
 import ../rules/plan { Plan }
 import ../samples
@@ -23,6 +24,16 @@ test "pointing at a holder previews the lengths that a sensor there would make" 
   expect tab.count(css(".length.too-close")) == 1
   tab.hover("Erase")
   expect tab.count(css(".length")) == 0
+}
+
+test "the preview has a pair that would be a channel only on another of the study's caps" {
+  // They're 48.8 mm apart at 56 cm, and 38.3 mm at 44 cm.
+  tab = open_layout("", "FCz")
+  point_to(tab, "C2")
+  expect tab.count(css(".preview")) == 0
+  set_study(tab, 44, 56)
+  point_to(tab, "C2")
+  expect tab.count(css(".preview.too-long")) == 1 and tab.texts(css(".length")) == ["48.8"]
 }
 
 test "a dragged sensor shows its channels on the way, and keeps its number" {

@@ -1,9 +1,10 @@
 // What's in the selected holder, and what can be done with it.
 import icons { Icon }
 import ../rules/cap
-import ../rules/channels
+import ../rules/channels { Pair }
 import ../rules/holders { Holder }
 import ../rules/layout { Kind, Sensor }
+import ../rules/limits
 import ../state/editor
 import ../state/findings
 
@@ -41,26 +42,28 @@ pub view HolderCard(holder: Holder) {
 }
 
 view Partners(sensor: Sensor) {
-  live pairs = channels.within_reach(sensor, findings.layout, findings.limits, findings.size)
+  live pairs = findings.partners(sensor)
 
   if @pairs.is_empty() {
     <p class="muted">"No {sensor.kind.other().name} is within reach."</p>
   }
   <ul>
     for pair in @pairs key pair {
-      length = pair.length(findings.size)
-      fit = findings.limits.fit(length)
-      <li class="fit-{fit.name}">
+      <li class="fit-{findings.fit(pair).name}">
         <b>{findings.layout.label_at(pair.holder_of(sensor.kind.other()))}</b>
-        " {cap.millimeters(length)} mm "
-        <small>
-          match fit {
-            :usable => "channel {(findings.usable.find(pair) else panic("a usable pair is a channel")) + 1}"
-            :too_close => "too close"
-            :too_far => "stray light"
-          }
-        </small>
+        " {cap.millimeters(pair.length(findings.size))} mm "
+        <small>{verdict(pair)}</small>
       </li>
     }
   </ul>
+}
+
+fn verdict(pair: Pair) -> Text {
+  fit = findings.fit(pair)
+  match (findings.numbered.find(pair), limits.fault(fit)) {
+    (some(index), none) => "channel {index + 1}"
+    (some(index), some(fault)) => "channel {index + 1}, {fault}"
+    (none, some(fault)) => if fit == :too_far { "stray light" } else { fault }
+    (none, none) => panic("a usable pair is a channel")
+  }
 }

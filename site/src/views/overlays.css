@@ -5,9 +5,11 @@ text { text-anchor: middle; dominant-baseline: central; user-select: none }
 
 .preview { fill: none; stroke: var(--channel); stroke-width: 3; stroke-dasharray: 6 5 }
 .preview.too-close { stroke: var(--source) }
+.preview.too-long { stroke: var(--unusable) }
 
 .length rect { fill: var(--channel) }
 .length.too-close rect { fill: #ffb3bd }
+.length.too-long rect { fill: var(--unusable) }
 .length text { fill: #0a0e1b; font-size: 12px; font-weight: 700 }
 
 .name { fill: white; font-size: 12px; stroke: #283150; stroke-width: 4; paint-order: stroke }

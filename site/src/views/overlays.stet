@@ -19,8 +19,7 @@ live ghost: Sensor? = match (pointer.hovered, editor.tool.places) {
 }
 
 live ghost_pairs: List<Pair> = match @ghost {
-  some(sensor) => channels.within_reach(sensor, findings.layout, findings.limits, findings.size)
-    .filter(pair => findings.limits.fit(pair.length(findings.size)) != :too_far)
+  some(sensor) => findings.partners(sensor).filter(pair => is_too_close(pair) or pair.is_channel(findings.limits, findings.sizes))
   none => []
 }
 
@@ -30,13 +29,13 @@ live ringed: Holder? = if pointer.gesture is :carrying(_, to) { to } else { edit
 live measured: List<Pair> = match (pointer.hovered, @ringed) {
   _ if @ghost is not none => @ghost_pairs
   (some(holder), _) | (none, some(holder)) =>
-    (findings.usable + findings.too_close).filter(pair => pair.has(holder))
+    (findings.numbered.filter(pair => not is_too_close(pair)) + findings.too_close).filter(pair => pair.has(holder))
   (none, none) => []
 }
 
 pub view UnderSensors(camera: Camera) {
   for pair in @ghost_pairs key pair {
-    <path class="preview" class.too-close={is_too_close(pair)} d={shapes.link(camera, pair)}/>
+    <path class="preview" class.too-close={is_too_close(pair)} class.too-long={is_too_long(pair)} d={shapes.link(camera, pair)}/>
   }
   if @ringed is some(holder) {
     seen = camera.see_holder(holder)
@@ -71,6 +70,7 @@ pub view OverSensors(camera: Camera) {
       <g
         class="length"
         class.too-close={is_too_close(pair)}
+        class.too-long={is_too_long(pair)}
         transform="translate({seen.at.written()})"
       >
         <rect x="-17" y="-9" width="34" height="18" rx="9"/>
@@ -84,6 +84,5 @@ pub view OverSensors(camera: Camera) {
   }
 }
 
-fn is_too_close(pair: Pair) -> Bool {
-  findings.limits.fit(pair.length(findings.size)) == :too_close
-}
+fn is_too_close(pair: Pair) -> Bool { findings.fit(pair) == :too_close }
+fn is_too_long(pair: Pair) -> Bool { findings.fit(pair) == :too_far }

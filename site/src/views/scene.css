@@ -9,6 +9,7 @@ path { stroke-linecap: round; stroke-linejoin: round }
 .holder text { fill: #a7b2d6; font-size: 11px; stroke: #283150; stroke-width: 3; paint-order: stroke }
 
 .channel { fill: none; stroke: var(--channel); stroke-width: 4 }
+.channel.unusable { stroke: var(--unusable); stroke-width: 2 }
 .too-close { fill: none; stroke: var(--source); stroke-width: 3; stroke-dasharray: 4 6 }
 
 .sensor :is(circle, rect) { stroke: white; stroke-width: 2 }

@@ -3,6 +3,7 @@ import ../drawing/camera { Camera }
 import ../drawing/mannequin
 import ../drawing/shapes
 import ../rules/cap
+import ../rules/channels { Pair }
 import ../rules/holders { Holder }
 import ../rules/layout { Kind }
 import ../rules/scalp
@@ -100,17 +101,23 @@ pub view Glows(camera: Camera) {
 }
 
 pub view Links(camera: Camera) {
+  for pair in findings.numbered if findings.fit(pair) != :usable key pair {
+    <Channel camera={camera} pair={pair} class="unusable"/>
+  }
   for pair in findings.too_close key pair {
     <path class="too-close" d={shapes.link(camera, pair)}/>
   }
-  for pair in findings.usable key pair {
-    <path
-      class="channel"
-      class.dimmed={is_dark(pair.source)}
-      data-pair={pair.label(findings.layout)}
-      d={shapes.link(camera, pair)}
-    />
-  }
+  for pair in findings.usable key pair { <Channel camera={camera} pair={pair}/> }
+}
+
+view Channel(camera: Camera, pair: Pair, ...path) {
+  <path
+    class="channel"
+    class.dimmed={is_dark(pair.source)}
+    data-pair={pair.label(findings.layout)}
+    d={shapes.link(camera, pair)}
+    ...
+  />
 }
 
 pub view Sensors(camera: Camera) {

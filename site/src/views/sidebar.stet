@@ -52,7 +52,10 @@ view Totals() {
     }
     <div>
       <dt>"Channels"</dt>
-      <dd>{findings.usable.size}</dd>
+      <dd>
+        {findings.numbered.size}
+        if findings.every_cap_notice is some(notice) { " " <small class="every-cap">{notice}</small> }
+      </dd>
     </div>
     <div>
       <dt>"Covered"</dt>

@@ -41,6 +41,7 @@
 .legend li { display: flex; align-items: center; gap: 8px; margin: 0 0 2px }
 .key { width: 18px }
 .key.channel { border-top: 3px solid var(--channel) }
+.key.unusable { border-top: 1.5px solid var(--unusable) }
 .key.sensed { height: 12px; border-radius: 6px; background: #456276 }
 .key.gap { border-top: 4px dotted var(--gap) }
 .key.too-close { border-top: 2px dashed var(--source) }
@@ -52,7 +53,7 @@
 
 @media (max-width: 560px) {
   .hint { min-height: 2lh }
-  .legend { top: 4px; display: flex; gap: 12px; font-size: 0.75rem }
+  .legend { top: 4px; display: flex; flex-wrap: wrap; gap: 0 12px; font-size: 0.75rem }
   .legend li { gap: 5px }
   .inset { left: 8px; bottom: 8px; width: 68px; padding: 2px; font-size: 0.7rem }
   .view-buttons { right: 8px; bottom: 8px; padding: 2px }

@@ -2,6 +2,7 @@
 import icons { Icon }
 import ../drawing/camera { most_zoom }
 import ../state/editor
+import ../state/findings
 import ../state/keyboard
 import ../state/playback
 import ../state/pointer
@@ -65,8 +66,11 @@ view Picture() {
 view Legend() {
   <ul class="legend" aria-label="Legend">
     <li><span class="key channel"></span>"Channel"</li>
+    if findings.study is not none {
+      <li><span class="key unusable"></span>"Channel, not usable at {findings.size} cm"</li>
+    }
     if playback.lit_group is none {
-      <li><span class="key sensed"></span>"Sensed"</li>
+      <li><span class="key sensed"></span>if findings.study is none { "Sensed" } else { "Sensed at {findings.size} cm" }</li>
       <li><span class="key gap"></span>"Gap"</li>
     } else {
       <li><span class="key light"></span>"Reach of the light"</li>
