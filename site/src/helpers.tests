@@ -31,6 +31,13 @@ pub fn set_study(tab: BrowserTab, smallest: Int, largest: Int) {
   tab.click("Set study")
 }
 
+// Clicks a button, and gives the name and the text of the file that it downloads.
+pub fn download(tab: BrowserTab, button: Str) -> (Text, Text) {
+  tab.click(button)
+  file = tab.downloads().last() else panic("a file was downloaded")
+  (file.name, file.text())
+}
+
 pub fn find_holder(tab: BrowserTab, name: Str) {
   tab.type("Find a holder", name)
   tab.press("enter")

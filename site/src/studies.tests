@@ -55,3 +55,25 @@ test "the sidebar, the head and the cards have every cap's channels, under one s
       == lines.sorted()
   }
 }
+
+test "the table has every cap's channels, and says which aren't usable on the chosen one" {
+  set_time_limit(3m)
+  saved = each(some_studies())
+  expected = Montage.of(saved)
+  var rows = List<Text>()
+  for i, link in expected.channels() {
+    fault = expected.fault(link).map(words => " {words}") else ""
+    rows.push(
+      "{i + 1}|{link.source.label}|{link.source.site.name}|{link.detector.label}|{link.detector.site.name}|{link.millimeters()}{fault}"
+    )
+  }
+
+  tab = open_plan(saved)
+  tab.click("Channels")
+  expect tab.has_text(css("hgroup"), "with {expected.on_every_cap()} on every cap.")
+  for page, shown in rows.chunks(25) {
+    if page > 0 { tab.click("Next page") }
+    expect tab.texts(css("tbody td:nth-child(-n+6)")).chunks(6).map(cells => cells.join("|"))
+      == shown
+  }
+}

@@ -88,6 +88,9 @@ pub fn Plan.sizes(self) -> List<CapSize> {
   cap.sizes.filter(size => range.has(size))
 }
 
+// As in "52 to 60", or "56" without a study.
+pub fn Plan.size_text(self) -> Text { @study?.range() else "{@size}" }
+
 // Its sensors are closest together on this one, so its light reaches the most detectors.
 pub fn Plan.smallest_size(self) -> CapSize {
   claim @is_for(result) and every size: CapSize { size >= result or not @is_for(size) }

@@ -7,12 +7,14 @@ import ./coverage { Patch }
 import ./flashing
 import ./holders { Holder }
 import ./layout { Kind, Layout }
-import ./limits { Limits }
+import ./limits { Fit, Limits }
 import ./plan { Plan }
 import ./regions
 
 pub type Millimeters = Decimal(1)
 
+// `length` and `fit` are on the chosen cap. `usable_lengths` has an item for each of the plan's
+// caps, which is empty where the channel isn't usable.
 pub data ChannelRow {
   number: Int,
   source: Text,
@@ -20,6 +22,8 @@ pub data ChannelRow {
   detector: Text,
   detector_holder: Text,
   length: Millimeters,
+  fit: Fit,
+  usable_lengths: List<Text>,
   group: Int,
   senses: Text,
   usable_at: Text,
@@ -51,8 +55,8 @@ spec fn can_flash_together(one: Str, other: Str, plan: Plan) -> Bool {
 }
 
 pub fn channel_rows(plan: Plan) -> List<ChannelRow> {
-  // The rows are the plan's channels, in order, at its own size and limits.
-  spec usable = channels.find(plan.layout, plan.limits, plan.size)
+  // The rows are the plan's channels, in order, at its own sizes and limits.
+  spec usable = channels.numbered(plan.layout, plan.limits, plan.sizes())
   claim result.size == usable.size and every i, row in result {
     row.number == i + 1
       and row.source == plan.layout.label_at(usable[i].source)
@@ -60,6 +64,9 @@ pub fn channel_rows(plan: Plan) -> List<ChannelRow> {
       and row.detector == plan.layout.label_at(usable[i].detector)
       and row.detector_holder == holders.name(usable[i].detector)
       and row.length.units == cap.distance(usable[i].source, usable[i].detector, plan.size)
+      and row.fit == plan.limits.fit(usable[i].length(plan.size))
+      and row.usable_lengths
+        == plan.sizes().map(size => usable_length(usable[i], plan.limits, size))
       and is_in_group(usable[i].source, row.group, plan)
   }
 
@@ -73,8 +80,9 @@ pub fn channel_rows(plan: Plan) -> List<ChannelRow> {
   proof holders.names_are_distinct()
   groups = flashing.groups(plan.layout, plan.limits, plan.smallest_size())
   areas = plan.regions.map(region => (Text(region.title()), regions.spots_in([region.outline])))
+  sizes = plan.sizes()
   var rows = List<ChannelRow>()
-  for i, channel in channels.find(plan.layout, plan.limits, plan.size) {
+  for i, channel in channels.numbered(plan.layout, plan.limits, sizes) {
     patch = Patch.of(channel)
     sensed = areas.filter(((_, spots)) => spots.any(spot => patch.covers(spot)))
     rows.push(ChannelRow {
@@ -84,6 +92,8 @@ pub fn channel_rows(plan: Plan) -> List<ChannelRow> {
       detector: plan.layout.label_at(channel.detector),
       detector_holder: holders.name(channel.detector),
       length: Millimeters.units(channel.length(plan.size)),
+      fit: plan.limits.fit(channel.length(plan.size)),
+      usable_lengths: sizes.map(size => usable_length(channel, plan.limits, size)),
       group: flashing.number_of(channel.source, groups),
       senses: sensed.map(((title, _)) => title).join(", "),
       usable_at: size_range(channels.usable_sizes(channel, plan.limits)),
@@ -91,6 +101,18 @@ pub fn channel_rows(plan: Plan) -> List<ChannelRow> {
   }
 
   rows
+}
+
+fn usable_length(channel: Pair, limits: Limits, size: CapSize) -> Text {
+  spec tenths = cap.distance(channel.source, channel.detector, size)
+  claim result
+    == if limits.shortest * 10 <= tenths <= limits.longest * 10 {
+      "{Millimeters.units(tenths)}"
+    } else {
+      ""
+    }
+
+  if channel.is_usable(limits, size) { "{Millimeters.units(channel.length(size))}" } else { "" }
 }
 
 // The caps on which some groups are safe, as in "52 to 60 cm".
@@ -113,17 +135,24 @@ spec fn cell(sheet: [List<Text>], row: Int, title: Str) -> Text? {
   (try sheet.get(row + 1)).get(try (try sheet.first()).find(title))
 }
 
-// Each row says which cap it's for, since the numbers and the groups differ from size to size.
+fn length_titles(plan: Plan) -> List<Text> {
+  if plan.study is none { return ["Length (mm)"] }
+  plan.sizes().map(size => "Length at {size} cm (mm)")
+}
+
+// Each row says which caps it's for, since the numbers and the groups differ from size to size.
 fn channel_sheet(plan: Plan) -> List<List<Text>> {
   spec rows = channel_rows(plan)
   claim result.size == rows.size + 1 and every i, row in rows {
-    cell(result, i, "Cap (cm)") == "{plan.size}"
+    cell(result, i, "Cap (cm)") == plan.size_text()
       and cell(result, i, "Channel") == "{row.number}"
       and cell(result, i, "Source") == row.source
       and cell(result, i, "Source holder") == row.source_holder
       and cell(result, i, "Detector") == row.detector
       and cell(result, i, "Detector holder") == row.detector_holder
-      and cell(result, i, "Length (mm)") == "{row.length}"
+      and (every at, title in length_titles(plan) {
+        cell(result, i, title) == row.usable_lengths[at]
+      })
       and cell(result, i, "Flashing group") == "{row.group}"
   }
 
@@ -132,21 +161,25 @@ fn channel_sheet(plan: Plan) -> List<List<Text>> {
     cell(result, i, "Groups safe at") == safe_range(together, plan.layout, plan.limits)
   }
 
-  var sheet: List<List<Text>> = [
-    [
-      "Cap (cm)", "Channel", "Source", "Source holder", "Detector", "Detector holder",
-      "Length (mm)",
-      "Flashing group", "Senses", "Usable at", "Groups safe at",
-    ],
+  before: List<Text> = [
+    "Cap (cm)", "Channel", "Source", "Source holder", "Detector", "Detector holder",
   ]
+  after: List<Text> = ["Flashing group", "Senses", "Usable at", "Groups safe at"]
+  var sheet: List<List<Text>> = [before + length_titles(plan) + after]
 
   groups = flashing.groups(plan.layout, plan.limits, plan.smallest_size())
   safe_at = safe_range(groups, plan.layout, plan.limits)
   for row in channel_rows(plan) {
-    sheet.push([
-      "{plan.size}", "{row.number}", row.source, row.source_holder, row.detector,
-      row.detector_holder, "{row.length}", "{row.group}", row.senses, row.usable_at, safe_at,
-    ])
+    names: List<Text> = [
+      plan.size_text(),
+      "{row.number}",
+      row.source,
+      row.source_holder,
+      row.detector,
+      row.detector_holder,
+    ]
+    rest: List<Text> = ["{row.group}", row.senses, row.usable_at, safe_at]
+    sheet.push(names + row.usable_lengths + rest)
   }
 
   sheet

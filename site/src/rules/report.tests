@@ -1,7 +1,8 @@
-import ../model { Cap }
-import ../samples { plan_from }
+import ../model { Cap, Montage }
+import ../samples { plan_from, study_from }
 import ./layout { Layout }
 import ./limits { Limits, ReachMm }
+import ./study { Study }
 
 // The sizes at which something holds, of which the table gives the smallest and the largest.
 fn sizes_where(plan: Plan, holds: fn(Cap) -> Bool) -> Text {
@@ -54,4 +55,38 @@ test "the table's groups follow the plan's size and its reach" {
   limits = Limits { reach: ReachMm(reach) }
   plan = Plan { size: CapSize(size), limits, layout: Layout.of("C3 C2", "C1 C4") }
   expect channel_rows(plan).map(row => row.group).sorted() == [1, groups]
+}
+
+test "a study's CSV agrees with the model in every cell, whichever size is chosen" (
+  seed: Int,
+  range: Study,
+) {
+  plan = study_from(seed, range)
+  expected = Montage.of(plan)
+  turns = key_lines(plan).filter_map(line => line.group)
+  expect turns.size == expected.chosen.sources.size
+  expect expected.caps.all(sized => sized.is_safe(turns))
+
+  text = channel_csv(plan)
+  expect channel_csv(plan.with_size(44)) == text and channel_csv(plan.with_size(60)) == text
+  rows = csv.rows(text, ',')
+  titles = expected.caps.map(sized => "Length at {sized.size} cm (mm)").join("|")
+  expect rows[0].join("|")
+    == "Cap (cm)|Channel|Source|Source holder|Detector|Detector holder|{titles}|Flashing group|Senses|Usable at|Groups safe at"
+  expect rows.size == expected.channels().size + 1
+  for i, link in expected.channels() {
+    sensed = plan.regions.filter(
+      region => regions.spots_in([region.outline]).any(spot => link.senses(model.site_at(spot)))
+    )
+    expect rows[i + 1].join("|")
+      == [
+        "{range.smallest} to {range.largest}|{i + 1}",
+        "{link.source.label}|{link.source.site.name}|{link.detector.label}|{link.detector.site.name}",
+        expected.caps.map(sized => sized.usable_length(sized.fitted(link))).join("|"),
+        "{turns[expected.chosen.sources.find(link.source) else panic("it's one of the sources")]}",
+        sensed.map(region => region.name).join(", "),
+        sizes_where(plan, sized => sized.is_usable(sized.fitted(link))),
+        sizes_where(plan, sized => sized.is_safe(turns)),
+      ].join("|")
+  }
 }

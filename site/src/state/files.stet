@@ -35,7 +35,7 @@ pub fn download_plan() {
 }
 
 pub fn download_channels() {
-  download_csv(report.channel_csv(workspace.plan), "channels-{workspace.plan.size}cm")
+  download_csv(report.channel_csv(workspace.plan), "channels-{sizes_in_name()}")
 }
 
 pub fn download_sizes() { download_csv(comparison.pair_csv(workspace.plan), "sizes") }
@@ -47,8 +47,11 @@ pub fn download_diagram(svg: Str) {
     valid.push_char(if Int(letter) is 0..=0x1f | 0xfffe | 0xffff { ' ' } else { letter })
   }
 
-  download(valid, "diagram-{workspace.plan.size}cm.svg", "image/svg+xml")
+  download(valid, "diagram-{sizes_in_name()}.svg", "image/svg+xml")
 }
+
+// As in "56cm" or "52-60cm".
+fn sizes_in_name() -> Text { "{workspace.plan.size_text().replace(" to ", "-")}cm" }
 
 // Excel only reads a file as UTF-8 if it begins with a byte order mark.
 fn download_csv(text: Str, name: Str) { download("\u{feff}{text}", "{name}.csv", "text/csv") }

@@ -1,6 +1,7 @@
-// The channel table, for the cap size that's chosen.
+// The channel table, with lengths on the cap size that's chosen.
 import icons { Icon }
 import extra/data_table { DataTable }
+import ../rules/limits
 import ../rules/report
 import ../state/files
 import ../state/findings
@@ -29,6 +30,9 @@ pub view ChannelTable() {
         <p>
           "{@rows.size.with_noun("channel", "channels")} of {workspace.plan.limits.shortest} to "
           "{workspace.plan.limits.longest} mm, measured along the head's curve."
+          if findings.every_cap_notice is some(notice) {
+            " They're for {findings.caps_named}, with {notice}. The lengths are at {findings.size} cm."
+          }
         </p>
         if findings.safe_notice is some(notice) { <p><b class="safe-sizes">{notice}</b></p> }
       </hgroup>
@@ -42,10 +46,19 @@ pub view ChannelTable() {
     </header>
     if @rows.is_empty() {
       <p class="empty">
-        "No source and detector are at a usable distance on this cap. Place some under Design."
+        caps = if findings.study is none { "this cap" } else { "any of the study's caps" }
+        "No source and detector are at a usable distance on {caps}. Place some under Design."
       </p>
     } else {
-      <DataTable table={@table} label="Channels"/>
+      <DataTable table={@table} label="Channels">
+        view cell(row, field) {
+          if field == "length" and limits.fault(row.fit) is some(fault) {
+            <span>"{row.length} " <span class="badge warning">{fault}</span></span>
+          } else {
+            "{@table.cell_text(row, field)}"
+          }
+        }
+      </DataTable>
     }
   </main>
 }
