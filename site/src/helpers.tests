@@ -50,6 +50,10 @@ pub fn sensor_in(tab: BrowserTab, holder: Str) -> Text {
 
 pub fn drawn_channels(tab: BrowserTab) -> Int { tab.count(css("#picture .channel")) }
 
+pub fn drawn_gaps(tab: BrowserTab) -> Int {
+  (tab.attribute(css(".gaps"), "d") else "").split('M').list().size - 1
+}
+
 pub fn drawn_at(tab: BrowserTab, holder: Str) -> (F64, F64) {
   position_of(tab, css("[data-holder={holder}]"))
 }

@@ -64,6 +64,10 @@ pub fn full_cap(seed: Int) -> Plan {
   plan
 }
 
+pub fn whole_cap() -> Outline {
+  Outline.around(scalp.hem()) else panic("it has an inside")
+}
+
 // A stroke of a few long sides, in the picture's units. It starts on the head, and may cross itself
 // or stray onto the face and the background.
 pub fn stroke_from(seed: Int) -> List<Point> {

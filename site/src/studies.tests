@@ -1,9 +1,10 @@
 // These tests open generated plans that have a study, and compare each screen with the model.
 import test_tabs { BrowserTab, css }
-import ./helpers { find_holder, open_plan }
+import ./helpers { drawn_gaps, find_holder, open_plan }
 import ./model { Montage }
 import ./rules/plan { Plan }
-import ./samples { some_studies }
+import ./rules/regions
+import ./samples { some_studies, whole_cap }
 
 with test_tabs
 
@@ -76,4 +77,19 @@ test "the table has every cap's channels, and says which aren't usable on the ch
     expect tab.texts(css("tbody td:nth-child(-n+6)")).chunks(6).map(cells => cells.join("|"))
       == shown
   }
+}
+
+test "the shares and the amber dots count a spot as covered just if every cap senses it" {
+  set_time_limit(3m)
+  var saved = each(some_studies())
+  saved.add_region(whole_cap())
+  expected = Montage.of(saved)
+  tab = open_plan(saved)
+  tab.click("Flat map")
+  expect tab.texts(css(".percent"))
+    == saved.regions.map(region => expected.covered(regions.spots_in([region.outline])))
+
+  wanted = regions.spots_in(saved.regions.map(region => region.outline))
+  expect tab.texts(css(".totals dd"))[3] == expected.covered(wanted)
+  expect drawn_gaps(tab) == expected.gaps(wanted)
 }

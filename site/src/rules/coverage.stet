@@ -41,6 +41,25 @@ pub fn measure(spots: [Vector], channels: [Pair]) -> Coverage {
   Coverage { spot_count: spots.size, gaps }
 }
 
+// `caps` has the channels that are usable on each cap. A spot needn't be sensed by the same one on
+// all of them.
+pub fn measure_on_all(spots: [Vector], caps: [List<Pair>]) -> Coverage {
+  // A spot counts as covered exactly when every cap senses it.
+  claim result.spot_count == spots.size
+  claim identical(result.gaps, spots.filter(spot => not every usable in caps {
+    is_sensed(spot, usable)
+  }))
+
+  claim (result.percent() == 100)
+    == (not spots.is_empty() and every spot in spots {
+      every usable in caps { is_sensed(spot, usable) }
+    })
+
+  sensing = caps.map(usable => usable.map(channel => Patch.of(channel)))
+  gaps = spots.filter(spot => not sensing.all(patches => patches.any(patch => patch.covers(spot))))
+  Coverage { spot_count: spots.size, gaps }
+}
+
 // The share that's covered, rounded down. It's none if there's nothing to cover.
 pub fn Coverage.percent(self) -> Int? {
   claim (result is none) == (@spot_count == 0)

@@ -28,6 +28,15 @@ test "a spot that two channels sense is counted once" {
   expect coverage.worst_holder() == called("C3")
 }
 
+test "a spot is covered only if every cap senses it, though not by the same channel" {
+  (near_top, near_c3) = (place(11.0, 90.0), place(45.0, -90.0))
+  small: List<Pair> = [pair("Cz", "C2"), pair("C3", "C1")]
+  large: List<Pair> = [pair("C1", "C4")]
+  expect measure_on_all([near_top], [small, large]).percent() == 100
+  expect measure_on_all([near_top, near_c3], [small, large, small]).gaps == [near_c3]
+  expect measure_on_all([near_top], [small, [], large]).percent() == 0
+}
+
 test "one gap in a thousand spots keeps a region from 100%" {
   expect Coverage { spot_count: 1000, gaps: [place(0.0, 0.0)] }.percent() == 99
   expect Coverage { spot_count: 1000, gaps: [] }.worst_holder() is none

@@ -54,8 +54,9 @@ live outlines = workspace.plan.regions.map(region => region.outline)
 live region_spots = @outlines.map(outline => regions.spots_in([outline]))
 pub live wanted_spots = regions.spots_in(@outlines)
 
-pub live region_coverages = @region_spots.map(spots => coverage.measure(spots, @usable))
-pub live total_coverage = coverage.measure(@wanted_spots, @usable)
+live usable_on_each = @sizes.map(cap_size => channels.find(@layout, @limits, cap_size))
+pub live region_coverages = @region_spots.map(spots => coverage.measure_on_all(spots, @usable_on_each))
+pub live total_coverage = coverage.measure_on_all(@wanted_spots, @usable_on_each)
 
 pub fn fit(pair: Pair) -> Fit { @limits.fit(pair.length(@size)) }
 

@@ -1,5 +1,6 @@
 import test_tabs { BrowserTab, css, open_tab }
-import ../helpers { open_layout, open_plan, point_to }
+import ../helpers { drawn_gaps, open_layout, open_plan, point_to, set_study }
+import ../rules/examples { Example }
 import ../rules/layout { Layout }
 import ../rules/plan { Kit, Plan }
 import ../rules/regions { Outline }
@@ -13,10 +14,6 @@ fn draw_through(tab: BrowserTab, names: [Str]) {
   tab.pointer_down()
   for name in names[1..] { point_to(tab, name) }
   tab.pointer_up()
-}
-
-fn drawn_gaps(tab: BrowserTab) -> Int {
-  (tab.attribute(css(".gaps"), "d") else "").split('M').list().size - 1
 }
 
 fn circle_around_top(down: F64) -> Outline {
@@ -37,6 +34,26 @@ test "a region shows the share that's covered, the area that's missed, and a dot
   // On a 48 cm head, each spot is 0.16 cm².
   tab.click("48 cm, 1 channel")
   expect tab.texts(css(".regions .gap"))[0].starts_with("25.0 cm² missed")
+}
+
+test "a study's shares and dots are the same on every cap, and its areas are the chosen cap's" {
+  // The worst cap by itself has 81%, and the channels that every cap has give 63%.
+  tab = open_plan(Example.working_memory.plan())
+  tab.click("Flat map")
+  set_study(tab, 52, 60)
+  dots = drawn_gaps(tab)
+  for size in [52, 54, 56, 58, 60] {
+    tab.click(css("[data-size='{size}']"))
+    expect tab.texts(css(".percent")) == ["77%"] and tab.texts(css(".totals dd"))[3] == "77%"
+    expect drawn_gaps(tab) == dots
+
+    // A spot is 3 degrees square.
+    area = F64(dots * size * size) / 14400.0
+    expect tab.texts(css(".regions .gap"))[0].starts_with("{area.to_fixed(1)} cm² missed")
+  }
+
+  set_study(tab, 54, 58)
+  expect tab.texts(css(".totals dd"))[2..] == ["22 18 on every cap", "90%"]
 }
 
 test "where regions overlap, the total counts the overlap once" {
