@@ -1,6 +1,6 @@
 // Proposes sensors that fill the gaps in the regions. It's greedy, so what it finds is good but may
 // not be the best.
-import ./cap
+import ./cap { CapSize }
 import ./channels { Pair }
 import ./coverage { Patch }
 import ./holders { Holder }
@@ -9,10 +9,16 @@ import ./plan { Plan }
 import ./regions
 import ./sphere { Vector }
 
-// A holder at a usable distance from another, and the gaps that a channel between them would cover.
+// A spot, and the largest of the plan's caps that misses it. A new pair is never too close on the
+// smallest, so if it's usable on this cap, it's usable on all that miss the spot. So a gap is
+// closed by one new channel or not at all.
+data Gap { spot: Vector, size: CapSize }
+
+// A holder at a usable distance from another, and the gaps that a channel between them would close.
 data Link { other: Holder, gaps: List<Size> }
 
-// While it `is_coarse`, a search leaves the half-step holders empty.
+// A search has its plan on the smallest cap, where the sensors are closest together. While it
+// `is_coarse`, it leaves the half-step holders empty.
 type Search {
   plan: Plan,
   links: Frozen<List<List<Link>>>,
@@ -67,19 +73,32 @@ spec fn keeps_promises(before: Plan, after: Plan) -> Bool {
 pub fn fill_gaps(edit plan: Plan) {
   claim only_adds(old plan, plan)
   claim stays_within_kit(old plan, plan)
-  claim adds_no_close_pair(old plan, plan)
+  claim every size: CapSize {
+    if (old plan).is_for(size) { adds_no_close_pair(Plan { ..old plan, size }, plan) }
+  }
 
-  usable = channels.find(plan.layout, plan.limits, plan.size)
-  wanted = regions.spots_in(plan.regions.map(region => region.outline))
-  gaps = coverage.measure(wanted, usable).gaps
+  smallest = Plan { ..plan, size: plan.smallest_size() }
+  gaps = gaps_in(plan)
   proof holders.all_are_in_order()
-  links = Frozen.of(holders.all.map(from => links_from(from, plan, gaps)))
-  start = Search { plan, links, is_open: List.filled(gaps.size, true) }
+  proof cap.never_shorter_than_on(smallest.size)
+  links = Frozen.of(holders.all.map(from => links_from(from, smallest, gaps)))
+  start = Search { plan: smallest, links, is_open: List.filled(gaps.size, true) }
 
   // Keeping to the coarse grid at first often avoids a dead end, and sometimes leads into one.
   attempts = [true, false].map(is_coarse => start.finished(is_coarse))
   best = attempts.min_by(search => search.cost()) else panic("there are two attempts")
   plan.layout = best.plan.layout
+}
+
+fn gaps_in(plan: Plan) -> List<Gap> {
+  sizes = plan.sizes()
+  sensing = sizes.map(
+    size => channels.find(plan.layout, plan.limits, size).map(channel => Patch.of(channel))
+  )
+  regions.spots_in(plan.regions.map(region => region.outline)).filter_map(spot => {
+    missing = try sensing.find_last_where(patches => not patches.any(patch => patch.covers(spot)))
+    Gap { spot, size: sizes[missing] }
+  })
 }
 
 fn Search.finished(self, begins_coarse: Bool) -> Search {
@@ -130,16 +149,17 @@ fn Search.close_gaps_around(edit self, sensor: Sensor) {
   for gap in @single(sensor).gaps { @is_open[gap] = false }
 }
 
-fn links_from(from: Holder, plan: Plan, gaps: [Vector]) -> List<Link> {
+fn links_from(from: Holder, plan: Plan, gaps: [Gap]) -> List<Link> {
   claim every link in result { is_far_enough(from, link.other, plan) }
 
   var links = List<Link>()
   for other in holders.all {
     if plan.limits.fit(cap.distance(from, other, plan.size)) != :usable { continue }
-    patch = Patch.of(Pair { source: from, detector: other })
+    pair = Pair { source: from, detector: other }
+    (patch, usable_at) = (Patch.of(pair), channels.usable_sizes(pair, plan.limits))
     var covered = List<Size>()
     for i, gap in gaps {
-      if patch.covers(gap) { covered.push(i) }
+      if patch.covers(gap.spot) and usable_at.has(gap.size) { covered.push(i) }
     }
 
     if not covered.is_empty() { links.push(Link { other, gaps: covered }) }

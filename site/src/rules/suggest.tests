@@ -1,9 +1,10 @@
-import ../samples { plan_from }
+import ../samples { plan_from, study_from }
 import ./examples { Example }
 import ./layout { Layout }
 import ./limits { Limits }
 import ./plan { Kit }
 import ./regions { Corner, Outline, Preset }
+import ./study { Study }
 
 fn percent_covered(plan: Plan) -> Int {
   wanted = regions.spots_in(plan.regions.map(region => region.outline))
@@ -125,5 +126,62 @@ test "every sensor that's added is needed, so taking it out opens a gap" {
   for added in filled.layout.sensors[plan.layout.sensors.size..] {
     without = usable.filter(channel => not channel.has(added.holder))
     expect coverage.measure(wanted, without).gaps.size > left
+  }
+}
+
+fn missed(spots: [Vector], plan: Plan) -> List<Vector> {
+  caps = plan.sizes().map(size => channels.find(plan.layout, plan.limits, size))
+  coverage.measure_on_all(spots, caps).gaps
+}
+
+fn close_pairs(plan: Plan) -> Int {
+  plan.sizes().sum(size => channels.too_close(plan.layout, plan.limits, size).size)
+}
+
+test "a gap that only the smallest cap has is closed by a channel that the largest can't use" {
+  // Fpz–Fp1 is too close at 48 cm, and Fp1–AFz is too long at 56 cm.
+  var plan = Plan {
+    study: Study { smallest: 48, largest: 56 },
+    kit: Kit { sources: 2, detectors: 1 },
+    layout: Layout.of("Fpz", "Fp1"),
+  }
+
+  plan.add_region(Outline.through("Fp1 AFp3h Fpz"))
+  wanted = regions.spots_in([plan.regions[0].outline])
+  expect missed(wanted, plan).size == wanted.size
+  fill_gaps(edit plan)
+  expect plan.layout.holders_of(:source) == holders.listed("Fpz AFz")
+  expect missed(wanted, plan).size < wanted.size
+  expect channels.on_every_cap(plan.layout, plan.limits, plan.sizes()).is_empty()
+}
+
+test "in a study, it adds just what's needed, whichever size is chosen, until no one sensor would help" (
+  seed: Int,
+  range: Study,
+) {
+  set_time_limit(3m)
+  before = study_from(seed, range)
+  var plan = before.with_size(44), on_largest = before.with_size(60)
+  fill_gaps(edit plan)
+  fill_gaps(edit on_largest)
+  expect on_largest == plan.with_size(60)
+  expect close_pairs(plan) == close_pairs(before)
+
+  wanted = regions.spots_in(plan.regions.map(region => region.outline))
+  left = missed(wanted, plan)
+  for added in plan.layout.sensors[before.layout.sensors.size..] {
+    var fewer = copy plan
+    fewer.layout.remove(added.holder)
+    expect missed(wanted, fewer).size > left.size
+  }
+
+  if left.is_empty() { return }
+  crowded = close_pairs(plan)
+  for kind in Kind.all.filter(kind => plan.spare(kind) > 0) {
+    for holder in holders.all.filter(holder => plan.layout.is_free(holder)) {
+      var more = copy plan
+      more.layout.place(Sensor { kind, holder })
+      expect close_pairs(more) > crowded or missed(left, more).size == left.size
+    }
   }
 }

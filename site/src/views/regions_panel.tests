@@ -1,9 +1,9 @@
 import test_tabs { BrowserTab, css, open_tab }
-import ../helpers { drawn_gaps, open_layout, open_plan, point_to, set_study }
+import ../helpers { drawn_gaps, open_layout, open_plan, point_to, set_study, stored_plan }
 import ../rules/examples { Example }
 import ../rules/layout { Layout }
 import ../rules/plan { Kit, Plan }
-import ../rules/regions { Outline }
+import ../rules/regions { Outline, Preset }
 import ../rules/sphere { place }
 
 with test_tabs
@@ -120,6 +120,30 @@ test "Fill the gaps completes the first example in one step" {
   expect tab.is_visible("Added 2 sensors.") and tab.is_disabled("Fill the gaps")
   tab.click("Undo")
   expect tab.texts(css(".totals dd"))[..2] == ["9 of 16", "7 of 16"]
+}
+
+test "Fill the gaps fills a study in one step, with the same sensors whichever size is chosen" {
+  var saved = Plan.empty()
+  saved.add_region(Preset.prefrontal.outline())
+  tab = open_plan(saved)
+  set_study(tab, 52, 60)
+  var proposals = List<Layout>()
+  for size in [52, 56, 60] {
+    tab.click(css("[data-size='{size}']"))
+    before = stored_plan(tab)
+    tab.click("Fill the gaps")
+    filled = stored_plan(tab)
+    proposals.push(filled.layout)
+    expect (tab.texts(css(".percent"))[0].strip_suffix("%")?.to_int() else 0) >= 80
+    expect filled.spare(:source) >= 0 and filled.spare(:detector) >= 0
+    tab.click(css("aside [role=tab]:nth-child(3)"))
+    expect not tab.screen().contains("may dazzle")
+    tab.click("Regions")
+    tab.click("Undo")
+    expect stored_plan(tab) == before and tab.is_visible("Study of 52 to 60 cm")
+  }
+
+  expect proposals.all(proposal => proposal == proposals[0])
 }
 
 test "Fill the gaps says when the instrument has run out of sensors" {
