@@ -93,3 +93,26 @@ test "the shares and the amber dots count a spot as covered just if every cap se
   expect tab.texts(css(".totals dd"))[3] == expected.covered(wanted)
   expect drawn_gaps(tab) == expected.gaps(wanted)
 }
+
+test "the checks list each close pair and each idle sensor of any cap, once" {
+  set_time_limit(3m)
+  saved = each(some_studies())
+  expected = Montage.of(saved)
+  smallest = expected.caps[0]
+  var lines = smallest.links()
+    .filter(link => expected.caps.any(sized => sized.fitted(link).length < sized.shortest))
+    .map(
+      link => "{link.label()} is only {link.millimeters()} mm long at {smallest.size} cm, which may dazzle the detector."
+    )
+
+  for sensor in smallest.sources + smallest.detectors {
+    sizes = expected.caps.filter(sized => sized.idle().has(sensor)).map(sized => "{sized.size}")
+    if sizes.is_empty() { continue }
+    lines.push("{sensor.label} in {sensor.site.name} is in no channel at {sizes.join(", ")} cm.")
+  }
+
+  tab = open_plan(saved)
+  tab.click(css("aside [role=tab]:nth-child(3)"))
+  expect tab.texts(css(".warnings span")).filter(line => not line.contains("instrument")).sorted()
+    == lines.sorted()
+}

@@ -132,6 +132,14 @@ pub fn too_close(layout: Layout, limits: Limits, size: CapSize) -> List<Pair> {
   all_pairs(layout).filter(pair => limits.fit(pair.length(size)) == :too_close)
 }
 
+// A pair that's too close on any cap of a study is among those of its smallest.
+pub proof fn closest_on_smallest(layout: Layout, limits: Limits, smallest: CapSize, size: CapSize) {
+  require smallest <= size
+  claim every pair in too_close(layout, limits, size) { too_close(layout, limits, smallest).has(pair) }
+
+  cap.never_shorter_than_on(smallest)
+}
+
 // The sensors that take part in no channel.
 pub fn idle(layout: Layout, channels: [Pair]) -> List<Sensor> {
   claim every sensor: Sensor {
@@ -142,6 +150,28 @@ pub fn idle(layout: Layout, channels: [Pair]) -> List<Sensor> {
   }
 
   layout.sensors.filter(sensor => not channels.any(channel => channel.has(sensor.holder)))
+}
+
+// A sensor, and the caps on which it has no usable channel.
+pub data Idle { sensor: Sensor, sizes: List<CapSize> }
+
+pub fn idle_on_any(layout: Layout, limits: Limits, sizes: [CapSize]) -> List<Idle> {
+  // Each sensor that's idle on some cap is listed once, with just those caps.
+  claim result.map(found => found.sensor) == layout.sensors.filter(sensor => any size in sizes {
+    idle(layout, find(layout, limits, size)).has(sensor)
+  })
+
+  claim every found in result {
+    every size: CapSize {
+      found.sizes.has(size) == (sizes.has(size) and idle(layout, find(layout, limits, size)).has(found.sensor))
+    }
+  }
+
+  on_each = sizes.map(size => (size, idle(layout, find(layout, limits, size))))
+  layout.sensors.filter(sensor => on_each.any(it => it.1.has(sensor))).map(sensor => Idle {
+    sensor,
+    sizes: on_each.filter(it => it.1.has(sensor)).map(it => it.0),
+  })
 }
 
 // The pairs that a sensor's light would pass through on the chosen cap, and those that are channels

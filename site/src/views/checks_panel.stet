@@ -1,6 +1,7 @@
 // What's worth a second look before the cap is built.
 import icons { Icon }
-import ../rules/cap
+import ../rules/cap { CapSize }
+import ../rules/channels
 import ../rules/holders { Holder }
 import ../rules/layout { Kind }
 import ../state/editor
@@ -14,16 +15,21 @@ live shortages = Kind.all.filter(kind => workspace.plan.spare(kind) < 0).map(kin
   Warning { text: "The layout has {excess} more than the instrument." }
 })
 
-live crowded = findings.too_close.map(pair => {
-  length = cap.millimeters(pair.length(findings.size))
-  text = "{pair.label(findings.layout)} is only {length} mm long, which may dazzle the detector."
+// A warning only names its caps if the plan is for several.
+fn at(sizes: [CapSize]) -> Text {
+  if findings.study is none { "" } else { " at {sizes.map(size => "{size}").join(", ")} cm" }
+}
+
+live crowded = channels.too_close(findings.layout, findings.limits, findings.smallest).map(pair => {
+  length = "{cap.millimeters(pair.length(findings.smallest))} mm long{at([findings.smallest])}"
+  text = "{pair.label(findings.layout)} is only {length}, which may dazzle the detector."
   Warning { text, holder: pair.source }
 })
 
-live unused = findings.idle.map(sensor => {
-  text =
-    "{findings.layout.label_at(sensor.holder)} in {holders.name(sensor.holder)} is in no channel."
-  Warning { text, holder: sensor.holder }
+live unused = channels.idle_on_any(findings.layout, findings.limits, findings.sizes).map(idle => {
+  holder = idle.sensor.holder
+  sensor = "{findings.layout.label_at(holder)} in {holders.name(holder)}"
+  Warning { text: "{sensor} is in no channel{at(idle.sizes)}.", holder }
 })
 
 live warnings = @shortages + @crowded + @unused
@@ -35,7 +41,7 @@ pub view ChecksPanel() {
   } else if @warnings.is_empty() {
     <p class="all-clear">
       <Icon name={icons.circle_check}/>
-      "On the {findings.size} cm cap, every sensor is in a channel and no pair is too close."
+      "On {findings.caps_named}, every sensor is in a channel and no pair is too close."
     </p>
   }
   <ul class="warnings">
