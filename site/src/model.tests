@@ -180,7 +180,9 @@ pub fn Montage.fault(self, link: Link) -> Text? {
 // How many of some spots are missed by at least one cap.
 pub fn Montage.gaps(self, spots: [Vector]) -> Int {
   usable = @caps.map(sized => sized.channels())
-  spots.map(spot => site_at(spot)).count(site => usable.any(links => not links.any(link => link.senses(site))))
+  spots
+    .map(spot => site_at(spot))
+    .count(site => usable.any(links => not links.any(link => link.senses(site))))
 }
 
 pub fn Montage.covered(self, spots: [Vector]) -> Text {

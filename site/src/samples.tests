@@ -45,10 +45,10 @@ pub fn study_from(seed: Int, range: Study) -> Plan {
 // A page is slow to open, so its tests try just these, which go from the narrowest to the widest.
 pub fn some_studies() -> List<Plan> {
   ranges = [(44, 46), (58, 60), (48, 54), (52, 60), (44, 56), (46, 60), (44, 60), (44, 60)]
-  List.filled_by(
-    ranges.size,
-    i => study_from(i, Study { smallest: CapSize(ranges[i].0), largest: CapSize(ranges[i].1) }),
-  )
+  List.filled_by(ranges.size, i => study_from(i, Study {
+    smallest: CapSize(ranges[i].0),
+    largest: CapSize(ranges[i].1),
+  }))
 }
 
 // Every holder is filled, with 64 sensors of each kind, at the limits that make the most channels.
@@ -64,9 +64,7 @@ pub fn full_cap(seed: Int) -> Plan {
   plan
 }
 
-pub fn whole_cap() -> Outline {
-  Outline.around(scalp.hem()) else panic("it has an inside")
-}
+pub fn whole_cap() -> Outline { Outline.around(scalp.hem()) else panic("it has an inside") }
 
 // A stroke of a few long sides, in the picture's units. It starts on the head, and may cross itself
 // or stray onto the face and the background.

@@ -135,7 +135,9 @@ pub fn too_close(layout: Layout, limits: Limits, size: CapSize) -> List<Pair> {
 // A pair that's too close on any cap of a study is among those of its smallest.
 pub proof fn closest_on_smallest(layout: Layout, limits: Limits, smallest: CapSize, size: CapSize) {
   require smallest <= size
-  claim every pair in too_close(layout, limits, size) { too_close(layout, limits, smallest).has(pair) }
+  claim every pair in too_close(layout, limits, size) {
+    too_close(layout, limits, smallest).has(pair)
+  }
 
   cap.never_shorter_than_on(smallest)
 }
@@ -163,15 +165,15 @@ pub fn idle_on_any(layout: Layout, limits: Limits, sizes: [CapSize]) -> List<Idl
 
   claim every found in result {
     every size: CapSize {
-      found.sizes.has(size) == (sizes.has(size) and idle(layout, find(layout, limits, size)).has(found.sensor))
+      found.sizes.has(size)
+        == (sizes.has(size) and idle(layout, find(layout, limits, size)).has(found.sensor))
     }
   }
 
   on_each = sizes.map(size => (size, idle(layout, find(layout, limits, size))))
-  layout.sensors.filter(sensor => on_each.any(it => it.1.has(sensor))).map(sensor => Idle {
-    sensor,
-    sizes: on_each.filter(it => it.1.has(sensor)).map(it => it.0),
-  })
+  layout.sensors
+    .filter(sensor => on_each.any(it => it.1.has(sensor)))
+    .map(sensor => Idle { sensor, sizes: on_each.filter(it => it.1.has(sensor)).map(it => it.0) })
 }
 
 // The pairs that a sensor's light would pass through on the chosen cap, and those that are channels

@@ -115,7 +115,9 @@ pub fn Plan.with_size(take self, wanted: CapSize) -> Plan {
 // A plan that was written by hand may have a size that's outside its study.
 pub fn Plan.within_study(take self) -> Plan { @with_size(@size) }
 
-pub fn Plan.with_study(take self, range: Study?) -> Plan { Plan { ..self, study: range }.within_study() }
+pub fn Plan.with_study(take self, range: Study?) -> Plan {
+  Plan { ..self, study: range }.within_study()
+}
 
 pub fn Plan.has_room_for_region(self) -> Bool { @regions.size < most_regions }
 

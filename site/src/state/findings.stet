@@ -28,7 +28,11 @@ pub live numbered = channels.numbered(@layout, @limits, @sizes)
 pub live on_every_cap = channels.on_every_cap(@layout, @limits, @sizes)
 
 // This goes wherever a study's channels are counted.
-pub live every_cap_notice: Text? = if @study is none { none } else { "{@on_every_cap.size} on every cap" }
+pub live every_cap_notice: Text? = if @study is none {
+  none
+} else {
+  "{@on_every_cap.size} on every cap"
+}
 
 // These are what the head shows of the chosen cap by itself.
 pub live usable = channels.find(@layout, @limits, @size)
@@ -55,7 +59,10 @@ live region_spots = @outlines.map(outline => regions.spots_in([outline]))
 pub live wanted_spots = regions.spots_in(@outlines)
 
 live usable_on_each = @sizes.map(cap_size => channels.find(@layout, @limits, cap_size))
-pub live region_coverages = @region_spots.map(spots => coverage.measure_on_all(spots, @usable_on_each))
+
+pub live region_coverages =
+  @region_spots.map(spots => coverage.measure_on_all(spots, @usable_on_each))
+
 pub live total_coverage = coverage.measure_on_all(@wanted_spots, @usable_on_each)
 
 pub fn fit(pair: Pair) -> Fit { @limits.fit(pair.length(@size)) }

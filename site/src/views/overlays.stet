@@ -19,7 +19,8 @@ live ghost: Sensor? = match (pointer.hovered, editor.tool.places) {
 }
 
 live ghost_pairs: List<Pair> = match @ghost {
-  some(sensor) => findings.partners(sensor).filter(pair => is_too_close(pair) or pair.is_channel(findings.limits, findings.sizes))
+  some(sensor) => findings.partners(sensor)
+    .filter(pair => is_too_close(pair) or pair.is_channel(findings.limits, findings.sizes))
   none => []
 }
 
@@ -28,14 +29,20 @@ live ringed: Holder? = if pointer.gesture is :carrying(_, to) { to } else { edit
 // The pairs whose lengths are shown.
 live measured: List<Pair> = match (pointer.hovered, @ringed) {
   _ if @ghost is not none => @ghost_pairs
-  (some(holder), _) | (none, some(holder)) =>
-    (findings.numbered.filter(pair => not is_too_close(pair)) + findings.too_close).filter(pair => pair.has(holder))
+  (some(holder), _) | (none, some(holder)) => (
+    findings.numbered.filter(pair => not is_too_close(pair)) + findings.too_close
+  ).filter(pair => pair.has(holder))
   (none, none) => []
 }
 
 pub view UnderSensors(camera: Camera) {
   for pair in @ghost_pairs key pair {
-    <path class="preview" class.too-close={is_too_close(pair)} class.too-long={is_too_long(pair)} d={shapes.link(camera, pair)}/>
+    <path
+      class="preview"
+      class.too-close={is_too_close(pair)}
+      class.too-long={is_too_long(pair)}
+      d={shapes.link(camera, pair)}
+    />
   }
   if @ringed is some(holder) {
     seen = camera.see_holder(holder)

@@ -54,7 +54,9 @@ view Totals() {
       <dt>"Channels"</dt>
       <dd>
         {findings.numbered.size}
-        if findings.every_cap_notice is some(notice) { " " <small class="every-cap">{notice}</small> }
+        if findings.every_cap_notice is some(notice) {
+          " " <small class="every-cap">{notice}</small>
+        }
       </dd>
     </div>
     <div>

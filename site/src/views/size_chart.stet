@@ -38,8 +38,12 @@ pub view SizeSelect() {
     value={Int(findings.size)}
     on.change={if CapSize.of(value) is some(size) { choose(size) }}
   >
-    for size in cap.sizes if workspace.plan.allows_size(size) { <option value={size}>"{size} cm cap"</option> }
+    for size in cap.sizes if workspace.plan.allows_size(size) {
+      <option value={size}>"{size} cm cap"</option>
+    }
   </select>
 }
 
-fn choose(size: CapSize) { workspace.change(it => it = it.with_size(size), topic: "size") }
+fn choose(size: CapSize) {
+  workspace.change(it => it = it.with_size(size), topic: "size")
+}

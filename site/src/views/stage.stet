@@ -70,7 +70,10 @@ view Legend() {
       <li><span class="key unusable"></span>"Channel, not usable at {findings.size} cm"</li>
     }
     if playback.lit_group is none {
-      <li><span class="key sensed"></span>if findings.study is none { "Sensed" } else { "Sensed at {findings.size} cm" }</li>
+      <li>
+        <span class="key sensed"></span>
+        if findings.study is none { "Sensed" } else { "Sensed at {findings.size} cm" }
+      </li>
       <li><span class="key gap"></span>"Gap"</li>
     } else {
       <li><span class="key light"></span>"Reach of the light"</li>
