@@ -116,3 +116,29 @@ test "the checks list each close pair and each idle sensor of any cap, once" {
   expect tab.texts(css(".warnings span")).filter(line => not line.contains("instrument")).sorted()
     == lines.sorted()
 }
+
+test "the diagram has each of the study's numbers once, and dashes just those that some cap lacks" {
+  set_time_limit(3m)
+  saved = each(some_studies())
+  expected = Montage.of(saved)
+  tab = open_plan(saved)
+  tab.click("Diagram")
+  listed = tab.texts(css(".listed-number"))
+  var on_cap = List<Text>(), dashed = List<Text>()
+  for i, link in expected.channels() {
+    is_partial = expected.caps_using(link) < expected.caps.size
+    line = css(".channel-line:nth-child({i + 1} of .channel-line)")
+    expect (tab.attribute(line, "stroke-dasharray") is not none) == is_partial
+    if listed.has("{i + 1} {link.label()}") { continue }
+    on_cap.push("{i + 1}")
+    if is_partial { dashed.push("{i + 1}") }
+  }
+
+  expect on_cap.size + listed.size == expected.channels().size
+  expect tab.texts(css(".channel-number")) == on_cap
+  expect tab.texts(css(".channel-number [stroke-dasharray] + text")) == dashed
+  expect tab.count(css(".dash-key")) == Int(expected.on_every_cap() < expected.channels().size)
+  expect tab.texts(css(".region-key")) == saved.regions.map(
+    region => "{region.name}, {expected.covered(regions.spots_in([region.outline]))} covered"
+  )
+}

@@ -3,6 +3,7 @@ import ../drawing/camera { Camera }
 import ../drawing/labels { Placed }
 import ../drawing/mannequin
 import ../drawing/shapes
+import ../rules/channels { Pair }
 import ../rules/holders { Holder }
 import ../rules/layout { Kind }
 import ../rules/plan { Plan }
@@ -27,11 +28,17 @@ const column_width = 170
 const list_column_width = 100
 const list_line_height = 16
 
+// A study's channel is dashed if it's usable on only some of its caps. So is the circle around its
+// number, which hides nearly all of a short one.
+const dashes: Literal = "3.5 2.5"
+
 pub view Diagram(plan: Plan) {
   live keyed = report.key_lines(plan)
   live width = 800 + max(1, @keyed.size.ceil_div(lines_per_column)) * column_width
-  live numbers = labels.place(flat, findings.usable, findings.layout.sensors)
-  live list_top = 824 + plan.regions.size.ceil_div(2) * 22
+  live numbers = labels.place(flat, findings.numbered, findings.layout.sensors)
+  live has_dashes = findings.on_every_cap.size < findings.numbered.size
+  live region_lines = plan.regions.size.ceil_div(2)
+  live list_top = 824 + (@region_lines + Int(@has_dashes)) * 22
   live list_lines = @numbers.listed.size.ceil_div((@width - 64) / list_column_width)
   live height = @list_top + if @list_lines == 0 { 0 } else { 44 + @list_lines * list_line_height }
 
@@ -63,6 +70,7 @@ pub view Diagram(plan: Plan) {
       </text>
     }
     <RegionKey plan={plan}/>
+    if @has_dashes { <DashKey y={820 + @region_lines * 22}/> }
     if @list_lines > 0 {
       <NumberList numbers={@numbers.listed} top={@list_top} lines={@list_lines}/>
     }
@@ -70,13 +78,15 @@ pub view Diagram(plan: Plan) {
 }
 
 view Heading(plan: Plan) {
-  live channel_count = findings.usable.size.with_noun("channel", "channels")
+  live caps = if plan.study is none { "cap" } else { "caps" }
+  live channel_count = findings.numbered.size.with_noun("channel", "channels")
   live group_count = findings.groups.size.with_noun("flashing group", "flashing groups")
 
   <text x="32" y="44" font-size="22" font-weight="700">{plan.title()}</text>
   <text class="subtitle" x="32" y="68" font-size="14" fill={faint_ink}>
-    "{plan.size} cm cap · {@channel_count} of {plan.limits.shortest} to {plan.limits.longest} mm · "
-    "{@group_count} at a reach of {plan.limits.reach} mm"
+    "{plan.size_text()} cm {@caps} · {@channel_count} of {plan.limits.shortest} to {plan.limits.longest} mm"
+    if findings.every_cap_notice is some(notice) { ", {notice}" }
+    " · {@group_count} at a reach of {plan.limits.reach} mm"
   </text>
   if findings.safe_notice is some(notice) {
     <text class="safe-sizes" x="32" y="90" font-size="14" font-weight="700">{notice}</text>
@@ -97,6 +107,15 @@ view RegionKey(plan: Plan) {
   }
 }
 
+view DashKey(y: Int) {
+  <g class="dash-key" transform="translate(32 {y})">
+    <path d="M0 -5H21.5" stroke={ink} stroke-width="1.75" stroke-dasharray={dashes}/>
+    <text x="28" font-size="13">
+      "A channel whose line and circle are dashed is usable on only some of the study's caps."
+    </text>
+  </g>
+}
+
 view NumberList(numbers: [Int], top: Int, lines: Int) {
   <g transform="translate(32 {top})" font-size="12">
     <text y="16" font-size="14" font-weight="700">"Numbers that didn't fit"</text>
@@ -107,7 +126,7 @@ view NumberList(numbers: [Int], top: Int, lines: Int) {
         y={38 + i % lines * list_line_height}
       >
         <tspan font-weight="700">{number}</tspan>
-        " {findings.usable[number - 1].label(findings.layout)}"
+        " {findings.numbered[number - 1].label(findings.layout)}"
       </text>
     }
   </g>
@@ -135,19 +154,29 @@ view EmptyHolder(holder: Holder) {
   </g>
 }
 
+fn dashes_of(channel: Pair) -> Literal? {
+  if findings.on_every_cap.has(channel) { none } else { dashes }
+}
+
 view Channels(numbers: [Placed]) {
-  for channel in findings.usable key channel {
+  for channel in findings.numbered key channel {
     <path
       class="channel-line"
       d={shapes.link(flat, channel)}
       fill="none"
       stroke={ink}
       stroke-width="1.75"
+      stroke-dasharray={dashes_of(channel)}
     />
   }
   for placed in numbers key placed.number {
     <g class="channel-number" transform="translate({placed.at.written()})">
-      <circle r={labels.number_radius} fill="white" stroke={ink}/>
+      <circle
+        r={labels.number_radius}
+        fill="white"
+        stroke={ink}
+        stroke-dasharray={dashes_of(findings.numbered[placed.number - 1])}
+      />
       <text y="3.5" font-size={if placed.number < 100 { 10 } else { 8 }} font-weight="700">
         {placed.number}
       </text>

@@ -6,6 +6,7 @@ import ../rules/cap
 import ../rules/examples { Example }
 import ../rules/layout { Layout }
 import ../rules/regions { Preset }
+import ../rules/study { Study }
 import ../samples { full_cap, plan_from }
 
 with test_tabs
@@ -103,7 +104,8 @@ fn is_inside(box: BoundingBox, outer: BoundingBox) -> Bool {
 
 test "the whole list is inside the diagram and clear of the rest, on screen, on paper and as a file" {
   set_time_limit(3m)
-  var saved = each(crowded_temple(), full_cap(1))
+  var saved =
+    each(crowded_temple(), full_cap(1), full_cap(1).with_study(Study { smallest: 44, largest: 60 }))
   for preset in Preset.all[..7] { saved.add_region(preset.outline()) }
   tab = open_diagram(saved)
   listed = tab.texts(css(".listed-number"))
@@ -118,7 +120,10 @@ test "the whole list is inside the diagram and clear of the rest, on screen, on 
 
     // The white background fills the file's bounds.
     bounds = tab.bounding_box(css("#diagram > rect"))
-    var taken = tab.bounding_boxes(css("#diagram :is(.key, .region-key, .numbered-sensor)"))
+    var taken =
+      tab.bounding_boxes(css("#diagram :is(.key, .region-key, .dash-key, .numbered-sensor)"))
+    expect taken.all(box => is_inside(box, bounds))
+    expect is_inside(tab.bounding_box(css(".subtitle")), bounds)
     for box in tab.bounding_boxes(css(".listed-number")) {
       expect is_inside(box, bounds) and not taken.any(other => other.overlaps(box))
       taken.push(box)

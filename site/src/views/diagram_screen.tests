@@ -1,5 +1,6 @@
 import test_tabs { BrowserTab, css, wait }
-import ../helpers { open_plan, position_of }
+import ../helpers { open_plan, position_of, set_study }
+import ../rules/examples { Example }
 import ../rules/layout { Layout }
 import ../rules/limits { Limits }
 import ../rules/plan { Plan }
@@ -50,6 +51,41 @@ test "the download is an SVG file that stands by itself" {
   expect file.name == "cats-dogs-diagram-56cm.svg"
   expect file.text().starts_with(`<svg xmlns="http://www.w3.org/2000/svg"`)
   expect file.text().contains("Cats &amp; &lt;dogs&gt;") and not file.text().contains("var(")
+}
+
+test "a study has one diagram, which dashes the channels that only some caps have" {
+  tab = open_plan(Example.working_memory.plan())
+  set_study(tab, 52, 60)
+  tab.click("Diagram")
+  expect tab.texts(css(".subtitle")) == [
+    "52 to 60 cm caps · 22 channels of 25 to 40 mm, 10 on every cap · 6 flashing groups at a reach of 60 mm",
+  ]
+  expect tab.texts(css(".channel-number")) == List.filled_by(22, i => "{i + 1}")
+  expect tab.count(css(".channel-line[stroke-dasharray]")) == 12
+  expect tab.texts(css(".dash-key"))
+    == ["A channel whose line and circle are dashed is usable on only some of the study's caps."]
+
+  // Each is drawn afresh, so that nothing is left over from the size before.
+  files = [52, 60].map(size => {
+    tab.type("Cap size", "{size} cm cap")
+    tab.reload()
+    tab.click("Diagram")
+    helpers.download(tab, "Download SVG")
+  })
+
+  expect files[0].0 == "working-memory-diagram-52-60cm.svg" and files[0] == files[1]
+  tab.type("Cap size", "54 cm cap")
+  expect helpers.download(tab, "Download SVG") == files[0]
+}
+
+test "a study whose channels are all on every cap has no dashes, and no key for them" {
+  tab = open_plan(Example.finger_tapping.plan())
+  set_study(tab, 52, 60)
+  tab.click("Diagram")
+  expect tab.texts(css(".subtitle")) == [
+    "52 to 60 cm caps · 20 channels of 28 to 40 mm, 20 on every cap · 3 flashing groups at a reach of 60 mm",
+  ]
+  expect tab.count(css("#diagram :is([stroke-dasharray], .dash-key)")) == 0
 }
 
 // Whether all of the diagram is inside the frame that would crop it.
