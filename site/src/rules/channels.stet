@@ -101,7 +101,8 @@ pub fn numbered(layout: Layout, limits: Limits, sizes: [CapSize]) -> List<Pair> 
 
   claim has_no_repeats(result)
 
-  // One cap by itself keeps the numbers that it always had.
+  // They're in the order of all the pairs, so a cap by itself has its own channels as they are.
+  claim result == all_pairs(layout).filter(pair => result.has(pair))
   claim if sizes is [only] { result == find(layout, limits, only) }
 
   all_pairs(layout).filter(pair => pair.is_channel(limits, sizes))

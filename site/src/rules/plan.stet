@@ -89,7 +89,14 @@ pub fn Plan.sizes(self) -> List<CapSize> {
 }
 
 // As in "52 to 60", or "56" without a study.
-pub fn Plan.size_text(self) -> Text { @study?.range() else "{@size}" }
+pub fn Plan.size_text(self) -> Text {
+  claim result == match @study {
+    some(range) => "{range.smallest} to {range.largest}"
+    none => "{@size}"
+  }
+
+  @study?.range() else "{@size}"
+}
 
 // Its sensors are closest together on this one, so its light reaches the most detectors.
 pub fn Plan.smallest_size(self) -> CapSize {
@@ -110,6 +117,14 @@ pub fn Plan.with_size(take self, wanted: CapSize) -> Plan {
 
   range = @study else return Plan { ..self, size: wanted }
   Plan { ..self, size: min(max(wanted, range.smallest), range.largest) }
+}
+
+// A study's numbers, groups and gaps are worked out from these, so they're the same on all its
+// caps.
+pub proof fn choosing_keeps_the_caps(plan: Plan, wanted: CapSize) {
+  require plan.study is not none
+  claim plan.with_size(wanted).sizes() == plan.sizes()
+  claim plan.with_size(wanted).smallest_size() == plan.smallest_size()
 }
 
 // A plan that was written by hand may have a size that's outside its study.

@@ -54,6 +54,17 @@ spec fn can_flash_together(one: Str, other: Str, plan: Plan) -> Bool {
   }
 }
 
+proof fn groups_can_flash_together(plan: Plan) {
+  claim every group in flashing.groups(plan.layout, plan.limits, plan.smallest_size()) {
+    every a in group {
+      every b in group { can_flash_together(holders.name(a), holders.name(b), plan) }
+    }
+  }
+
+  holders.names_are_distinct()
+  flashing.safe_on_larger_caps(plan.layout, plan.limits, plan.smallest_size())
+}
+
 pub fn channel_rows(plan: Plan) -> List<ChannelRow> {
   // The rows are the plan's channels, in order, at its own sizes and limits.
   spec usable = channels.numbered(plan.layout, plan.limits, plan.sizes())
@@ -77,7 +88,7 @@ pub fn channel_rows(plan: Plan) -> List<ChannelRow> {
     }
   }
 
-  proof holders.names_are_distinct()
+  proof groups_can_flash_together(plan)
   groups = flashing.groups(plan.layout, plan.limits, plan.smallest_size())
   areas = plan.regions.map(region => (Text(region.title()), regions.spots_in([region.outline])))
   sizes = plan.sizes()
@@ -136,6 +147,10 @@ spec fn cell(sheet: [List<Text>], row: Int, title: Str) -> Text? {
 }
 
 fn length_titles(plan: Plan) -> List<Text> {
+  claim result.size == plan.sizes().size and every at, size in plan.sizes() {
+    result[at] == if plan.study is none { "Length (mm)" } else { "Length at {size} cm (mm)" }
+  }
+
   if plan.study is none { return ["Length (mm)"] }
   plan.sizes().map(size => "Length at {size} cm (mm)")
 }
@@ -161,28 +176,44 @@ fn channel_sheet(plan: Plan) -> List<List<Text>> {
     cell(result, i, "Groups safe at") == safe_range(together, plan.layout, plan.limits)
   }
 
+  groups = flashing.groups(plan.layout, plan.limits, plan.smallest_size())
+  safe_at = safe_range(groups, plan.layout, plan.limits)
+  prove every row in rows { row.usable_lengths.size == length_titles(plan).size }
+
+  top: List<List<Text>> = [titles(plan)]
+  top + channel_rows(plan).map(row => cells(row, plan.size_text(), safe_at))
+}
+
+fn titles(plan: Plan) -> List<Text> {
+  spec lengths = length_titles(plan)
+  claim result.find("Cap (cm)") == 0
+    and result.find("Channel") == 1
+    and result.find("Source") == 2
+    and result.find("Source holder") == 3
+    and result.find("Detector") == 4
+    and result.find("Detector holder") == 5
+  claim every at, title in lengths { result.find(title) == 6 + at }
+  claim result.find("Flashing group") == 6 + lengths.size
+  claim result.find("Groups safe at") == 9 + lengths.size
+
   before: List<Text> = [
     "Cap (cm)", "Channel", "Source", "Source holder", "Detector", "Detector holder",
   ]
   after: List<Text> = ["Flashing group", "Senses", "Usable at", "Groups safe at"]
-  var sheet: List<List<Text>> = [before + length_titles(plan) + after]
+  before + length_titles(plan) + after
+}
 
-  groups = flashing.groups(plan.layout, plan.limits, plan.smallest_size())
-  safe_at = safe_range(groups, plan.layout, plan.limits)
-  for row in channel_rows(plan) {
-    names: List<Text> = [
-      plan.size_text(),
-      "{row.number}",
-      row.source,
-      row.source_holder,
-      row.detector,
-      row.detector_holder,
-    ]
-    rest: List<Text> = ["{row.group}", row.senses, row.usable_at, safe_at]
-    sheet.push(names + row.usable_lengths + rest)
-  }
-
-  sheet
+fn cells(row: ChannelRow, caps: Str, safe_at: Str) -> List<Text> {
+  before: List<Text> = [
+    caps,
+    "{row.number}",
+    row.source,
+    row.source_holder,
+    row.detector,
+    row.detector_holder,
+  ]
+  after: List<Text> = ["{row.group}", row.senses, row.usable_at, safe_at]
+  before + row.usable_lengths + after
 }
 
 pub fn channel_csv(plan: Plan) -> Text { as_csv(channel_sheet(plan)) }
@@ -216,7 +247,7 @@ pub fn key_lines(plan: Plan) -> List<KeyLine> {
     }
   }
 
-  proof holders.names_are_distinct()
+  proof groups_can_flash_together(plan)
   groups = flashing.groups(plan.layout, plan.limits, plan.smallest_size())
   sources = plan.layout.holders_of(:source)
     .map(holder => key_line(plan, :source, holder, flashing.number_of(holder, groups)))
