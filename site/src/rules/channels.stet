@@ -140,6 +140,7 @@ pub proof fn closest_on_smallest(layout: Layout, limits: Limits, smallest: CapSi
     too_close(layout, limits, smallest).has(pair)
   }
 
+  // It's no longer on the smallest cap than on this one.
   cap.never_shorter_than_on(smallest)
 }
 

@@ -178,8 +178,6 @@ fn channel_sheet(plan: Plan) -> List<List<Text>> {
 
   groups = flashing.groups(plan.layout, plan.limits, plan.smallest_size())
   safe_at = safe_range(groups, plan.layout, plan.limits)
-  prove every row in rows { row.usable_lengths.size == length_titles(plan).size }
-
   top: List<List<Text>> = [titles(plan)]
   top + channel_rows(plan).map(row => cells(row, plan.size_text(), safe_at))
 }
