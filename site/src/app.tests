@@ -1,11 +1,12 @@
 import test_tabs { css, open_tab }
-import ./helpers { drawn_at, open_plan, sensor_in }
+import ./helpers { drawn_at, open_plan, sensor_in, set_study }
 import ./rules/holders
 import ./rules/layout { Layout, Sensor }
 import ./rules/limits { Limits }
 import ./rules/plan { Kit, Plan }
 import ./rules/regions { Outline }
 import ./rules/sphere { place }
+import ./rules/study { Study }
 
 with test_tabs
 
@@ -24,6 +25,7 @@ test "every screen fits a phone, where a tap places a sensor" {
   tab.finger_down(css("#picture"), x, y)
   tab.finger_up()
   expect sensor_in(tab, "CP4") == "S10"
+  if each(false, true) { set_study(tab, 44, 60) }
   for screen in ["Design", "Channels", "Cap sizes", "Diagram"] {
     tab.click(screen)
     expect not tab.overflows_horizontally(css("html"))
@@ -40,8 +42,12 @@ test "no run of clicks and keys breaks the page" {
 test "the largest plan can be filled, turned and reported" {
   set_time_limit(3m)
   whole_cap = List.filled_by(399, i => place(130.0, F64(i) * 360.0 / 399.0))
+
+  // On a 60 cm cap, no pair of holders senses six of the spots.
+  (range, covered) = each((none, "100%"), (some(Study { smallest: 44, largest: 60 }), "99%"))
   var saved = Plan {
     size: 44,
+    study: range,
     limits: Limits { shortest: 10, longest: 60, reach: 100 },
     layout: Layout(),
   }
@@ -53,7 +59,7 @@ test "the largest plan can be filled, turned and reported" {
 
   tab = open_plan(saved)
   tab.click("Fill the gaps")
-  expect tab.texts(css(".totals dd"))[3] == "100%"
+  expect tab.texts(css(".totals dd"))[3] == covered
   expect tab.bounding_box(css("aside [role=tablist]")).height > 25.0
 
   for holder in holders.all {

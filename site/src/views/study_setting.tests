@@ -43,6 +43,14 @@ test "a study can't be set unless its smallest cap is less than its largest" {
   expect tab.is_disabled("Undo")
 }
 
+test "Escape leaves the study as it was" {
+  tab = open_layout("", "")
+  tab.click("Set a study")
+  tab.type("Smallest cap", "44 cm")
+  tab.press("escape")
+  expect tab.count(css("dialog")) == 0 and tab.is_disabled("Undo") and tab.is_focused("Set a study")
+}
+
 test "only the study's sizes can be chosen, though the bars count all nine" {
   tab = open_layout("Fpz C3", "Fp1 C1")
   set_study(tab, 48, 52)
