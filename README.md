@@ -20,7 +20,7 @@ It's written in Stet, whose pages are experimental. It has only been tried in Ch
 
 ## Using it
 
-- **Design.** Pick a tool and click a holder. Drag a sensor to move it, or the head to turn it, and click the small picture for the flat map. Draw a region with Outline, pick holders as its corners, or add a common one. Amber dots are gaps, and Fill the gaps proposes sensors for them. The bars choose the cap size, Flashing plays the groups on the head, and Instrument sets the distances.
+- **Design.** Pick a tool and click a holder. Drag a sensor to move it, or the head to turn it, and click the small picture for the flat map. Draw a region with Outline, pick holders as its corners, or add a common one. Amber dots are gaps, and Fill the gaps proposes sensors for them. The bars choose the cap size, Set a study plans for several at once, Flashing plays the groups on the head, and Instrument sets the distances.
 - **Channels** has the channel table, and **Cap sizes** compares all nine sizes. Both download as CSV.
 - **Diagram** has the numbered cap diagram, to print or to download as SVG. It shrinks to fit one sheet, so a very crowded one needs large paper.
 - The top bar has examples, the plans that you had open before, Undo, and a plan file to save or open. Help lists the keys.
@@ -45,22 +45,24 @@ A lab runs one channel list and one flashing order on every participant. So a pl
 | **An edit changes only what it should.** Placing, moving, removing or exchanging a sensor leaves the others in their holders and their order. Mirror adds just the twins that there's room for, and Renumber only sorts the sensors into the holders' order. Each kind is numbered from 1 in the layout's order, with no holes. | Which holder is opposite which, and that the holders' order runs from the front, are only tested. |
 | **A saved list of sensors loads as the same sensors, in the same order.** It's refused just when it names a holder twice, or one that the cap doesn't have. Such a holder is then always found, to name in the message. | The message's words, its other reasons, the JSON text, the rest of the plan, the browser's storage and Undo are only tested. |
 | **Every channel joins exactly one source to one detector,** every such pair at the right distance is a channel, and none is listed twice. The pairs that are too close and the idle sensors are found exactly too. | Every proof takes the distances as given. |
-| **Two sources that reach the same detector never share a flashing group,** and each source is in exactly one. | That the groups are few, and that none is empty, is only tested. |
-| **The groups are found safe on a cap exactly when no two sources that flash together reach one detector there,** counting sensors that are in no channel. They're always safe on the chosen cap. | Writing those caps as a range, such as "52 to 60 cm", is only tested. It counts on no distance being shorter on a larger cap, which is tested for every pair. |
+| **Every pair that's usable on any of a study's caps has exactly one number,** in the usual order, and no other pair has one. Choosing another size changes none of the caps that the numbers come from. The channels that are on every cap are found exactly, and so are the caps on which a sensor is idle. A pair that's too close on any cap is too close on the smallest. | That the head, the cards, the diagram and Checks show these is only tested. |
+| **Choosing a size outside the study gives its nearer end,** and changes nothing else. | That the page does so whenever it opens a plan or sets a study, and refuses a study that's wrong, is only tested. |
+| **Two sources that reach the same detector never share a flashing group,** on the chosen cap or on any of a study's, and each source is in exactly one. | That the groups are few, and that none is empty, is only tested. |
+| **The groups are found safe on a cap exactly when no two sources that flash together reach one detector there,** counting sensors that are in no channel. They're always safe on the cap that they were worked out for and on every larger one, since no distance is shorter there. | Writing those caps as a range, such as "52 to 60 cm", is only tested. |
 | **No safe grouping has fewer groups than `fewest_possible`.** | That the page says "No fewer groups would do" just when it has that many, and more than one, is only tested. |
-| **The channel table's rows, the diagram's key, the comparison of sizes and the cells of both CSVs give those same channels and groups,** at any size and limits. So no group in the table or the key has two sources that reach one detector. | The columns Senses and Usable at, and turning cells into CSV text, are only tested. |
+| **The channel table's rows, the diagram's key, the comparison of sizes and the cells of both CSVs give those same channels and groups,** at any size, study and limits. So no group in the table or the key has two sources that reach one detector on any of the plan's caps. | The columns Senses and Usable at, turning cells into CSV text, and that a study's files are the same whichever size is chosen, are only tested. |
 | **Every channel's number is on the diagram exactly once,** on its channel or in the list, which is in order. One on the cap is clear of every sensor and of every other number. One is only listed if something is in the way at each place that the page tries. | Where those places are, how much room counts as clear, and that the page draws the numbers there, are only tested, by measuring the shapes in a browser. |
-| **The gaps are exactly the spots that no channel senses.** The share that's covered is rounded down, so it's 100% only if there are spots and none is a gap. | Which spots are in a region, and which are in a channel's circle, are only tested. |
-| **Fill the gaps only adds sensors,** and changes nothing else in the plan. It adds none beyond what the instrument has, and none that's too close to one of the other kind at the chosen size. | That it closes gaps, goes on while one more sensor could, and adds none that isn't needed, is only tested. That it picks free holders is checked at run time. |
+| **The gaps are exactly the spots that no channel senses,** or in a study, that one of its caps doesn't. The share that's covered is rounded down, so it's 100% only if there are spots and none is a gap. | Which spots are in a region, which are in a channel's circle, and that the page hands over each cap's usable channels, are only tested. |
+| **Fill the gaps only adds sensors,** and changes nothing else in the plan. It adds none beyond what the instrument has, and none that's too close to one of the other kind at the chosen size, or on any of a study's caps. | That it closes gaps, goes on while one more sensor could, adds none that isn't needed, and adds the same whichever of a study's sizes is chosen, is only tested. That it picks free holders is checked at run time. |
 | **A plan that's put aside stays** until the list of earlier plans is full of later ones. | That the list holds ten, that opening a plan puts the one before aside, and that it's stored, are only tested. |
 
-The proofs are about the functions in site/src/rules and site/src/drawing/labels.stet, and hold for calls that return. A plan's size, limits and regions are checked at run time as it's loaded, and one that's out of bounds is refused.
+The proofs are about the functions in site/src/rules and site/src/drawing/labels.stet, and hold for calls that return. A plan's size, study, limits and regions are checked at run time as it's loaded, and one that's out of bounds is refused.
 
 All the rest is **only tested**:
 
 - **Distances are measured along the head's curve.** All 128 positions, and every distance at all nine sizes, are compared with site/src/reference/holders.txt. The script beside it works that out from the definition of the 10-5 system, by another construction than the page's. It's no measurement of a real cap. A few lengths are also worked out by hand, and others with a simulated tape.
 - **A drawn region is what the stroke goes around** in the picture, from any side. Generated strokes are compared with a lasso on the screen, apart from places that are very near the stroke or the head's rim.
-- **What the page draws, lists and downloads,** and that it hands the rules the open plan. site/src/screens.tests opens generated plans at every size, with varied limits, and compares the sidebar, the tables, the CSVs and the diagram with the proved groups and with a plain model, site/src/model.tests. Other page tests have answers that were worked out by hand.
+- **What the page draws, lists and downloads,** and that it hands the rules the open plan. site/src/screens.tests opens generated plans at every size, with varied limits, and compares the sidebar, the tables, the CSVs and the diagram with the proved groups and with a plain model, site/src/model.tests. site/src/studies.tests does so for plans that have a study. Other page tests have answers that were worked out by hand.
 
 ## What the brief left open
 
@@ -71,6 +73,9 @@ All the rest is **only tested**:
 - **Groups can be unsafe on a smaller cap,** where light reaches more detectors, even if their channels are usable there. So the Flashing panel, the Channels screen and the diagram say "Groups safe at 52 to 60 cm", unless there are no sources, and the channel CSV has it as its last column.
 - **A number that has no room on its channel** is listed below the cap under "Numbers that didn't fit", as in "10 S4–D4", and its channel is still drawn. Numbers are placed in order, each as near the middle of its channel as it fits, and none is moved for a later one. So a person might find room where the page doesn't.
 - **A channel senses** the circle of scalp that has its two sensors at opposite ends, rim included. That's no model of light in tissue. Areas are counted in spots about 5 mm apart, so a region at 100% can still have slivers that no channel senses.
+- **In a study, the head still shows the chosen cap.** Its sensed patches, its glows, its red dashes and the dashed rim of an idle sensor are that cap's, so an amber dot can lie on a patch that another cap lacks. A channel that isn't usable there is a thin gray line, under the red dashes if it's too close.
+- **A dashed channel on the diagram has a dashed circle too,** since its number can hide nearly all of its line.
+- **Removing a study** leaves the chosen size where it is. A file with `"study":null` has none.
 - **Sensors are numbered** in the order that they were placed, with no holes, so removing one renumbers the later ones of its kind.
 - **Fill the gaps** only adds sensors, for the chosen size or the study. It never uses more than the instrument has or makes a pair that's too close, and it can leave gaps that a person could close. By hand you can place more than the instrument has, and get a warning.
 - A plan has up to eight regions. Sides between picked corners are straight on the flat map.
@@ -83,10 +88,10 @@ All the rest is **only tested**:
 
 | In site/src | |
 |-|-|
-| rules/ | Geometry, layouts, channels, groups, coverage, reports, earlier plans and why a file is refused, with no vars or views. Most of the claims are here. |
+| rules/ | Geometry, layouts, studies, channels, groups, coverage, reports, earlier plans and why a file is refused, with no vars or views. Most of the claims are here. |
 | drawing/ | The camera, SVG paths for things on a sphere, and where the diagram's numbers go. |
 | state/ | The open plan and its history, what follows from it, and the pointer and the keys. |
 | views/ | The screens, each with its styles. |
 | reference/ | The holders' positions as the tests expect them, and the script that wrote them. |
 
-The page uses Stet's look, icons, data_table, zoomable, gestures, undo, uploads, tabs, menus, dialog, toasts, tooltips, shortcuts, combobox and range_slider. It leaves out two parts that might have fitted. The head isn't in a zoomable, since a drag there has to turn it or carry a sensor, so it uses gestures. And there are no panes, since the sidebar gains nothing from being wider, and has to go under the head on a phone.
+The page uses Stet's look, icons, data_table, zoomable, gestures, undo, uploads, tabs, menus, dialog, toasts, tooltips, shortcuts, combobox and range_slider. It leaves out three parts that might have fitted. A study is set in a dialog and not with a range_slider, whose thumbs can meet and move one at a time, where a study needs two different sizes that are set in one step. The head isn't in a zoomable, since a drag there has to turn it or carry a sensor, so it uses gestures. And there are no panes, since the sidebar gains nothing from being wider, and has to go under the head on a phone.
