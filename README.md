@@ -9,6 +9,10 @@ It's written in Stet, whose pages are experimental. It has only been tried in Ch
     stet test --thorough --scripts    # some of the tests need Chromium
     stet release                      # writes the site to site/dist
 
+## Open question
+
+- **Should twins that reach the same detector take turns, even with "Flash twins together" ticked?** The request for the checkbox says that twins are put in the same group. But the brief says that two sources that reach the same detector never are, and C1 and C2 both reach a detector in Cz. The page keeps the brief's rule, since that detector couldn't tell their light apart. Such a pair stays in different groups, the panel names it, and all other twins still flash together.
+
 ## What the owner has settled
 
 - **Groups are worked out for the chosen size,** or for a study's smallest, and the page says on which caps they're safe.
@@ -36,6 +40,16 @@ A lab runs one channel list and one flashing order on every participant. So a pl
 - **Fill the gaps** makes no pair that's too close on any of the caps, and adds the same sensors whichever is chosen.
 - **Checks** lists a pair that's too close on any cap once, with its length on the smallest. It lists a sensor once, with the caps on which it has no usable channel.
 - **The channel CSV and the diagram are the same whichever size is chosen.** The CSV has a column of lengths for each cap, and the diagram dashes a channel that's usable on only some.
+
+## Twins
+
+Labs that compare the hemispheres want matching channels measured at the same instant. Twins are two sources in opposite holders, as Mirror pairs them, such as C3 and C4. A source on the midline has no twin, nor has one whose opposite holder is empty or has a detector.
+
+- **With "Flash twins together" ticked in the Flashing panel, twins are in the same group,** even if that takes more groups, unless both reach one detector. In a study that's judged on the smallest cap, and under Cap sizes on each size by itself.
+- **Those groups are used everywhere:** the panel, Play, the channel table, its CSV, the diagram, "Groups safe at" and Cap sizes. The checkbox changes no sensor, channel, number or gap. With it clear, the groups take no notice of sides.
+- **"No fewer groups would do"** means that no grouping has fewer, with twins together or not.
+- **Ticked or not, the panel says how many pairs of twins flash together,** unless the plan has no twins.
+- **The checkbox is part of the plan,** so changing it is one Undo step, and it's there even before the plan has sources. A file has it as `"twins":true`, and is refused unless that's true or false. New plans, examples and old files have it clear.
 
 ## The rules that it keeps
 
