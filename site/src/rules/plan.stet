@@ -6,6 +6,7 @@ import ./layout { Kind, Layout }
 import ./limits { Limits }
 import ./regions { Outline }
 import ./study { Study }
+import ./twins { Pairing }
 
 // Each region has a color of its own, which also identifies it, and there are this many.
 pub const most_regions = 8
@@ -36,6 +37,7 @@ pub data Plan {
   name: Text = "",
   size: CapSize = 56,
   study: Study? = none,
+  twins: Pairing = :ignored,
   limits: Limits = Limits {},
   kit: Kit = Kit {},
   layout: Layout,

@@ -12,14 +12,26 @@ test "any plan reads back as it was saved" (
   name: Text,
   size: CapSize,
   range: Study?,
+  pairing: Pairing,
   limits: Limits,
   kit: Kit,
   layout: Layout,
   presets: List<Preset>,
 ) {
-  var plan = Plan { name, size, study: range, limits, kit, layout }
+  var plan = Plan { name, size, study: range, twins: pairing, limits, kit, layout }
   for preset in presets { plan.add_region(preset.outline(), name: name) }
   expect json.try_decode<Plan>(json.encode(plan)) == plan
+}
+
+test "a file has twins as true or false, and an old one has them ignored" {
+  (setting, pairing) = each((`"twins":true`, Pairing.together), (`"twins":false`, Pairing.ignored))
+  expect json.encode(Plan { twins: pairing, layout: Layout() }).contains(setting)
+  expect json.decode<Plan>("\{\"layout\":[],{setting}}").twins == pairing
+  expect json.decode<Plan>(`{"layout":[]}`).twins == :ignored
+}
+
+test "new plans and examples ignore twins" {
+  expect Plan.empty().twins == :ignored and each(Example.all).plan().twins == :ignored
 }
 
 test "a file is loaded with every setting that it has, and its sensors in its order" {

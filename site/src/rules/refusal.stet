@@ -26,6 +26,7 @@ fn explain(file: Node, path: Str) -> Text? {
     ["size"] => not_a_size("Its size", file.at("size"))
     ["study"] => study_out_of_order(file.at("study"))
     ["study", end] => not_a_size("Its study's {end} size", file.at("study").at(end))
+    ["twins"] => "Its “twins” is {shown(file.at("twins"))}, but has to be true or false."
     ["limits"] => limits_out_of_order(file.at("limits"))
     ["limits", name] => out_of_bounds(
       "Its limit “{name}”",

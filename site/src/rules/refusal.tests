@@ -53,6 +53,13 @@ test "a study is refused unless both ends are cap sizes, and the first is smalle
   expect reason(with_setting(`"study": [52, 60]`)) == "Its “study” must be an object."
 }
 
+test "a file's twins are refused unless they're true or false" {
+  given = each(`"yes"`, `"true"`, `"together"`, "1", "0", "null", "[true]", `{}`)
+  text = with_setting("\"twins\": {given}")
+  expect json.try_decode<Plan>(text) is none
+  expect reason(text) == "Its “twins” is {given}, but has to be true or false."
+}
+
 test "a region that's out of bounds is named, with what's allowed" {
   expect reason(with_regions([0, 1, 2, 3, 4, 5, 6, 7, each(0, 8)]))
     == "It has 9 regions, but a plan has room for 8."
