@@ -129,14 +129,45 @@ pub fn Cap.is_safe(self, turns: [Int]) -> Bool {
   true
 }
 
-// Whether the sources can flash in this many groups, by trying every way.
-pub fn Cap.can_flash_in(self, groups: Int, turns: [Int] = []) -> Bool {
-  if not @is_safe(turns) { return false }
+// Two sources at the same place on either side of the head, by their places in `sources`.
+pub data Twins { first: Int, second: Int }
+
+pub fn Cap.twins(self) -> List<Twins> {
+  var found = List<Twins>()
+  for first, a in @sources {
+    reflected = Site { ..a.site, around: -a.site.around }
+    for second, b in @sources {
+      if first < second and arc(reflected, b.site) < 0.01 { found.push(Twins { first, second }) }
+    }
+  }
+
+  found
+}
+
+// Twins that reach one detector are left out.
+pub fn Cap.free_twins(self) -> List<Twins> {
+  @twins().filter(
+    pair => not @detectors.any(
+      detector => [pair.first, pair.second].all(
+        i => length(@sources[i].site, detector.site, @size) <= @reach
+      )
+    )
+  )
+}
+
+pub fn Twins.are_apart(self, turns: [Int]) -> Bool {
+  @second < turns.size and turns[@first] != turns[@second]
+}
+
+// Whether the sources can flash in this many groups with the `joined` together, by trying every
+// way.
+pub fn Cap.can_flash_in(self, groups: Int, turns: [Int] = [], joined: [Twins] = []) -> Bool {
+  if not @is_safe(turns) or joined.any(pair => pair.are_apart(turns)) { return false }
   if turns.size == @sources.size { return true }
 
   // The groups that are still empty are all alike, so only the first is tried.
   for turn in 1..=min(groups, (turns.max() else 0) + 1) {
-    if @can_flash_in(groups, turns: turns + [turn]) { return true }
+    if @can_flash_in(groups, turns: turns + [turn], joined: joined) { return true }
   }
 
   false

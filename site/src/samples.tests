@@ -51,6 +51,19 @@ pub fn some_studies() -> List<Plan> {
   }))
 }
 
+// Twins flash together in it. It's mirrored, and then loses some sensors and has others exchanged,
+// so that its two sides differ.
+pub fn twins_from(seed: Int, size: CapSize) -> Plan {
+  var rng = random.new(seed), plan = Plan { ..plan_from(seed, size), twins: :together }
+  plan.layout.mirror()
+  for sensor in copy plan.layout.sensors {
+    if rng.chance(0.15) { plan.layout.remove(sensor.holder) }
+    if rng.chance(0.1) { plan.layout.exchange(sensor.holder) }
+  }
+
+  plan
+}
+
 // Every holder is filled, with 64 sensors of each kind, at the limits that make the most channels.
 pub fn full_cap(seed: Int) -> Plan {
   var rng = random.new(seed), shuffled = holders.all

@@ -18,7 +18,7 @@ const seeds = 3
 
 // The proved group of each source, from S1 on.
 fn proved_turns(saved: Plan) -> List<Int> {
-  groups = flashing.groups(saved.layout, saved.limits, saved.size)
+  groups = flashing.groups(saved.layout, saved.limits, saved.size, saved.twins)
   saved.layout.holders_of(:source).map(source => {
     (groups.find_where(group => group.has(source)) else panic("every source is in a group")) + 1
   })

@@ -21,7 +21,7 @@ pub fn size_rows(plan: Plan) -> List<SizeRow> {
       and result[i].channels == usable.size
       and result[i].too_close == channels.too_close(plan.layout, plan.limits, size).size
       and result[i].idle == channels.idle(plan.layout, usable).size
-      and result[i].groups == flashing.groups(plan.layout, plan.limits, size).size
+      and result[i].groups == flashing.groups(plan.layout, plan.limits, size, plan.twins).size
       and result[i].covered
         == coverage.measure(regions.spots_in(plan.regions.map(region => region.outline)), usable)
           .percent()
@@ -36,7 +36,7 @@ pub fn size_rows(plan: Plan) -> List<SizeRow> {
       too_close: channels.too_close(plan.layout, plan.limits, size).size,
       idle: channels.idle(plan.layout, usable).size,
       covered: coverage.measure(wanted, usable).percent(),
-      groups: flashing.groups(plan.layout, plan.limits, size).size,
+      groups: flashing.groups(plan.layout, plan.limits, size, plan.twins).size,
     }
   })
 }

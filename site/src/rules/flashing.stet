@@ -6,6 +6,7 @@ import ./coloring
 import ./holders { Holder }
 import ./layout { Layout, Sensor }
 import ./limits { Limits }
+import ./twins { Pairing }
 
 // Light also reaches a detector that's too close to make a channel, or a little too far.
 pub fn reaches(source: Holder, detector: Holder, limits: Limits, size: CapSize) -> Bool {
@@ -38,7 +39,12 @@ fn beams(layout: Layout, limits: Limits, size: CapSize) -> List<Beam> {
 }
 
 // Sorts the sources into groups that flash one after another.
-pub fn groups(layout: Layout, limits: Limits, size: CapSize) -> List<List<Holder>> {
+pub fn groups(
+  layout: Layout,
+  limits: Limits,
+  size: CapSize,
+  pairing: Pairing,
+) -> List<List<Holder>> {
   // Two sources that reach the same detector are never in the same group.
   claim every group in result {
     every a in group {
@@ -66,8 +72,44 @@ pub fn groups(layout: Layout, limits: Limits, size: CapSize) -> List<List<Holder
   }
 
   lit = beams(layout, limits, size)
-  colors = coloring.color(lit.map(a => lit.map(b => a.clashes_with(b))))
+  colors = match pairing {
+    :ignored => color_beams(lit)
+    :together => color_twins_alike(lit)
+  }
+
   by_color(lit.map(beam => beam.source), colors)
+}
+
+fn color_beams(lit: [Beam]) -> List<Size> {
+  coloring.color(lit.map(a => lit.map(b => a.clashes_with(b))))
+}
+
+// Two twins are colored as one source that has the light of both.
+fn color_twins_alike(lit: [Beam]) -> List<Size> {
+  leaders = lit.filter(beam => beam.leader(lit) == beam.source)
+  colors = color_beams(leaders.map(beam => beam.with_partner(lit)))
+  lit.map(beam => {
+    leader = beam.leader(lit)
+    colors[leaders.find_where(other => other.source == leader) else panic("a leader leads itself")]
+  })
+}
+
+// The twin that this source can flash with. Twins that reach one detector have to take turns, like
+// any other sources.
+fn Beam.partner(self, lit: [Beam]) -> Beam? {
+  twin = try lit.first_where(other => twins.are_opposite(@source, other.source))
+  if @clashes_with(twin) { none } else { twin }
+}
+
+// The one of two partners that stands for both. A source that has no partner stands for itself.
+fn Beam.leader(self, lit: [Beam]) -> Holder {
+  partner = @partner(lit) else return @source
+  min(@source, partner.source)
+}
+
+fn Beam.with_partner(self, lit: [Beam]) -> Beam {
+  partner = @partner(lit) else return self
+  Beam { source: @source, detectors: @detectors + partner.detectors }
 }
 
 fn by_color(sources: [Holder], colors: [Size]) -> List<List<Holder>> {
@@ -174,9 +216,14 @@ pub proof fn no_fewer_would_do(
 
 // Whatever the limits are, no other source in a channel's group makes a channel with its detector,
 // or sits even closer to it.
-pub proof fn no_channel_is_confused(layout: Layout, limits: Limits, size: CapSize) {
+pub proof fn no_channel_is_confused(
+  layout: Layout,
+  limits: Limits,
+  size: CapSize,
+  pairing: Pairing,
+) {
   claim every channel in channels.find(layout, limits, size) {
-    every group in groups(layout, limits, size) {
+    every group in groups(layout, limits, size, pairing) {
       every other in group {
         other == channel.source
           or not group.has(channel.source)
@@ -187,14 +234,19 @@ pub proof fn no_channel_is_confused(layout: Layout, limits: Limits, size: CapSiz
 }
 
 // A plan's groups are always called safe on the cap that they were worked out for.
-pub proof fn safe_at_own_size(layout: Layout, limits: Limits, size: CapSize) {
-  claim safe_sizes(groups(layout, limits, size), layout, limits).has(size)
+pub proof fn safe_at_own_size(layout: Layout, limits: Limits, size: CapSize, pairing: Pairing) {
+  claim safe_sizes(groups(layout, limits, size, pairing), layout, limits).has(size)
 }
 
 // The groups of a study's smallest cap are safe on every larger one.
-pub proof fn safe_on_larger_caps(layout: Layout, limits: Limits, smallest: CapSize) {
+pub proof fn safe_on_larger_caps(
+  layout: Layout,
+  limits: Limits,
+  smallest: CapSize,
+  pairing: Pairing,
+) {
   claim every size: CapSize {
-    size < smallest or are_safe(groups(layout, limits, smallest), layout, limits, size)
+    size < smallest or are_safe(groups(layout, limits, smallest, pairing), layout, limits, size)
   }
 
   cap.never_shorter_than_on(smallest)

@@ -32,7 +32,7 @@ pub data ChannelRow {
 pub ChannelRow is fields.Fields
 
 spec fn is_in_group(source: Holder, number: Int, plan: Plan) -> Bool {
-  groups = flashing.groups(plan.layout, plan.limits, plan.smallest_size())
+  groups = flashing.groups(plan.layout, plan.limits, plan.smallest_size(), plan.twins)
   1 <= number <= groups.size and groups[number - 1].has(source)
 }
 
@@ -55,14 +55,14 @@ spec fn can_flash_together(one: Str, other: Str, plan: Plan) -> Bool {
 }
 
 proof fn groups_can_flash_together(plan: Plan) {
-  claim every group in flashing.groups(plan.layout, plan.limits, plan.smallest_size()) {
+  claim every group in flashing.groups(plan.layout, plan.limits, plan.smallest_size(), plan.twins) {
     every a in group {
       every b in group { can_flash_together(holders.name(a), holders.name(b), plan) }
     }
   }
 
   holders.names_are_distinct()
-  flashing.safe_on_larger_caps(plan.layout, plan.limits, plan.smallest_size())
+  flashing.safe_on_larger_caps(plan.layout, plan.limits, plan.smallest_size(), plan.twins)
 }
 
 pub fn channel_rows(plan: Plan) -> List<ChannelRow> {
@@ -89,7 +89,7 @@ pub fn channel_rows(plan: Plan) -> List<ChannelRow> {
   }
 
   proof groups_can_flash_together(plan)
-  groups = flashing.groups(plan.layout, plan.limits, plan.smallest_size())
+  groups = flashing.groups(plan.layout, plan.limits, plan.smallest_size(), plan.twins)
   areas = plan.regions.map(region => (Text(region.title()), regions.spots_in([region.outline])))
   sizes = plan.sizes()
   var rows = List<ChannelRow>()
@@ -171,12 +171,12 @@ fn channel_sheet(plan: Plan) -> List<List<Text>> {
       and cell(result, i, "Flashing group") == "{row.group}"
   }
 
-  spec together = flashing.groups(plan.layout, plan.limits, plan.smallest_size())
+  spec together = flashing.groups(plan.layout, plan.limits, plan.smallest_size(), plan.twins)
   claim every i in 0..rows.size {
     cell(result, i, "Groups safe at") == safe_range(together, plan.layout, plan.limits)
   }
 
-  groups = flashing.groups(plan.layout, plan.limits, plan.smallest_size())
+  groups = flashing.groups(plan.layout, plan.limits, plan.smallest_size(), plan.twins)
   safe_at = safe_range(groups, plan.layout, plan.limits)
   top: List<List<Text>> = [titles(plan)]
   top + channel_rows(plan).map(row => cells(row, plan.size_text(), safe_at))
@@ -246,7 +246,7 @@ pub fn key_lines(plan: Plan) -> List<KeyLine> {
   }
 
   proof groups_can_flash_together(plan)
-  groups = flashing.groups(plan.layout, plan.limits, plan.smallest_size())
+  groups = flashing.groups(plan.layout, plan.limits, plan.smallest_size(), plan.twins)
   sources = plan.layout.holders_of(:source)
     .map(holder => key_line(plan, :source, holder, flashing.number_of(holder, groups)))
 

@@ -21,6 +21,7 @@ pub live layout = as_if_dropped(workspace.plan.layout, @carried)
 pub live limits = workspace.plan.limits
 pub live size = workspace.plan.size
 pub live study = workspace.plan.study
+pub live pairing = workspace.plan.twins
 pub live sizes = workspace.plan.sizes()
 pub live smallest = workspace.plan.smallest_size()
 
@@ -39,7 +40,7 @@ pub live usable = channels.find(@layout, @limits, @size)
 pub live too_close = channels.too_close(@layout, @limits, @size)
 pub live idle = channels.idle(@layout, @usable)
 
-pub live groups = flashing.groups(@layout, @limits, @smallest)
+pub live groups = flashing.groups(@layout, @limits, @smallest, @pairing)
 
 // The caps that the plan is for, as a sentence names them.
 pub live caps_named = match @study {
