@@ -1,3 +1,5 @@
+.pairing { margin-bottom: 12px }
+
 .summary { display: flex; align-items: start; justify-content: space-between; gap: 12px }
 .summary p { display: grid; margin: 0 }
 .summary small { color: var(--muted-foreground) }

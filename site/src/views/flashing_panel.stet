@@ -1,14 +1,24 @@
 // The groups of sources that flash together.
 import icons { Icon }
 import ../rules/flashing
+import ../rules/twins { Pairing }
 import ../state/findings
 import ../state/playback
+import ../state/workspace
 
 pub view FlashingPanel() {
   live steps = findings.groups.size
   live sources = findings.layout.holders_of(:source).size
   live fewest = flashing.fewest_possible(findings.layout, findings.limits, findings.smallest)
 
+  <label class="pairing">
+    <input
+      type="checkbox"
+      checked={findings.pairing == :together}
+      on.change={workspace.change(it => it.twins = Pairing.of(checked))}
+    />
+    "Flash twins together"
+  </label>
   if @steps == 0 {
     <p class="empty">"Add some sources to see which of them can flash together."</p>
   } else {

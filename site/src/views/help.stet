@@ -47,7 +47,11 @@ view Explanation() {
       "The parts of your regions that no patch covers are gaps."
     </p>
     <h3>"Flashing groups"</h3>
-    <p>"A detector can't tell two sources apart, so those whose light reaches it take turns."</p>
+    <p>
+      "A detector can't tell two sources apart, so those whose light reaches it take turns. "
+      "Twins are sources in opposite holders, such as C3 and C4. They can be made to flash together, "
+      "unless both reach one detector."
+    </p>
     <h3>"Study"</h3>
     <p>
       "A study is a range of cap sizes that share one channel list and one flashing order. "

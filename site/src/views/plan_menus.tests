@@ -68,6 +68,45 @@ test "a study is kept by a file, a reload and the earlier plans" {
   expect stored_plan(tab) == Plan { ..saved, name: "Again" }
 }
 
+test "twins stay ticked in a file, after a reload and among the earlier plans" {
+  tab = open_tab("/")
+  tab.click("Flashing")
+  tab.click("Flash twins together")
+  tab.click("Save as a file")
+  [file] = tab.downloads() else panic("one file was downloaded")
+  expect file.text().contains(`"twins":true`)
+
+  choose(tab, "Plan", each("New, empty plan", "Example: Finger tapping"))
+  expect not tab.is_checked("Flash twins together")
+  if each(true, false) {
+    drop_file(tab, file.body)
+  } else {
+    choose(tab, "Plan", "Reopen: Finger tapping, 16 sensors")
+  }
+
+  expect tab.is_checked("Flash twins together")
+  tab.reload()
+  tab.click("Flashing")
+  expect tab.is_checked("Flash twins together")
+}
+
+test "a file without twins opens clear, and one where they aren't true or false is refused" {
+  ticked = Plan { ..Example.finger_tapping.plan(), twins: :together }
+  tab = open_plan(ticked)
+  tab.click("Flashing")
+  given = each(`"yes"`, "null")
+  drop_file(tab, json.encode(ticked).replace(`"twins":true`, "\"twins\":{given}").bytes)
+  expect tab.is_visible(
+    "plan.json isn't a cap plan that this page can open. Its “twins” is {given}, but has to be true or false."
+  )
+  expect stored_plan(tab) == ticked and tab.is_checked("Flash twins together")
+  expect tab.is_disabled("Undo")
+
+  drop_file(tab, json.encode(ticked).replace(`"twins":true,`, "").bytes)
+  expect stored_plan(tab) == Example.finger_tapping.plan()
+  expect not tab.is_checked("Flash twins together")
+}
+
 test "a plan whose size is outside its study opens at the nearer end, from a file or the browser" {
   text = `{"size":56,"study":{"smallest":44,"largest":48},"layout":[]}`
   tab = open_layout("Cz", "C1")

@@ -1,0 +1,151 @@
+// What "Flash twins together" does to each screen. With it ticked, the groups may be in any order.
+import csv
+import test_tabs { BrowserTab, css, open_tab, wait }
+import ./helpers { download, open_layout, open_plan, point_to, set_study }
+import ./rules/examples { Example }
+
+with test_tabs
+
+const checkbox = "Flash twins together"
+const tapping_twins: List<Text> = ["S1 S4 S8 S9", "S2 S3 S7", "S5 S6"]
+
+fn open_panel(sources: Str, detectors: Str) -> BrowserTab {
+  tab = open_layout(sources, detectors)
+  tab.click("Flashing")
+  tab
+}
+
+fn open_example(example: Example) -> BrowserTab {
+  tab = open_plan(example.plan())
+  tab.click("Flat map")
+  tab.click("Flashing")
+  tab
+}
+
+// The members of each group, in the panel's order.
+fn listed(tab: BrowserTab) -> List<Text> { tab.texts(css(".groups .members")) }
+
+fn group_of(source: Str, groups: [Text]) -> Int {
+  (groups.find_where(group => group.split(' ').list().has(source)) else panic("it has a group")) + 1
+}
+
+fn channel_cells(tab: BrowserTab) -> List<List<Text>> {
+  tab.click("Channels")
+  (_, text) = download(tab, "Download CSV")
+  csv.rows(text, ',')[1..]
+}
+
+fn counts_by_size(tab: BrowserTab) -> List<Text> {
+  tab.click("Cap sizes")
+  counts = tab.texts(css("#summary tbody td:nth-child(4)"))
+  tab.click("Design")
+  counts
+}
+
+test "ticking regroups Finger tapping, and one Undo brings back the first groups" {
+  tab = open_example(:finger_tapping)
+  first: List<Text> = ["S3 S5", "S1 S6 S8", "S2 S4 S7 S9"]
+  expect not tab.is_checked(checkbox) and listed(tab) == first
+
+  tab.click(checkbox)
+  expect tab.is_checked(checkbox) and listed(tab).sorted() == tapping_twins
+  expect tab.screen().contains("No fewer groups would do")
+  expect tab.is_visible("Groups safe at 48 to 60 cm")
+
+  if each(true, false) { tab.click("Undo") } else { tab.press("ctrl+z") }
+  expect not tab.is_checked(checkbox) and listed(tab) == first and tab.is_disabled("Undo")
+  tab.click("Redo")
+  expect tab.is_checked(checkbox) and listed(tab).sorted() == tapping_twins
+
+  tab.click(checkbox)
+  tab.click("Undo")
+  expect tab.is_checked(checkbox)
+}
+
+test "the table, the CSV and the diagram give the panel's groups, and channels keep their numbers" {
+  tab = open_example(:finger_tapping)
+  before = channel_cells(tab)
+  tab.click("Design")
+  tab.click(checkbox)
+  groups = listed(tab)
+
+  after = channel_cells(tab)
+  expect after.size == 20
+  expect after.map(cells => cells[..7].join("|")) == before.map(cells => cells[..7].join("|"))
+  expect after.all(cells => cells[7] == "{group_of(cells[2], groups)}")
+  expect after.all(cells => cells.last() == "48 to 60 cm")
+  expect tab.texts(css("tbody td:nth-child(7)")) == after.map(cells => cells[7])
+
+  tab.click("Diagram")
+  for i, line in tab.texts(css(".key"))[..9] {
+    expect line.starts_with("S{i + 1} ") and line.ends_with("group {group_of("S{i + 1}", groups)}")
+  }
+}
+
+test "Play lights the twins together" {
+  tab = open_example(:finger_tapping)
+  tab.click(checkbox)
+  tab.click("Play")
+  wait(100ms)
+  for group in listed(tab) {
+    expect tab.texts(css("#picture .source:not(.dimmed) text")).join(" ") == group
+    wait(1s)
+  }
+}
+
+test "a study with twins has the same groups and files on its smallest and its largest cap" {
+  tab = open_example(:finger_tapping)
+  tab.click(checkbox)
+  set_study(tab, 52, 60)
+  [smallest, largest] = [52, 60].map(size => {
+    tab.click("Design")
+    tab.click(css("[data-size='{size}']"))
+    groups = listed(tab)
+    tab.click("Channels")
+    table_file = download(tab, "Download CSV")
+    tab.click("Diagram")
+    (groups, table_file, download(tab, "Download SVG"))
+  }) else panic("there are two sizes")
+
+  expect smallest == largest and smallest.0.sorted() == tapping_twins
+}
+
+test "twins can take one more group, on every size, and then the groups aren't called the fewest" {
+  tab = open_panel("C3 C4 F1 FC2", "FC3 FC4 Fz")
+  expect listed(tab) == ["S2 S3", "S1 S4"]
+  expect counts_by_size(tab) == List.filled(9, "2")
+
+  tab.click(checkbox)
+  expect listed(tab).sorted() == ["S1 S2", "S3", "S4"]
+  expect not tab.screen().contains("No fewer groups would do")
+  expect counts_by_size(tab) == List.filled(9, "3")
+}
+
+test "the groups follow a move that makes new twins" {
+  tab = open_panel("C3 FC5 FC6 CP6", "C5 C6")
+  tab.click(checkbox)
+  expect listed(tab).sorted() == ["S1 S4", "S2 S3"]
+
+  point_to(tab, "CP6")
+  tab.pointer_down()
+  point_to(tab, "C4")
+  tab.pointer_up()
+  expect listed(tab).sorted() == ["S1 S4", "S2 S3"]
+
+  tab.click(checkbox)
+  expect listed(tab) == ["S1 S3", "S2 S4"]
+}
+
+test "Infant speech perception has its twins together, ticked or not" {
+  tab = open_example(:infant_hearing)
+  if each(false, true) { tab.click(checkbox) }
+  expect listed(tab).sorted() == ["S1 S2", "S3 S4", "S5 S6"]
+}
+
+test "the checkbox can be ticked before there are sources, and another tab follows it" {
+  tab = open_panel("", "")
+  other = open_tab("/")
+  other.click("Flashing")
+  tab.click(checkbox)
+  expect tab.is_checked(checkbox) and other.is_checked(checkbox)
+}
