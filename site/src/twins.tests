@@ -25,6 +25,9 @@ fn open_example(example: Example) -> BrowserTab {
 // The members of each group, in the panel's order.
 fn listed(tab: BrowserTab) -> List<Text> { tab.texts(css(".groups .members")) }
 
+// All that the panel says of how many twins flash together.
+fn said(tab: BrowserTab) -> Text { tab.texts(css(".twins")).join(" ") }
+
 fn group_of(source: Str, groups: [Text]) -> Int {
   (groups.find_where(group => group.split(' ').list().has(source)) else panic("it has a group")) + 1
 }
@@ -46,9 +49,11 @@ test "ticking regroups Finger tapping, and one Undo brings back the first groups
   tab = open_example(:finger_tapping)
   first: List<Text> = ["S3 S5", "S1 S6 S8", "S2 S4 S7 S9"]
   expect not tab.is_checked(checkbox) and listed(tab) == first
+  expect said(tab) == "No twins flash together."
 
   tab.click(checkbox)
   expect tab.is_checked(checkbox) and listed(tab).sorted() == tapping_twins
+  expect said(tab) == "4 pairs of twins flash together."
   expect tab.screen().contains("No fewer groups would do")
   expect tab.is_visible("Groups safe at 48 to 60 cm")
 
@@ -117,6 +122,7 @@ test "twins can take one more group, on every size, and then the groups aren't c
 
   tab.click(checkbox)
   expect listed(tab).sorted() == ["S1 S2", "S3", "S4"]
+  expect said(tab) == "1 pair of twins flashes together."
   expect not tab.screen().contains("No fewer groups would do")
   expect counts_by_size(tab) == List.filled(9, "3")
 }
@@ -125,21 +131,53 @@ test "the groups follow a move that makes new twins" {
   tab = open_panel("C3 FC5 FC6 CP6", "C5 C6")
   tab.click(checkbox)
   expect listed(tab).sorted() == ["S1 S4", "S2 S3"]
+  expect said(tab) == "1 pair of twins flashes together."
 
   point_to(tab, "CP6")
   tab.pointer_down()
   point_to(tab, "C4")
   tab.pointer_up()
   expect listed(tab).sorted() == ["S1 S4", "S2 S3"]
+  expect said(tab) == "2 pairs of twins flash together."
 
   tab.click(checkbox)
-  expect listed(tab) == ["S1 S3", "S2 S4"]
+  expect listed(tab) == ["S1 S3", "S2 S4"] and said(tab) == "No twins flash together."
+}
+
+test "a source on the midline or opposite a detector has no twin, so the panel gives no count" {
+  tab = open_panel("C3 Cz", "C5 FCz C4")
+  if each(false, true) { tab.click(checkbox) }
+  expect said(tab) == "" and not tab.screen().contains("twins flash")
+}
+
+test "twins that reach one detector take turns though it's ticked, and the panel names them" {
+  tab = open_panel("C1 C2 O1 O2", "Cz")
+  expect not said(tab).contains("Kept apart")
+  tab.click(checkbox)
+  groups = listed(tab)
+  expect group_of("S1", groups) != group_of("S2", groups)
+  expect group_of("S3", groups) == group_of("S4", groups)
+  expect said(tab)
+    == "1 pair of twins flashes together. Kept apart, since both reach one detector: S1 and S2."
+}
+
+test "twins take turns on all of a study's caps if they reach one detector on the smallest" {
+  // Both are 60.0 mm from Cz at 48 cm, and 62.5 mm at 50 cm.
+  tab = open_panel("C3 C4", "Cz")
+  tab.click(checkbox)
+  set_study(tab, 50, 60)
+  expect listed(tab) == ["S1 S2"] and tab.is_visible("Groups safe at 50 to 60 cm")
+
+  set_study(tab, 48, 60)
+  expect listed(tab).sorted() == ["S1", "S2"] and tab.is_visible("No twins flash together.")
+  expect counts_by_size(tab) == ["2", "2", "2", "1", "1", "1", "1", "1", "1"]
 }
 
 test "Infant speech perception has its twins together, ticked or not" {
   tab = open_example(:infant_hearing)
   if each(false, true) { tab.click(checkbox) }
   expect listed(tab).sorted() == ["S1 S2", "S3 S4", "S5 S6"]
+  expect said(tab) == "3 pairs of twins flash together."
 }
 
 test "the checkbox can be ticked before there are sources, and another tab follows it" {

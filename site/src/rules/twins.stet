@@ -1,5 +1,6 @@
 // Twins are two sources in opposite holders, such as C3 and C4.
 import ./holders { Holder }
+import ./layout { Layout }
 
 // Whether the flashing groups put twins together, or take no notice of them.
 pub type Pairing = ignored | together
@@ -16,3 +17,22 @@ pub Pairing is StandIn {
 
 // A holder on the midline has no opposite but itself, so a source there has no twin.
 pub fn are_opposite(a: Holder, b: Holder) -> Bool { a != b and holders.opposite(a) == b }
+
+// `first` is the earlier of the two in the holders' order.
+pub data Twins { first: Holder, second: Holder }
+
+pub fn find(layout: Layout) -> List<Twins> {
+  sources = layout.holders_of(:source)
+  sources
+    .filter(source => source < holders.opposite(source) and sources.has(holders.opposite(source)))
+    .map(source => Twins { first: source, second: holders.opposite(source) })
+}
+
+pub fn Twins.flash_together(self, groups: [List<Holder>]) -> Bool {
+  groups.any(group => group.has(@first) and group.has(@second))
+}
+
+// As in "S1 and S2".
+pub fn Twins.label(self, layout: Layout) -> Text {
+  "{layout.label_at(@first)} and {layout.label_at(@second)}"
+}

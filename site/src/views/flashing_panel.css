@@ -5,6 +5,8 @@
 .summary small { color: var(--muted-foreground) }
 .summary button { flex: none; min-width: 5.6rem }
 
+.twins { display: grid; margin: 0 }
+
 .groups { display: grid; gap: 4px; margin: 0; padding: 0; list-style: none }
 .groups li { margin: 0 }
 .groups button { display: grid; grid-template-columns: 4.6rem 1fr; align-items: center; width: 100%; padding: 6px 10px; border-radius: 8px; text-align: start }

@@ -45,6 +45,7 @@ pub view FlashingPanel() {
           }
         </button>
       </div>
+      <TwinCount/>
       <ol class="groups">
         for i, group in findings.groups key i {
           <li>
@@ -68,4 +69,25 @@ pub view FlashingPanel() {
       if findings.safe_notice is some(notice) { <b class="safe-sizes">{notice}</b> }
     </div>
   }
+}
+
+view TwinCount() {
+  live pairs = twins.find(findings.layout)
+  live apart = @pairs.filter(pair => not pair.flash_together(findings.groups))
+
+  if @pairs.is_empty() { return }
+  <p class="twins">
+    <span>
+      match @pairs.size - @apart.size {
+        0 => "No twins flash together."
+        1 => "1 pair of twins flashes together."
+        count => "{count} pairs of twins flash together."
+      }
+    </span>
+    if findings.pairing == :together and not @apart.is_empty() {
+      labels = @apart.map(pair => pair.label(findings.layout))
+      " "
+      <small class="muted">"Kept apart, since both reach one detector: {labels.join(", ")}."</small>
+    }
+  </p>
 }
