@@ -74,3 +74,24 @@ test "the largest plan can be filled, turned and reported" {
 
   expect full.count(css(".key")) == 128
 }
+
+test "a cap that's full of twins can be grouped and reported" {
+  set_time_limit(3m)
+  var saved = Plan {
+    size: 44,
+    twins: :together,
+    limits: Limits { shortest: 10, longest: 60, reach: 100 },
+    layout: Layout(),
+  }
+
+  // The sources are the 64 holders that are farthest from the midline.
+  for i, holder in holders.all.sorted_by(holder => holders.position(holder).x) {
+    saved.layout.place(Sensor { kind: if 32 <= i < 96 { :detector } else { :source }, holder })
+  }
+
+  tab = open_plan(saved)
+  tab.click("Flashing")
+  expect tab.count(css(".members span")) == 64 and tab.count(css(".twins")) == 1
+  for screen in ["Channels", "Cap sizes", "Diagram"] { tab.click(screen) }
+  expect tab.count(css(".key")) == 128
+}

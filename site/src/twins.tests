@@ -1,8 +1,13 @@
 // What "Flash twins together" does to each screen. With it ticked, the groups may be in any order.
 import csv
 import test_tabs { BrowserTab, css, open_tab, wait }
-import ./helpers { download, open_layout, open_plan, point_to, set_study }
+import ./helpers { download, drawn_gaps, open_layout, open_plan, point_to, set_study, stored_plan }
+import ./model { Cap }
 import ./rules/examples { Example }
+import ./rules/plan { Plan }
+import ./rules/study { Study }
+import ./samples { twins_from, whole_cap }
+import ./rules/cap
 
 with test_tabs
 
@@ -186,4 +191,62 @@ test "the checkbox can be ticked before there are sources, and another tab follo
   other.click("Flashing")
   tab.click(checkbox)
   expect tab.is_checked(checkbox) and other.is_checked(checkbox)
+}
+
+// Every size by itself, and some studies.
+fn some_plans() -> List<Plan> {
+  ranges = [Study { smallest: 44, largest: 60 }, Study { smallest: 52, largest: 58 }]
+  cap.sizes.map(size => twins_from(size, size))
+    + ranges.map(range => twins_from(range.largest + 1, 56).with_study(range))
+}
+
+test "the panel counts the model's twins, and every screen has its groups, ticked or not" {
+  set_time_limit(3m)
+  saved = Plan { ..each(some_plans()), twins: each(:ignored, :together) }
+  expected = Cap.of(saved, saved.smallest_size())
+  tab = open_plan(saved)
+  tab.click("Flashing")
+  groups = listed(tab)
+  turns = expected.sources.map(source => group_of(source.label, groups))
+  expect groups.sum(group => group.split(' ').list().size) == turns.size
+  expect saved.sizes().all(size => Cap.of(saved, size).is_safe(turns))
+
+  together = expected.twins().filter(pair => not pair.are_apart(turns))
+  if saved.twins == :together { expect together == expected.free_twins() }
+  expect tab.texts(css(".twins span")).join("") == match together.size {
+    0 if expected.twins().is_empty() => ""
+    0 => "No twins flash together."
+    1 => "1 pair of twins flashes together."
+    count => "{count} pairs of twins flash together."
+  }
+
+  expect tab.count(css(".twins small"))
+    == Int(saved.twins == :together and together != expected.twins())
+  expect tab.screen().contains("No fewer groups would do.")
+    == (groups.size > 1 and groups.size == expected.largest_crowd())
+  expect counts_by_size(tab)[(expected.size - 44) / 2] == "{groups.size}"
+
+  tab.click("Channels")
+  expect tab.texts(css("tbody td:nth-child(7)"))
+    == tab.texts(css("tbody td:nth-child(2)")).map(source => "{group_of(source, groups)}")
+
+  tab.click("Diagram")
+  expect tab.texts(css(".key"))[..turns.size] == expected.sources.map(
+    source => "{source.label} {source.site.name} · group {group_of(source.label, groups)}"
+  )
+}
+
+test "the checkbox changes no sensor, channel or gap on the head or in the sidebar" {
+  set_time_limit(3m)
+  var saved = each(some_plans()[7..])
+  saved.add_region(whole_cap())
+  tab = open_plan(saved)
+  tab.click("Flat map")
+  shown = css("#picture .sensor text, .totals dd, .bars .count, .percent")
+  before = (tab.texts(shown), tab.attribute(css(".gaps"), "d"))
+  expect drawn_gaps(tab) > 0
+
+  for button in ["Flashing", checkbox, "Regions"] { tab.click(button) }
+  expect stored_plan(tab) == Plan { ..saved, twins: :ignored }
+  expect (tab.texts(shown), tab.attribute(css(".gaps"), "d")) == before
 }

@@ -1,5 +1,5 @@
 import ../model { Cap }
-import ../samples { twins_from }
+import ../samples { full_cap, twins_from }
 
 fn grouped(
   layout: Layout,
@@ -89,4 +89,17 @@ test "the model's twins are together wherever that's safe, in few groups" (
 
   // The groups needn't be the fewest, but on a plan this small they're at most one more.
   expect found.size < 2 or not expected.can_flash_in(found.size - 2, joined: expected.free_twins())
+}
+
+test "with twins ignored, a full cap has the groups that it had before they could be joined" {
+  // Each source has its group's letter.
+  (size, letters) = each(
+    (44, "aishwatiezhvonqjcqjpetwsymnfxrliadmrefvbramgbdkktnjbogudpuculcoh"),
+    (60, "fmdddjbafccolhimakjnceeoglkmfbgagcpgkcfdjejikahihbmjnblhefidlhbg"),
+  )
+
+  layout = full_cap(1).layout
+  found = groups(layout, Limits {}, CapSize(size), :ignored)
+  expect layout.holders_of(:source).map(source => number_of(source, found))
+    == letters.bytes.map(letter => Int(letter - 'a') + 1)
 }

@@ -1,5 +1,5 @@
 import ../model { Cap, Montage }
-import ../samples { plan_from, study_from }
+import ../samples { plan_from, study_from, twins_from }
 import ./layout { Layout }
 import ./limits { Limits, ReachMm }
 import ./study { Study }
@@ -89,4 +89,17 @@ test "a study's CSV agrees with the model in every cell, whichever size is chose
         sizes_where(plan, sized => sized.is_safe(turns)),
       ].join("|")
   }
+}
+
+test "flashing twins together changes only the groups in the CSV and the key" (
+  seed: Int,
+  size: CapSize,
+  range: Study?,
+) {
+  ticked = twins_from(seed, size).with_study(range)
+  clear = Plan { ..ticked, twins: :ignored }
+  expect channel_rows(ticked).map(row => ChannelRow { ..row, group: 0 })
+    == channel_rows(clear).map(row => ChannelRow { ..row, group: 0 })
+  expect key_lines(ticked).map(line => KeyLine { ..line, group: none })
+    == key_lines(clear).map(line => KeyLine { ..line, group: none })
 }
