@@ -20,12 +20,21 @@ fn Beam.clashes_with(self, other: Beam) -> Bool {
   @detectors.any(detector => other.detectors.has(detector))
 }
 
+fn Beam.joined_with(self, other: Beam) -> Beam {
+  claim every detector: Holder {
+    result.detectors.has(detector) == (@detectors.has(detector) or other.detectors.has(detector))
+  }
+
+  added = other.detectors.filter(detector => not @detectors.has(detector))
+  Beam { source: @source, detectors: @detectors + added }
+}
+
 fn beams(layout: Layout, limits: Limits, size: CapSize) -> List<Beam> {
   claim every beam in result {
-    every sensor in layout.sensors {
-      if sensor.kind == :detector and reaches(beam.source, sensor.holder, limits, size) {
-        beam.detectors.has(sensor.holder)
-      }
+    every holder: Holder {
+      beam.detectors.has(holder)
+        == (layout.sensors.has(Sensor { kind: :detector, holder })
+          and reaches(beam.source, holder, limits, size))
     }
   }
 
@@ -71,45 +80,122 @@ pub fn groups(
     }
   }
 
+  // If twins are wanted together, only a detector that both reach can keep two apart.
+  claim if pairing == :together {
+    every a in layout.holders_of(:source) {
+      every b in layout.holders_of(:source) {
+        holders.opposite(a) != b
+          or (any group in result { group.has(a) and group.has(b) })
+          or any detector in layout.holders_of(:detector) {
+            cap.distance(a, detector, size) <= limits.reach * 10
+              and cap.distance(b, detector, size) <= limits.reach * 10
+          }
+      }
+    }
+  }
+
   lit = beams(layout, limits, size)
   colors = match pairing {
     :ignored => color_beams(lit)
     :together => color_twins_alike(lit)
   }
 
+  prove every i, a in lit {
+    every j, b in lit {
+      every sensor in layout.sensors {
+        i == j
+          or colors[i] != colors[j]
+          or sensor.kind != :detector
+          or not reaches(a.source, sensor.holder, limits, size)
+          or not reaches(b.source, sensor.holder, limits, size)
+      }
+    }
+  }
+
+  prove every a in lit {
+    every b in lit {
+      not a.clashes_with(b) or any detector in layout.holders_of(:detector) {
+        reaches(a.source, detector, limits, size) and reaches(b.source, detector, limits, size)
+      }
+    }
+  } by {
+    if a.detectors.first_where(detector => b.detectors.has(detector)) is some(shared) {
+      prove layout.holders_of(:detector).has(shared)
+      prove reaches(a.source, shared, limits, size) and reaches(b.source, shared, limits, size)
+    }
+  }
+
   by_color(lit.map(beam => beam.source), colors)
 }
 
+spec fn keeps_clashes_apart(colors: [Size], lit: [Beam]) -> Bool {
+  colors.size == lit.size and every i, a in lit {
+    every j, b in lit { i == j or colors[i] != colors[j] or not a.clashes_with(b) }
+  }
+}
+
+spec fn has_distinct_sources(lit: [Beam]) -> Bool {
+  every i, a in lit {
+    every j, b in lit { i == j or a.source != b.source }
+  }
+}
+
 fn color_beams(lit: [Beam]) -> List<Size> {
+  claim keeps_clashes_apart(result, lit)
+
   coloring.color(lit.map(a => lit.map(b => a.clashes_with(b))))
 }
 
 // Two twins are colored as one source that has the light of both.
 fn color_twins_alike(lit: [Beam]) -> List<Size> {
-  leaders = lit.filter(beam => beam.leader(lit) == beam.source)
-  colors = color_beams(leaders.map(beam => beam.with_partner(lit)))
-  lit.map(beam => {
-    leader = beam.leader(lit)
-    colors[leaders.find_where(other => other.source == leader) else panic("a leader leads itself")]
+  proved require has_distinct_sources(lit)
+  claim keeps_clashes_apart(result, lit)
+  claim every i, a in lit {
+    every j, b in lit {
+      holders.opposite(a.source) != b.source or a.clashes_with(b) or result[i] == result[j]
+    }
+  }
+
+  partners = partners_in(lit)
+
+  // The earlier of two partners stands for both.
+  leaders = List.filled_by(lit.size, i => Size(i)).filter(i => i <= partners[i])
+  joined = leaders.map(i => lit[i].joined_with(lit[partners[i]]))
+  colors = color_beams(joined)
+  places = List.filled_by(lit.size, i => {
+    leaders.find(min(Size(i), partners[i])) else panic("one of two partners is the earlier")
   })
+
+  prove every i, beam in lit {
+    every detector in beam.detectors { joined[places[i]].detectors.has(detector) }
+  }
+
+  prove every i in 0..lit.size {
+    every j in 0..lit.size { (places[i] == places[j]) == (i == j or partners[i] == j) }
+  }
+
+  places.map(place => colors[place])
 }
 
-// The twin that this source can flash with. Twins that reach one detector have to take turns, like
-// any other sources.
-fn Beam.partner(self, lit: [Beam]) -> Beam? {
-  twin = try lit.first_where(other => twins.are_opposite(@source, other.source))
-  if @clashes_with(twin) { none } else { twin }
-}
+// The place of each source's twin, or its own place if it has no twin that it can flash with. Twins
+// that reach one detector have to take turns, like any other sources.
+fn partners_in(lit: [Beam]) -> List<Size> {
+  proved require has_distinct_sources(lit)
+  claim result.size == lit.size
+    and every i, partner in result { partner < lit.size and result[partner] == i }
 
-// The one of two partners that stands for both. A source that has no partner stands for itself.
-fn Beam.leader(self, lit: [Beam]) -> Holder {
-  partner = @partner(lit) else return @source
-  min(@source, partner.source)
-}
+  claim every i, a in lit {
+    every j, b in lit {
+      i == j
+        or (result[i] == j) == (holders.opposite(a.source) == b.source and not a.clashes_with(b))
+    }
+  }
 
-fn Beam.with_partner(self, lit: [Beam]) -> Beam {
-  partner = @partner(lit) else return self
-  Beam { source: @source, detectors: @detectors + partner.detectors }
+  proof holders.sides_are_paired()
+  List.filled_by(lit.size, i => {
+    twin = lit.find_where(other => other.source == holders.opposite(lit[i].source)) else Size(i)
+    if lit[i].clashes_with(lit[twin]) { Size(i) } else { twin }
+  })
 }
 
 fn by_color(sources: [Holder], colors: [Size]) -> List<List<Holder>> {

@@ -10,6 +10,7 @@ import ./layout { Kind, Layout }
 import ./limits { Fit, Limits }
 import ./plan { Plan }
 import ./regions
+import ./twins { Pairing }
 
 pub type Millimeters = Decimal(1)
 
@@ -112,6 +113,22 @@ pub fn channel_rows(plan: Plan) -> List<ChannelRow> {
   }
 
   rows
+}
+
+// A lab that changes how twins flash can keep its channel list.
+pub proof fn twins_change_no_channel(plan: Plan, pairing: Pairing) {
+  claim if channel_rows(plan) returns before {
+    if channel_rows(Plan { ..plan, twins: pairing }) returns after {
+      after.size == before.size and every i, row in after {
+        row.number == before[i].number
+          and row.source == before[i].source
+          and row.source_holder == before[i].source_holder
+          and row.detector == before[i].detector
+          and row.detector_holder == before[i].detector_holder
+          and row.length.units == before[i].length.units
+      }
+    }
+  }
 }
 
 fn usable_length(channel: Pair, limits: Limits, size: CapSize) -> Text {

@@ -1,6 +1,6 @@
 // Twins are two sources in opposite holders, such as C3 and C4.
 import ./holders { Holder }
-import ./layout { Layout }
+import ./layout { Layout, Sensor }
 
 // Whether the flashing groups put twins together, or take no notice of them.
 pub type Pairing = ignored | together
@@ -15,13 +15,24 @@ pub Pairing is StandIn {
   fn from_stand_in(take is_together: Bool) -> Pairing? { Pairing.of(is_together) }
 }
 
-// A holder on the midline has no opposite but itself, so a source there has no twin.
-pub fn are_opposite(a: Holder, b: Holder) -> Bool { a != b and holders.opposite(a) == b }
-
-// `first` is the earlier of the two in the holders' order.
+// `first` is the earlier of the two in the holders' order. A holder on the midline is its own
+// opposite, so a source there has no twin.
 pub data Twins { first: Holder, second: Holder }
 
 pub fn find(layout: Layout) -> List<Twins> {
+  // Any two sources in opposite holders are listed, once, and nothing else is.
+  claim every pair: Twins {
+    result.has(pair)
+      == (pair.first < pair.second
+        and holders.opposite(pair.first) == pair.second
+        and layout.sensors.has(Sensor { kind: :source, holder: pair.first })
+        and layout.sensors.has(Sensor { kind: :source, holder: pair.second }))
+  }
+
+  claim every later in 0..result.size {
+    every earlier in 0..later { result[earlier] != result[later] }
+  }
+
   sources = layout.holders_of(:source)
   sources
     .filter(source => source < holders.opposite(source) and sources.has(holders.opposite(source)))
