@@ -100,6 +100,7 @@ pub fn groups(
     :together => color_twins_alike(lit)
   }
 
+  // Two sources of one color don't clash, so no detector is in reach of both.
   prove every i, a in lit {
     every j, b in lit {
       every sensor in layout.sensors {
@@ -112,6 +113,7 @@ pub fn groups(
     }
   }
 
+  // Two sources only clash over a detector that's in the layout.
   prove every a in lit {
     every b in lit {
       not a.clashes_with(b) or any detector in layout.holders_of(:detector) {
@@ -121,7 +123,6 @@ pub fn groups(
   } by {
     if a.detectors.first_where(detector => b.detectors.has(detector)) is some(shared) {
       prove layout.holders_of(:detector).has(shared)
-      prove reaches(a.source, shared, limits, size) and reaches(b.source, shared, limits, size)
     }
   }
 
@@ -166,6 +167,7 @@ fn color_twins_alike(lit: [Beam]) -> List<Size> {
     leaders.find(min(Size(i), partners[i])) else panic("one of two partners is the earlier")
   })
 
+  // A source's place has all of its light, and is shared with nobody but its partner.
   prove every i, beam in lit {
     every detector in beam.detectors { joined[places[i]].detectors.has(detector) }
   }
