@@ -11,7 +11,7 @@ It's written in Stet, whose pages are experimental. It has only been tried in Ch
 
 ## Open question
 
-- **Should twins that reach the same detector take turns, even with "Flash twins together" ticked?** The request for the checkbox says that twins are put in the same group. But the brief says that two sources that reach the same detector never are, and C1 and C2 both reach a detector in Cz. The page keeps the brief's rule, since that detector couldn't tell their light apart. Such a pair stays in different groups, the panel names it, and all other twins still flash together.
+- **Should twins that reach the same detector take turns, even with "Flash twins together" ticked?** The request for the checkbox says that twins are put in the same group. But the brief says that two sources that reach the same detector never are, and in Working memory the twins S3 and S4 do, as do S6 and S8. The page keeps the brief's rule, since that detector couldn't tell their light apart. Such a pair stays in different groups, the panel names it, and all other twins still flash together.
 
 ## What the owner has settled
 
@@ -24,7 +24,7 @@ It's written in Stet, whose pages are experimental. It has only been tried in Ch
 
 ## Using it
 
-- **Design.** Pick a tool and click a holder. Drag a sensor to move it, or the head to turn it, and click the small picture for the flat map. Draw a region with Outline, pick holders as its corners, or add a common one. Amber dots are gaps, and Fill the gaps proposes sensors for them. The bars choose the cap size, Set a study plans for several at once, Flashing plays the groups on the head, and Instrument sets the distances.
+- **Design.** Pick a tool and click a holder. Drag a sensor to move it, or the head to turn it, and click the small picture for the flat map. Draw a region with Outline, pick holders as its corners, or add a common one. Amber dots are gaps, and Fill the gaps proposes sensors for them. The bars choose the cap size, Set a study plans for several at once, Flashing plays the groups on the head and can put twins together, and Instrument sets the distances.
 - **Channels** has the channel table, and **Cap sizes** compares all nine sizes. Both download as CSV.
 - **Diagram** has the numbered cap diagram, to print or to download as SVG. It shrinks to fit one sheet, so a very crowded one needs large paper.
 - The top bar has examples, the plans that you had open before, Undo, and a plan file to save or open. Help lists the keys.
@@ -61,10 +61,11 @@ Labs that compare the hemispheres want matching channels measured at the same in
 | **Every channel joins exactly one source to one detector,** every such pair at the right distance is a channel, and none is listed twice. The pairs that are too close and the idle sensors are found exactly too. | Every proof takes the distances as given. |
 | **Every pair that's usable on any of a study's caps has exactly one number,** in the usual order, and no other pair has one. Choosing another size changes none of the caps that the numbers come from. The channels that are on every cap are found exactly, and so are the caps on which a sensor is idle. A pair that's too close on any cap is too close on the smallest. | That the head, the cards, the diagram and Checks show these is only tested. |
 | **Choosing a size outside the study gives its nearer end,** and changes nothing else. | That the page does so whenever it opens a plan or sets a study, and refuses a study that's wrong, is only tested. |
-| **Two sources that reach the same detector never share a flashing group,** on the chosen cap or on any of a study's, and each source is in exactly one. | That the groups are few, and that none is empty, is only tested. |
+| **Two sources that reach the same detector never share a flashing group,** on the chosen cap or on any of a study's, and each source is in exactly one. That holds with "Flash twins together" ticked or clear. | That the groups are few, and that none is empty, is only tested. |
+| **With the checkbox ticked, two twins share a group unless both reach one detector** on the cap that the groups are worked out for. Every pair of twins is found, once, and no other pair is. The checkbox changes no channel's number, sensors or length in the table. | Which holder is opposite which, the panel's count of the twins that flash together, that the checkbox changes no sensor or gap, and that with it clear the groups are what they were before it existed, are only tested. |
 | **The groups are found safe on a cap exactly when no two sources that flash together reach one detector there,** counting sensors that are in no channel. They're always safe on the cap that they were worked out for and on every larger one, since no distance is shorter there. | Writing those caps as a range, such as "52 to 60 cm", is only tested. |
 | **No safe grouping has fewer groups than `fewest_possible`.** | That the page says "No fewer groups would do" just when it has that many, and more than one, is only tested. |
-| **The channel table's rows, the diagram's key, the comparison of sizes and the cells of both CSVs give those same channels and groups,** at any size, study and limits. So no group in the table or the key has two sources that reach one detector on any of the plan's caps. | The columns Senses and Usable at, turning cells into CSV text, and that a study's files are the same whichever size is chosen, are only tested. |
+| **The channel table's rows, the diagram's key, the comparison of sizes and the cells of both CSVs give those same channels and groups,** at any size, study and limits, with twins together or not. So no group in the table or the key has two sources that reach one detector on any of the plan's caps. | The columns Senses and Usable at, turning cells into CSV text, and that a study's files are the same whichever size is chosen, are only tested. |
 | **Every channel's number is on the diagram exactly once,** on its channel or in the list, which is in order. One on the cap is clear of every sensor and of every other number. One is only listed if something is in the way at each place that the page tries. | Where those places are, how much room counts as clear, and that the page draws the numbers there, are only tested, by measuring the shapes in a browser. |
 | **The gaps are exactly the spots that no channel senses,** or in a study, that one of its caps doesn't. The share that's covered is rounded down, so it's 100% only if there are spots and none is a gap. | Which spots are in a region, which are in a channel's circle, and that the page hands over each cap's usable channels, are only tested. |
 | **Fill the gaps only adds sensors,** and changes nothing else in the plan. It adds none beyond what the instrument has, and none that's too close to one of the other kind at the chosen size, or on any of a study's caps. | That it closes gaps, goes on while one more sensor could, adds none that isn't needed, and adds the same whichever of a study's sizes is chosen, is only tested. That it picks free holders is checked at run time. |
@@ -76,7 +77,7 @@ All the rest is **only tested**:
 
 - **Distances are measured along the head's curve.** All 128 positions, and every distance at all nine sizes, are compared with site/src/reference/holders.txt. The script beside it works that out from the definition of the 10-5 system, by another construction than the page's. It's no measurement of a real cap. A few lengths are also worked out by hand, and others with a simulated tape.
 - **A drawn region is what the stroke goes around** in the picture, from any side. Generated strokes are compared with a lasso on the screen, apart from places that are very near the stroke or the head's rim.
-- **What the page draws, lists and downloads,** and that it hands the rules the open plan. site/src/screens.tests opens generated plans at every size, with varied limits, and compares the sidebar, the tables, the CSVs and the diagram with the proved groups and with a plain model, site/src/model.tests. site/src/studies.tests does so for plans that have a study. Other page tests have answers that were worked out by hand.
+- **What the page draws, lists and downloads,** and that it hands the rules the open plan. site/src/screens.tests opens generated plans at every size, with varied limits, and compares the sidebar, the tables, the CSVs and the diagram with the proved groups and with a plain model, site/src/model.tests. site/src/studies.tests does so for plans that have a study, and site/src/twins.tests for the groups of plans that have twins. Other page tests have answers that were worked out by hand.
 
 ## What the brief left open
 
@@ -102,7 +103,7 @@ All the rest is **only tested**:
 
 | In site/src | |
 |-|-|
-| rules/ | Geometry, layouts, studies, channels, groups, coverage, reports, earlier plans and why a file is refused, with no vars or views. Most of the claims are here. |
+| rules/ | Geometry, layouts, studies, channels, twins, groups, coverage, reports, earlier plans and why a file is refused, with no vars or views. Most of the claims are here. |
 | drawing/ | The camera, SVG paths for things on a sphere, and where the diagram's numbers go. |
 | state/ | The open plan and its history, what follows from it, and the pointer and the keys. |
 | views/ | The screens, each with its styles. |
