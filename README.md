@@ -53,25 +53,29 @@ Labs that compare the hemispheres want matching channels measured at the same in
 
 ## The rules that it keeps
 
-| What's proved | Where the proof stops |
+The proofs are about the functions in site/src/rules and site/src/drawing/labels.stet, and hold for calls that return. Three things are only tested, for every rule below: the distances between holders, which holder is opposite which, and that the page gives these functions the open plan and shows their answers.
+
+| What's proved | What's only tested |
 |-|-|
 | **Each holder takes at most one sensor,** however the layout was edited or loaded, and a free holder never refuses one. | |
-| **An edit changes only what it should.** Placing, moving, removing or exchanging a sensor leaves the others in their holders and their order. Mirror adds just the twins that there's room for, and Renumber only sorts the sensors into the holders' order. Each kind is numbered from 1 in the layout's order, with no holes. | Which holder is opposite which, and that the holders' order runs from the front, are only tested. |
-| **A saved list of sensors loads as the same sensors, in the same order.** It's refused just when it names a holder twice, or one that the cap doesn't have. Such a holder is then always found, to name in the message. | The message's words, its other reasons, the JSON text, the rest of the plan, the browser's storage and Undo are only tested. |
-| **Every channel joins exactly one source to one detector,** every such pair at the right distance is a channel, and none is listed twice. The pairs that are too close and the idle sensors are found exactly too. | Every proof takes the distances as given. |
-| **Every pair that's usable on any of a study's caps has exactly one number,** in the usual order, and no other pair has one. Choosing another size changes none of the caps that the numbers come from. The channels that are on every cap are found exactly, and so are the caps on which a sensor is idle. A pair that's too close on any cap is too close on the smallest. | That the head, the cards, the diagram and Checks show these is only tested. |
-| **Choosing a size outside the study gives its nearer end,** and changes nothing else. | That the page does so whenever it opens a plan or sets a study, and refuses a study that's wrong, is only tested. |
-| **Two sources that reach the same detector never share a flashing group,** on the chosen cap or on any of a study's, and each source is in exactly one. That holds with "Flash twins together" ticked or clear. | That the groups are few, and that none is empty, is only tested. |
-| **With the checkbox ticked, two twins share a group unless both reach one detector** on the cap that the groups are worked out for. Every pair of twins is found, once, and no other pair is. The checkbox changes no channel's number, sensors or length in the table. | Which holder is opposite which, the panel's count of the twins that flash together, that the checkbox changes no sensor or gap, and that with it clear the groups are what they were before it existed, are only tested. |
-| **The groups are found safe on a cap exactly when no two sources that flash together reach one detector there,** counting sensors that are in no channel. They're always safe on the cap that they were worked out for and on every larger one, since no distance is shorter there. | Writing those caps as a range, such as "52 to 60 cm", is only tested. |
-| **No safe grouping has fewer groups than `fewest_possible`.** | That the page says "No fewer groups would do" just when it has that many, and more than one, is only tested. |
-| **The channel table's rows, the diagram's key, the comparison of sizes and the cells of both CSVs give those same channels and groups,** at any size, study and limits, with twins together or not. So no group in the table or the key has two sources that reach one detector on any of the plan's caps. | The columns Senses and Usable at, turning cells into CSV text, and that a study's files are the same whichever size is chosen, are only tested. |
-| **Every channel's number is on the diagram exactly once,** on its channel or in the list, which is in order. One on the cap is clear of every sensor and of every other number. One is only listed if something is in the way at each place that the page tries. | Where those places are, how much room counts as clear, and that the page draws the numbers there, are only tested, by measuring the shapes in a browser. |
-| **The gaps are exactly the spots that no channel senses,** or in a study, that one of its caps doesn't. The share that's covered is rounded down, so it's 100% only if there are spots and none is a gap. | Which spots are in a region, which are in a channel's circle, and that the page hands over each cap's usable channels, are only tested. |
-| **Fill the gaps only adds sensors,** and changes nothing else in the plan. It adds none beyond what the instrument has, and none that's too close to one of the other kind at the chosen size, or on any of a study's caps. | That it closes gaps, goes on while one more sensor could, adds none that isn't needed, and adds the same whichever of a study's sizes is chosen, is only tested. That it picks free holders is checked at run time. |
-| **A plan that's put aside stays** until the list of earlier plans is full of later ones. | That the list holds ten, that opening a plan puts the one before aside, and that it's stored, are only tested. |
+| **An edit changes only what it should.** Placing, moving or removing a sensor, or changing its kind, leaves the others in their holders and their order. Mirror copies each sensor to the opposite holder if that's free, and adds nothing else. Renumber only sorts the sensors into the holders' order. Each kind is numbered from 1, with no holes. | That the holders' order runs from the front. |
+| **A saved list of sensors loads as the same sensors, in the same order.** It's refused just when it names a holder twice, or one that the cap doesn't have, and that holder is then found for the message. | The message's words and its other reasons, the JSON text, the rest of the plan, the browser's storage and Undo. |
+| **Every channel joins exactly one source to one detector.** Every such pair at the right distance is a channel, and none is listed twice. The pairs that are too close, and the sensors that are in no channel, are found exactly too. | That channels are numbered by their source, and then by their detector. |
+| **Every pair that's usable on any of a study's caps has exactly one number,** whichever size is chosen, and no other pair has one. The channels that are on every cap are found exactly, and so are the caps on which a sensor is in no channel. A pair that's too close on any cap is too close on the smallest. | |
+| **Choosing a size outside the study gives its nearer end,** and changes nothing else. | That the same happens when a plan is opened or a study is set, and that a wrong study is refused. |
+| **Two sources that reach the same detector never share a flashing group,** on the chosen cap or on any of a study's, and each source is in exactly one. That holds with "Flash twins together" ticked or clear. | That the groups are few, and that none is empty. |
+| **With the checkbox ticked, two twins share a group unless both reach one detector** on the chosen cap, or on a study's smallest. Every pair of twins is found, once, and no other pair is. The checkbox changes no channel's number, sensors or length in the table. | The panel's count of the twins that flash together. That the checkbox changes no sensor or gap, and that with it clear the groups take no notice of sides. |
+| **The groups are found safe on a cap exactly when no two sources that flash together reach one detector there,** counting sensors that are in no channel. They're always safe on the cap that they were worked out for, and on every larger one. | Writing those caps as a range, such as "52 to 60 cm". |
+| **The page works out a least number of groups, and no safe grouping has fewer.** | That it says "No fewer groups would do" just when it has that many, and more than one. |
+| **The channel table, its CSV and the diagram's key give the plan's own channels and groups.** So none of their groups has two sources that reach one detector on any of the plan's caps. Cap sizes and its CSV are right for each size by itself, so in a study their counts can differ from the study's. | The columns Senses and Usable at, turning cells into CSV text, and that a study's files are the same whichever size is chosen. |
+| **Every channel's number is either on the diagram's cap or in the list below it, exactly once,** and the list is in order. A number goes only where the page finds room, and is listed only if it finds none at any place that it tries. | That those places are on the channel, and that a number with room really overlaps no sensor or other number. |
+| **The gaps are exactly the spots that no channel senses,** or in a study, that one of its caps doesn't. The share that's covered is rounded down, so it's 100% only if there are spots and none is a gap. | Which spots are in a region, and which of them a channel senses. |
+| **Fill the gaps only adds sensors,** and changes nothing else in the plan. It adds none beyond what the instrument has, and none that's too close to one of the other kind at the chosen size, or on any of a study's caps. | That it closes gaps, goes on while one more sensor could, adds none that isn't needed, and adds the same whichever of a study's sizes is chosen. |
+| **A plan that's put aside goes first among the earlier plans,** and only the last of a full list can be dropped for it. | That the list holds ten and stays in order of age, that opening a plan puts the one before aside, and that it's stored. |
 
-The proofs are about the functions in site/src/rules and site/src/drawing/labels.stet, and hold for calls that return. A plan's size, study, limits and regions are checked at run time as it's loaded, and one that's out of bounds is refused.
+A plan that's reopened still takes up one of those ten places, so reopening one can drop the oldest. REVIEWS.md lists that as a bug.
+
+Two things are **checked at run time**. A plan is refused as it's loaded if its size, study, limits or regions are out of bounds, and each holder that Fill the gaps picks has to be free.
 
 All the rest is **only tested**:
 
