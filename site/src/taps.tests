@@ -1,6 +1,11 @@
 // What a finger does on the head.
+import json
 import test_tabs { BrowserTab, css, open_blank_tab }
-import ./helpers { drawn_at, sensor_in }
+import ./helpers { click_holder, drawn_at, sensor_in }
+import ./rules/holders
+import ./rules/layout { Layout, Sensor }
+import ./rules/plan { Plan }
+import ./state/editor { Tool }
 
 with test_tabs
 
@@ -38,4 +43,46 @@ test "a tap fills a free holder in one step, though its card opens under the fin
   expect tab.texts(css(".holder-card h2")) == ["S10 in F3"]
   tab.tap("Undo")
   expect sensor_in(tab, "F3") == "" and tab.is_disabled("Undo")
+}
+
+// What a press leaves behind: all that shows, the stored plan, and where the keys would go.
+fn outcome(tab: BrowserTab) -> (Text, Text?, Bool) {
+  (tab.screen(), tab.stored(:unsent, "plan"), tab.is_focused("The cap"))
+}
+
+test "with any tool and on any screen, a tap does just what a click there does" {
+  set_time_limit(3m)
+  (width, height) = each((1024, 768), (1280, 800), (390, 800))
+  tool = each(Tool.all)
+  var saved = Plan { layout: Layout() }
+  for holder in holders.all.filter(holder => holder % 3 != 0) {
+    saved.layout.place(Sensor { kind: if holder % 3 == 1 { :source } else { :detector }, holder })
+  }
+
+  tabs = ["finger", "mouse"].map(browser => open_touch_screen(width, height, browser: browser))
+  for tab in tabs {
+    tab.store(:unsent, "plan", json.encode(saved))
+    tab.reload()
+    tab.click("Zoom in")
+    tab.click(tool.label)
+  }
+
+  (finger, mouse) = (tabs[0], tabs[1])
+
+  // The card opens over the picture's upper right.
+  under_card = holders.all.map(holder => holders.name(holder)).filter(name => {
+    if mouse.count(css("[data-holder={name}]")) == 0 { return false }
+    (x, y) = drawn_at(mouse, name)
+    150.0 < x < 390.0 and -390.0 < y < -100.0
+  })
+
+  expect under_card.size >= 5
+  for holder in under_card {
+    for tab in tabs { tab.press_in(tool.label, "escape") }
+    tap_holder(finger, holder)
+    click_holder(mouse, holder)
+    mouse.hover(css("h1"))
+    expect outcome(finger) == outcome(mouse)
+    for tab in tabs { tab.press("escape") }
+  }
 }
