@@ -80,6 +80,7 @@ Two things are **checked at run time**. A plan is refused as it's loaded if its 
 All the rest is **only tested**:
 
 - **Distances are measured along the head's curve.** All 128 positions, and every distance at all nine sizes, are compared with site/src/reference/holders.txt. The script beside it works that out from the definition of the 10-5 system, by another construction than the page's. It's no measurement of a real cap. A few lengths are also worked out by hand, and others with a simulated tape.
+- **One tap or click on the head makes at most one change,** the one that the tool in hand promises. site/src/taps.tests compares taps with clicks for every tool. Its touches are Chromium's emulated ones, and not a real device's.
 - **A drawn region is what the stroke goes around** in the picture, from any side. Generated strokes are compared with a lasso on the screen, apart from places that are very near the stroke or the head's rim.
 - **What the page draws, lists and downloads,** and that it hands the rules the open plan. site/src/screens.tests opens generated plans at every size, with varied limits, and compares the sidebar, the tables, the CSVs and the diagram with the proved groups and with a plain model, site/src/model.tests. site/src/studies.tests does so for plans that have a study, and site/src/twins.tests for the groups of plans that have twins. Other page tests have answers that were worked out by hand.
 

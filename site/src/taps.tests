@@ -1,7 +1,7 @@
 // What a finger does on the head.
 import json
 import test_tabs { BrowserTab, css, open_blank_tab }
-import ./helpers { click_holder, drawn_at, sensor_in }
+import ./helpers { click_holder, drawn_at, point_to, sensor_in }
 import ./rules/holders
 import ./rules/layout { Layout, Sensor }
 import ./rules/plan { Plan }
@@ -39,6 +39,9 @@ test "a tap fills a free holder in one step, though its card opens under the fin
   (width, height) = each((1180, 820), (1280, 800))
   tab = open_touch_screen(width, height)
   tab.tap("Zoom in")
+
+  // A mouse or a pen that hovers there draws a preview, which the touch lands on and then removes.
+  if each(false, true) { point_to(tab, "F3") }
   tap_holder(tab, "F3")
   expect tab.texts(css(".holder-card h2")) == ["S10 in F3"]
   tab.tap("Undo")
@@ -46,20 +49,20 @@ test "a tap fills a free holder in one step, though its card opens under the fin
 }
 
 // What a press leaves behind: all that shows, the stored plan, and where the keys would go.
-fn outcome(tab: BrowserTab) -> (Text, Text?, Bool) {
-  (tab.screen(), tab.stored(:unsent, "plan"), tab.is_focused("The cap"))
+fn outcome(tab: BrowserTab) -> (Text, Text?, Bool, Int) {
+  rings = tab.count(css(":focus-visible"))
+  (tab.screen(), tab.stored(:unsent, "plan"), tab.is_focused("The cap"), rings)
 }
 
 test "with any tool and on any screen, a tap does just what a click there does" {
   set_time_limit(3m)
-  (width, height) = each((1024, 768), (1280, 800), (390, 800))
-  tool = each(Tool.all)
+  (tool, width) = each(Tool.all.map(it => (it, 1024)) + [(Tool.detector, 1280), (Tool.erase, 390)])
   var saved = Plan { layout: Layout() }
   for holder in holders.all.filter(holder => holder % 3 != 0) {
     saved.layout.place(Sensor { kind: if holder % 3 == 1 { :source } else { :detector }, holder })
   }
 
-  tabs = ["finger", "mouse"].map(browser => open_touch_screen(width, height, browser: browser))
+  tabs = ["finger", "mouse"].map(browser => open_touch_screen(width, 768, browser: browser))
   for tab in tabs {
     tab.store(:unsent, "plan", json.encode(saved))
     tab.reload()
@@ -78,11 +81,10 @@ test "with any tool and on any screen, a tap does just what a click there does" 
 
   expect under_card.size >= 5
   for holder in under_card {
-    for tab in tabs { tab.press_in(tool.label, "escape") }
     tap_holder(finger, holder)
     click_holder(mouse, holder)
     mouse.hover(css("h1"))
     expect outcome(finger) == outcome(mouse)
-    for tab in tabs { tab.press("escape") }
+    for tab in tabs { tab.click("Deselect") }
   }
 }

@@ -1,5 +1,8 @@
 text { text-anchor: middle; dominant-baseline: central; user-select: none }
 
+/* A press can remove any of these, and the picture never hears a touch on something that's gone. */
+path, circle, g, text, .ghost-sensor { pointer-events: none }
+
 .ring { fill: #ffffff1a; stroke: white; stroke-width: 2 }
 .ghost-sensor { opacity: 0.6 }
 

@@ -1,4 +1,5 @@
 // The large picture of the head, with the controls that float over it.
+import browser
 import icons { Icon }
 import ../drawing/camera { most_zoom }
 import ../state/editor
@@ -45,6 +46,7 @@ view Picture() {
     on.pointerup={pointer.lift(event)}
     on.pointercancel={pointer.cancel(event)}
     on.pointerleave={pointer.leave()}
+    on.touchstart={take_touch(event)}
     on.wheel={pointer.wheel(event)}
   >
     <scene.Paints/>
@@ -61,6 +63,13 @@ view Picture() {
     <scene.Sensors camera={@camera}/>
     <overlays.OverSensors camera={@camera}/>
   </svg>
+}
+
+// A browser follows a tap with a click on whatever is under the finger by then, which may be a button
+// on the card that the tap opened. Stopping that also stops the tap from moving the focus.
+fn take_touch(event: BasicEvent) {
+  event.prevent_default()
+  document.get_element_by_id("picture")?.focus(focus_visible: false, prevent_scroll: true)
 }
 
 view Legend() {
