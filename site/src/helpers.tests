@@ -24,6 +24,11 @@ pub fn open_layout(sources: Str, detectors: Str) -> BrowserTab {
   tab
 }
 
+pub fn choose(tab: BrowserTab, menu: Str, item: Str) {
+  tab.click(menu)
+  tab.click(item)
+}
+
 pub fn set_study(tab: BrowserTab, smallest: Int, largest: Int) {
   tab.click(css("#set-study"))
   tab.type("Smallest cap", "{smallest} cm")

@@ -1,15 +1,10 @@
 import json
 import test_tabs { BrowserTab, css, open_tab, role }
-import ../helpers { click_holder, drawn_channels, open_layout, open_plan, sensor_in, stored_plan }
+import ../helpers { choose, click_holder, drawn_channels, open_layout, open_plan, sensor_in, stored_plan }
 import ../rules/study { Study }
 import ../samples
 
 with test_tabs
-
-fn choose(tab: BrowserTab, menu: Str, item: Str) {
-  tab.click(menu)
-  tab.click(item)
-}
 
 fn drop_file(tab: BrowserTab, contents: [u8]) {
   tab.add_file("plan.json", "application/json", contents)
