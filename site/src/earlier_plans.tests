@@ -1,6 +1,10 @@
 // The earlier plans in the Plan menu, as they're put aside and reopened.
+import json
+import random
 import test_tabs { BrowserTab, css, open_tab }
-import ./helpers { choose, find_holder }
+import ./helpers { choose, find_holder, open_plan, stored_plan }
+import ./rules/plan { Plan }
+import ./rules/shelf { Shelf }
 
 with test_tabs
 
@@ -69,4 +73,66 @@ test "going back and forth between two plans leaves no old copies of them" {
 
   expect tab.value("Plan name") == "Motor" and tab.texts(css(".totals dd"))[0] == "6 of 16"
   expect listed(tab) == ["Reopen: Visual, 5 sensors", "Reopen: Thesis, 1 sensor"]
+}
+
+fn named(name: Str) -> Plan { Plan { ..Plan.empty(), name } }
+
+// Opens a plan beside ten earlier ones, P1 to P10.
+fn open_with_full_list(open: Plan) -> BrowserTab {
+  tab = open_plan(open)
+  tab.store(:unsent, "shelf", json.encode(Shelf {
+    plans: List.filled_by(10, i => named("P{i + 1}")),
+  }))
+
+  tab.reload()
+  tab
+}
+
+fn stored_list(tab: BrowserTab) -> List<Text> {
+  stored = json.try_decode<Shelf>(tab.stored(:unsent, "shelf") else "") else panic("it's stored")
+  stored.plans.map(earlier => earlier.name)
+}
+
+// The names of the plans that a reload would find. Only the new, empty plan has none.
+fn stored_names(tab: BrowserTab) -> List<Text> {
+  Set.of(stored_list(tab) + [stored_plan(tab).name]).keys().filter(name => name != "").sorted()
+}
+
+type Step = reopen | rename | start_new
+
+test "whatever came before, reopening, and Undo or Redo of that, loses no plan and leaves no copy" {
+  set_time_limit(3m)
+  seed = each(0..6)
+  tab = open_with_full_list(if seed % 2 == 0 { Plan.empty() } else { named("Open") })
+  var rng = random.new(seed), done = List<Step>(), undone = List<Step>()
+  for turn in 0..40 {
+    (before, left) = (stored_names(tab), stored_plan(tab).name)
+    var step = Step.all[rng.below(3)], is_undo = false
+    if rng.chance(0.45) and done.pop() is some(last) {
+      (step, is_undo) = (last, true)
+      tab.click("Undo")
+      undone.push(step)
+    } else if rng.chance(0.7) and undone.pop() is some(next) {
+      step = next
+      tab.click("Redo")
+      done.push(step)
+    } else {
+      others = stored_list(tab).filter(name => name != left)
+      match step {
+        :reopen => reopen(tab, others[rng.below(others.size)])
+        :rename if done.last() != :rename => tab.type("Plan name", "Q{turn}")
+        :start_new if left != "" => choose(tab, "Plan", "New, empty plan")
+        else => continue
+      }
+
+      done.push(step)
+      undone.clear()
+    }
+
+    if step == :reopen {
+      expect stored_names(tab) == before and not stored_list(tab).has(stored_plan(tab).name)
+    }
+
+    if step == :start_new and not is_undo { expect stored_list(tab).has(left) }
+  }
 }
