@@ -9,10 +9,6 @@ It's written in Stet, whose pages are experimental. It has only been tried in Ch
     stet test --thorough --scripts    # some of the tests need Chromium
     stet release                      # writes the site to site/dist
 
-## Open question
-
-- **Should twins that reach the same detector take turns, even with "Flash twins together" ticked?** The request for the checkbox says that twins are put in the same group. But the brief says that two sources that reach the same detector never are, and in Working memory the twins S3 and S4 do, as do S6 and S8. The page keeps the brief's rule, since that detector couldn't tell their light apart. Such a pair stays in different groups, the panel names it, and all other twins still flash together.
-
 ## What the owner has settled
 
 - **Groups are worked out for the chosen size,** or for a study's smallest, and the page says on which caps they're safe.
@@ -20,6 +16,10 @@ It's written in Stet, whose pages are experimental. It has only been tried in Ch
 - **The diagram has no lines to its numbers.** One that has no room is listed, and one may lie where another channel crosses its own.
 - **A file that isn't well-formed JSON gets no reason** for being refused.
 - **Ten earlier plans are enough.** Above them the Plan menu says "The ten latest are kept. Save a file to keep one for good."
+- **An example whose size was changed** counts among those ten.
+- **Full storage** gets a warning that changes couldn't be saved, and doesn't stop a plan from opening. A reload can then lose the plan before it.
+- **Twins that reach one detector take turns,** even with "Flash twins together" ticked, and only the Flashing panel names them.
+- **"No free holder would close a gap"** keeps its words. It means without a pair that's too close.
 - **An unreadable stored plan, renumbering after a removal, and a short channel being flagged as too close** all stay as "What the brief left open" describes them.
 
 ## Using it
@@ -71,9 +71,8 @@ The proofs are about the functions in site/src/rules and site/src/drawing/labels
 | **Every channel's number is either on the diagram's cap or in the list below it, exactly once,** and the list is in order. A number goes only where the page finds room, and is listed only if it finds none at any place that it tries. | That those places are on the channel, and that a number with room really overlaps no sensor or other number. |
 | **The gaps are exactly the spots that no channel senses,** or in a study, that one of its caps doesn't. The share that's covered is rounded down, so it's 100% only if there are spots and none is a gap. | Which spots are in a region, and which of them a channel senses. |
 | **Fill the gaps only adds sensors,** and changes nothing else in the plan. It adds none beyond what the instrument has, and none that's too close to one of the other kind at the chosen size, or on any of a study's caps. | That it closes gaps, goes on while one more sensor could, adds none that isn't needed, and adds the same whichever of a study's sizes is chosen. |
-| **A plan that's put aside goes first among the earlier plans,** and only the last of a full list can be dropped for it. | That the list holds ten and stays in order of age, that opening a plan puts the one before aside, and that it's stored. |
-
-A plan that's reopened still takes up one of those ten places, so reopening one can drop the oldest. REVIEWS.md lists that as a bug.
+| **A plan that's put aside goes first among the earlier plans,** and the nine latest always stay. | That the list holds ten and stays in order of age, that opening a plan puts the one before aside, and that it's stored. |
+| **Reopening a plan loses no other from the list.** It leaves the list, the one that was open goes first, and the rest keep their order. | That the page does this for each reopening, and for Undo and Redo of one, and that it's stored. |
 
 Two things are **checked at run time**. A plan is refused as it's loaded if its size, study, limits or regions are out of bounds, and each holder that Fill the gaps picks has to be free.
 
@@ -101,6 +100,7 @@ All the rest is **only tested**:
 - A plan has up to eight regions. Sides between picked corners are straight on the flat map.
 - **Tabs share one plan,** which outlasts a crash of the browser. A reload clears Undo, and so does a change in another tab.
 - **Opening a plan puts the one before aside,** unless it's empty or an untouched example. The Plan menu has the ten latest.
+- **A reopened plan leaves that list as the open one joins it,** so editing it leaves no old copy. Opening a file that's just the same as an earlier plan reopens that. Undo and Redo of a reopening swap the two again, and drop none. So if a later plan has taken the place that the reopening freed, Undo leaves more than ten, until a new plan, an example or a file next puts one aside.
 - **A refused plan file is told one thing that's wrong,** such as a holder that's taken twice or a size that's out of bounds, with what's allowed. The open plan stays. A file counts as no plan at all, and gets no reason, unless it's a well-formed JSON object that has a list as its "layout".
 - A stored plan that can't be read is reported, and another is shown. At the next change its text moves to the browser's key "plan.unread", which the page doesn't offer.
 

@@ -136,3 +136,34 @@ test "whatever came before, reopening, and Undo or Redo of that, loses no plan a
     if step == :start_new and not is_undo { expect stored_list(tab).has(left) }
   }
 }
+
+test "Undo of a reopening drops no plan, even if the place that it freed has been taken" {
+  tab = open_with_full_list(Plan.empty())
+  reopen(tab, "P5")
+  tab.type("Plan name", "Q")
+  choose(tab, "Plan", "New, empty plan")
+  for _ in 0..3 { tab.click("Undo") }
+  expect stored_list(tab).join(" ") == "P5 Q P1 P2 P3 P4 P6 P7 P8 P9 P10"
+  make_plan(tab, "R")
+  choose(tab, "Plan", "New, empty plan")
+  expect stored_list(tab).join(" ") == "R P5 Q P1 P2 P3 P4 P6 P7 P8"
+}
+
+test "a plan that's reopened in one tab leaves the list in another" {
+  tab = open_with_full_list(named("Open"))
+  other = open_tab("/")
+  reopen(tab, "P10")
+  reopen(other, "P9")
+  expect stored_list(tab).join(" ") == "P10 Open P1 P2 P3 P4 P5 P6 P7 P8"
+  expect tab.value("Plan name") == "P9" and tab.is_disabled("Undo")
+}
+
+test "reopening with the storage full loses neither plan" {
+  tab = open_with_full_list(named("Open"))
+  before = stored_names(tab)
+  tab.set_storage_full(true)
+  reopen(tab, "P10")
+  expect tab.value("Plan name") == "P10" and listed(tab).size == 10
+  tab.reload()
+  expect stored_names(tab) == before
+}

@@ -19,3 +19,19 @@ pub fn Shelf.keep(edit self, latest: Plan) {
   @plans.insert(0, latest)
   @plans.truncate(most_plans)
 }
+
+// A plan that's reopened comes off, and the one that was open goes on, if it's worth keeping.
+pub fn Shelf.exchange(edit self, reopened: Plan, latest: Plan?) {
+  spec others = (old @plans).filter(earlier => earlier != reopened and earlier != latest)
+  claim @plans == if latest is some(kept) { [kept] + others } else { others }
+
+  // No plan is lost, however full the shelf is, and no copy is left to push another out later.
+  claim every earlier in old @plans { earlier == reopened or @plans.has(earlier) }
+  claim latest == reopened or not @plans.has(reopened)
+
+  // So a shelf that had the reopened plan is no fuller.
+  claim if (old @plans).has(reopened) { @plans.size <= (old @plans).size }
+
+  @plans.retain(earlier => earlier != reopened and earlier != latest)
+  if latest is some(kept) { @plans.insert(0, kept) }
+}

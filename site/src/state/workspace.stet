@@ -5,7 +5,13 @@ import ../rules/examples { Example }
 import ../rules/plan { Plan }
 import ../rules/shelf { Shelf }
 
-var history = undo.History<Plan>.new(max_steps: 200)
+// The kind of step that led to a version of the plan. Undo and Redo go by it to move plans on and
+// off the shelf.
+type Step = editing | opening | reopening
+data Version { plan: Plan, step: Step }
+
+var history = undo.History<Version>.new(max_steps: 200)
+var last_step = Step.editing
 
 // What the latest change was about, if more of the same should join its step.
 var last_topic: Text? = none
@@ -31,6 +37,8 @@ fn forget_history() {
   @last_topic = none
 }
 
+fn open_version() -> Version { Version { plan: @plan, step: @last_step } }
+
 // Changes in a row that have the same topic, such as the letters of a name, are undone as one.
 pub fn change(make_change: fn(edit Plan), topic: Str? = none) {
   @store.read_again()
@@ -39,33 +47,52 @@ pub fn change(make_change: fn(edit Plan), topic: Str? = none) {
   if changed == @plan { return }
 
   new_topic = topic.map(it => Text(it))
-  if new_topic is none or new_topic != @last_topic { @history.record(copy @plan) }
+  if new_topic is none or new_topic != @last_topic { @history.record(open_version()) }
+  switch_to(Version { plan: changed, step: :editing })
   @last_topic = new_topic
-  @store.set(changed)
 }
 
-// The open plan goes on the shelf, unless it's one that the menu offers anyway.
 pub fn open(opened: Plan) {
   @store.read_again()
-  current = copy @plan
-  is_stock = current == Plan.empty() or Example.all.any(example => example.plan() == current)
-  if current != opened and not is_stock { @put_aside.change(it => it.keep(current)) }
-  change(it => it = copy opened)
+  @put_aside.read_again()
+  if opened == @plan { return }
+
+  step: Step = if @earlier_plans.has(opened) { :reopening } else { :opening }
+  make_way_for(opened, step)
+  @history.record(open_version())
+  switch_to(Version { plan: opened, step })
 }
 
 pub fn undo() {
   @store.read_again()
-  var earlier = copy @plan
-  if @history.undo(edit earlier) { restore(earlier) }
+  var earlier = open_version()
+  if not @history.undo(edit earlier) { return }
+  if @last_step == :reopening { make_way_for(earlier.plan, :reopening) }
+  switch_to(earlier)
 }
 
 pub fn redo() {
   @store.read_again()
-  var later = copy @plan
-  if @history.redo(edit later) { restore(later) }
+  var later = open_version()
+  if not @history.redo(edit later) { return }
+  make_way_for(later.plan, later.step)
+  switch_to(later)
 }
 
-fn restore(version: Plan) {
+// The open plan goes on the shelf, unless it's one that the menu offers anyway.
+fn make_way_for(next: Plan, step: Step) {
+  current = copy @plan
+  is_stock = current == Plan.empty() or Example.all.any(example => example.plan() == current)
+  own: Plan? = if is_stock { none } else { current }
+  match step {
+    :editing => {}
+    :opening => if own is some(latest) { @put_aside.change(it => it.keep(latest)) }
+    :reopening => @put_aside.change(it => it.exchange(next, own))
+  }
+}
+
+fn switch_to(version: Version) {
+  @last_step = version.step
   @last_topic = none
-  @store.set(version)
+  @store.set(version.plan)
 }

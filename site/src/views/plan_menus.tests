@@ -1,6 +1,8 @@
 import json
 import test_tabs { BrowserTab, css, open_tab, role }
-import ../helpers { choose, click_holder, drawn_channels, open_layout, open_plan, sensor_in, stored_plan }
+import ../helpers {
+  choose, click_holder, drawn_channels, open_layout, open_plan, sensor_in, stored_plan,
+}
 import ../rules/study { Study }
 import ../samples
 
