@@ -100,3 +100,20 @@ test "a plan that's stored in the browser is read in spite of an unknown field" 
   tab.click("Plan")
   expect tab.value("Plan name") == "Kept" and tab.is_visible("Reopen: Earlier, 0 sensors")
 }
+
+test "wherever a name in a file is misspelled, or one is added, the file is refused and told which" {
+  set_time_limit(3m)
+  saved = json.encode(json.decode<Plan>(sound_file))
+  tab = open_tab("/")
+  for at in 0..saved.size {
+    // Each name in a saved file follows a brace or a comma.
+    if not (saved[at] is '{' | ',' and saved[at + 1] == '"') { continue }
+    (head, tail) = (saved.bytes[..at + 2].utf8_lossy(), saved.bytes[at + 2..].utf8_lossy())
+    name = tail.cut('"').0
+    added = ["null", "7", `{"x":[]}`][at % 3]
+    expect try_file(tab, "{head}{name}s\":{added},\"{tail}").contains("{name}s”")
+    if name != "layout" { expect try_file(tab, "{head}_{tail}").contains("_{name}”") }
+  }
+
+  expect tab.is_disabled("Undo")
+}
