@@ -80,6 +80,7 @@ All the rest is **only tested**:
 
 - **Distances are measured along the head's curve.** All 128 positions, and every distance at all nine sizes, are compared with site/src/reference/holders.txt. The script beside it works that out from the definition of the 10-5 system, by another construction than the page's. It's no measurement of a real cap. A few lengths are also worked out by hand, and others with a simulated tape.
 - **One tap or click on the head makes at most one change,** the one that the tool in hand promises. site/src/taps.tests compares taps with clicks for every tool. Its touches are Chromium's emulated ones, and not a real device's.
+- **A plan file that opens has no field that was ignored.** Each name in a saved file is misspelled in turn, and another is added beside it.
 - **A drawn region is what the stroke goes around** in the picture, from any side. Generated strokes are compared with a lasso on the screen, apart from places that are very near the stroke or the head's rim.
 - **What the page draws, lists and downloads,** and that it hands the rules the open plan. site/src/screens.tests opens generated plans at every size, with varied limits, and compares the sidebar, the tables, the CSVs and the diagram with the proved groups and with a plain model, site/src/model.tests. site/src/studies.tests does so for plans that have a study, and site/src/twins.tests for the groups of plans that have twins. Other page tests have answers that were worked out by hand.
 
@@ -101,6 +102,7 @@ All the rest is **only tested**:
 - **Tabs share one plan,** which outlasts a crash of the browser. A reload clears Undo, and so does a change in another tab.
 - **Opening a plan puts the one before aside,** unless it's empty or an untouched example. The Plan menu has the ten latest.
 - **A reopened plan leaves that list as the open one joins it,** so editing it leaves no old copy. Opening a file that's just the same as an earlier plan reopens that. Undo and Redo of a reopening swap the two again, and drop none. So if a later plan has taken the place that the reopening freed, Undo leaves more than ten, until a new plan, an example or a file next puts one aside.
+- **A plan file that has an unknown field is refused,** at any depth, and is told the field's name and those that are allowed there. Only "layout" is needed at the top. A plan that's stored in the browser is read in spite of an unknown field.
 - **A refused plan file is told one thing that's wrong,** such as a holder that's taken twice or a size that's out of bounds, with what's allowed. The open plan stays. A file counts as no plan at all, and gets no reason, unless it's a well-formed JSON object that has a list as its "layout".
 - A stored plan that can't be read is reported, and another is shown. At the next change its text moves to the browser's key "plan.unread", which the page doesn't offer.
 

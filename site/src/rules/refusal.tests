@@ -1,7 +1,6 @@
 import json { Sample }
-import ../samples { plan_from }
+import ../samples { plan_from, twins_from }
 import ./cap { CapSize }
-import ./study { Study }
 
 fn with_setting(setting: Str) -> Text { "\{\"layout\": [], {setting}}" }
 
@@ -81,6 +80,28 @@ test "a part that's missing, repeated or of the wrong form is named too" {
   expect reason(with_setting(`"limits": null`)) == "Its “limits” is null."
 }
 
+test "an unknown field is named, with those that are allowed there" {
+  expect reason(with_setting(`"limits": {"Reach": 90, "longest": 50}`))
+    == "Its field “limits.Reach” is unknown, and has to be one of: shortest, longest, reach."
+  expect reason(
+    `{"layout": [{"kind": "source", "holder": "C3"}, {"kind": "source", "Holder": "C4"}]}`
+  ) == "Its field “layout[1].Holder” is unknown, and has to be one of: kind, holder."
+}
+
+test "an unknown field is refused, however odd its name or its value" {
+  deep = "[".repeat(5000) + "]".repeat(5000)
+  (name, value) =
+    each(("", "1"), (`\ud800`, "1"), ("x".repeat(9000), "1"), ("limits.reach", "90"), ("x", deep))
+  text = with_setting("\"{name}\": {value}")
+  sentence = reason(text) else ""
+  expect read(text) is none and sentence.contains("is unknown") and sentence.size < 200
+}
+
+test "any plan that's saved opens as it was" (seed: Int, size: CapSize, range: Study?, name: Text) {
+  saved = Plan { ..twins_from(seed, size).with_study(range), name }
+  expect read(json.encode(saved)) == saved
+}
+
 test "a file that's no plan at all gets no reason" {
   expect reason(each("", "hello", "[1, 2]", `{"size": 55}`, `{"layout": "wide"}`, `{"layout": [`))
     is none
@@ -111,6 +132,6 @@ test "however a plan is damaged, it gets a reason just when it's refused" (
     var damaged = sound.tree()
     expect damaged.put_at(path.map(step => step[..]), damage.tree())
     text = damaged.json()
-    expect (reason(text) is none) == (json.try_decode<Plan>(text) is not none)
+    expect (reason(text) is none) == (read(text) is not none)
   }
 }

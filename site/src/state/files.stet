@@ -15,7 +15,7 @@ pub action open_plan(file: File) {
   restart if running
 
   text = if Files.size(file) <= most_plan_bytes { await Files.read_text(file) } else { none }
-  match json.try_decode<Plan>(text else "") {
+  match refusal.read(text else "") {
     some(opened) => editor.open(opened.within_study())
     none => say_refused(Files.name(file), refusal.reason(text else ""))
   }
