@@ -1,10 +1,14 @@
 // Regions that are made by picking holders as their corners.
+import random
 import test_tabs { BrowserTab, css }
-import ./helpers { click_holder, open_plan, stored_plan }
+import ./drawing/camera { Camera }
+import ./helpers { click_holder, find_holder, open_plan, stored_plan }
 import ./rules/holders
 import ./rules/plan { Plan }
 import ./rules/regions { Outline }
+import ./rules/scalp { Point }
 import ./rules/sphere
+import ./state/viewpoint { Side }
 
 with test_tabs
 
@@ -49,4 +53,55 @@ test "a loop that's closed on the head holds the scalp between its corners" {
 test "a loop that's closed on the flat map has straight sides there" {
   tab = pick_low_band(each(true, false), true)
   expect only_outline(tab).corners.size == 4 and missed_area(tab) == 34.8
+}
+
+// Whether a path that's made of straight lines passes within a unit of a point.
+fn passes(path: Str, point: Point) -> Bool {
+  for stretch in path.split('M') {
+    numbers = stretch.replace("L", " ").split(' ').list().filter_map(word => word.to_float())
+    for i in 2..numbers.size by 2 {
+      from = Point { x: numbers[i - 2], y: numbers[i - 1] }
+      to = Point { x: numbers[i], y: numbers[i + 1] }
+      if any step in 0..=40 {
+        (from + (to - from) * (F64(step) / 40.0) - point).length() < 1.0
+      } {
+        return true
+      }
+    }
+  }
+
+  false
+}
+
+test "whichever corners are picked on the head, each side takes the shortest way, open or closed" {
+  set_time_limit(3m)
+  (side, seed) = (each(Side.all), each(0..2))
+  seen_from = Camera { down: side.down, around: side.around }
+  in_view = holders.all.filter(holder => seen_from.see_holder(holder).depth > 0.3)
+  var rng = random.stream(seed, Int(side))
+  corners = rng.sample(in_view, 3 + seed)
+
+  tab = open_plan(Plan.empty())
+  tab.click("Outline")
+  var drawn = List<Text>()
+  for (picks, line) in [(corners[..], ".stroke"), (corners[..1], ".region .border")] {
+    for holder in picks {
+      find_holder(tab, holders.name(holder))
+      tab.press("enter")
+    }
+
+    tab.click(side.label)
+    drawn.push(tab.attribute(css("#picture {line}"), "d") else panic("it's drawn"))
+  }
+
+  for i, from in corners {
+    to = corners[(i + 1) % corners.size]
+    for part in 0..8 {
+      // The shortest way is the straight line through the head, as it's seen from the center.
+      spot = (holders.position(from) * F64(8 - part) + holders.position(to) * F64(part)).unit()
+      if scalp.is_on_cap(spot) {
+        expect drawn.all(path => passes(path, seen_from.see(spot).at))
+      }
+    }
+  }
 }
