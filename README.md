@@ -82,6 +82,7 @@ All the rest is **only tested**:
 - **One tap or click on the head makes at most one change,** the one that the tool in hand promises. site/src/taps.tests compares taps with clicks for every tool. Its touches are Chromium's emulated ones, and not a real device's.
 - **A plan file that opens has no field that was ignored.** Each name in a saved file is misspelled in turn, and another is added beside it.
 - **A drawn region is what the stroke goes around** in the picture, from any side. Generated strokes are compared with a lasso on the screen, apart from places that are very near the stroke or the head's rim.
+- **A side that's picked on the head takes the shortest way,** or keeps to the rules below where it can't. That's tried for every two holders.
 - **What the page draws, lists and downloads,** and that it hands the rules the open plan. site/src/screens.tests opens generated plans at every size, with varied limits, and compares the sidebar, the tables, the CSVs and the diagram with the proved groups and with a plain model, site/src/model.tests. site/src/studies.tests does so for plans that have a study, and site/src/twins.tests for the groups of plans that have twins. Other page tests have answers that were worked out by hand.
 
 ## What the brief left open
@@ -98,7 +99,8 @@ All the rest is **only tested**:
 - **Removing a study** leaves the chosen size where it is. A file with `"study":null` has none.
 - **Sensors are numbered** in the order that they were placed, with no holes, so removing one renumbers the later ones of its kind.
 - **Fill the gaps** only adds sensors, for the chosen size or the study. It never uses more than the instrument has or makes a pair that's too close, and it can leave gaps that a person could close. By hand you can place more than the instrument has, and get a warning.
-- A plan has up to eight regions. Sides between picked corners are straight on the flat map.
+- A plan has up to eight regions.
+- **Sides between picked corners** take the shortest way along the 3D head, and are straight on the flat map. The view in which the loop is closed decides. Where the shortest way leaves the cap, the side follows the cap's edge until it comes back. Corners on exactly opposite sides of the head, such as T7 and T8 or Fpz and Iz, are joined over the top.
 - **Tabs share one plan,** which outlasts a crash of the browser. A reload clears Undo, and so does a change in another tab.
 - **Opening a plan puts the one before aside,** unless it's empty or an untouched example. The Plan menu has the ten latest.
 - **A reopened plan leaves that list as the open one joins it,** so editing it leaves no old copy. Opening a file that's just the same as an earlier plan reopens that. Undo and Redo of a reopening swap the two again, and drop none. So if a later plan has taken the place that the reopening freed, Undo leaves more than ten, until a new plan, an example or a file next puts one aside.

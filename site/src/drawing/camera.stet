@@ -1,5 +1,6 @@
 // Where each place on the head is drawn, either on a head that turns or on the flat map.
 import ../rules/holders { Holder }
+import ../rules/regions
 import ../rules/scalp { Point }
 import ../rules/sphere { Vector }
 
@@ -89,6 +90,12 @@ pub fn Camera.spot_at(self, point: Point) -> Vector {
 // it, are straight in the picture and not on the map, so they're followed in short steps.
 pub fn Camera.loop_under(self, stroke: [Point]) -> List<Vector> {
   scalp.along_sides(stroke, 6.0).map(point => @cap_spot_at(point))
+}
+
+// The loop on the cap that picked corners stand for. An outline's own sides are straight on the map.
+pub fn Camera.loop_through(self, corners: [Holder]) -> List<Vector> {
+  spots = corners.map(holder => holders.position(holder))
+  if @projection == :map { spots } else { regions.shortest_loop(spots) }
 }
 
 // A point that's off the cap gives a place on the part of its edge that's in view. Going straight

@@ -36,6 +36,35 @@ pub fn Outline.around(path: [Vector]) -> Outline? {
   outline
 }
 
+// The loop that joins these corners by the shortest ways along the head. A very long one takes
+// longer steps, so that `Outline.around` doesn't thin it and cut its corners.
+pub fn shortest_loop(corners: [Vector]) -> List<Vector> {
+  var spacing = 3.0
+  loop {
+    var path = List<Vector>()
+    for i, from in corners {
+      path += shortest_way(from, corners[(i + 1) % corners.size], spacing)
+    }
+
+    if path.size < most_corners or path.size == corners.size { return path }
+    spacing *= 2.0
+  }
+}
+
+// It stops short of `to`, and its steps are at most `spacing` on the flat map. Where the way leaves
+// the cap, it follows the edge.
+fn shortest_way(from: Vector, to: Vector, spacing: F64) -> List<Vector> {
+  start = scalp.onto_cap(from)
+  if (scalp.flatten(scalp.onto_cap(to)) - scalp.flatten(start)).length() <= spacing {
+    return [start]
+  }
+
+  // Between opposite sides of the head, neither way around is shorter, so it goes over the top.
+  is_across = from.cross(to).z.abs() < 1e-9 and from.x * to.x + from.y * to.y < -1e-9
+  via = if is_across { Vector { z: 1.0 } } else { sphere.midpoint(from, to) }
+  shortest_way(from, via, spacing) + shortest_way(via, to, spacing)
+}
+
 // A rounded outline inside the polygon that has these holders at its corners.
 pub fn Outline.through(names: Str) -> Outline {
   var path = holders.listed(names).map(holder => holders.position(holder))

@@ -57,7 +57,7 @@ pub fn use_tool(holder: Holder) {
 fn pick_corner(holder: Holder) {
   if @corners.last() == holder { return }
   if @corners.first() != holder { return @corners.push(holder) }
-  close_outline(@corners.map(corner => holders.position(corner)))
+  close_outline(viewpoint.camera.loop_through(@corners))
 }
 
 pub fn place(kind: Kind, holder: Holder) {
