@@ -185,3 +185,46 @@ test "in a study, it adds just what's needed, whichever size is chosen, until no
     }
   }
 }
+
+const lab_study = Study { smallest: 52, largest: 60 }
+
+fn filled_anew(range: Study?, outlines: [Outline]) -> Plan {
+  var plan = Plan.empty().with_study(range)
+  for outline in outlines { plan.add_region(outline) }
+  fill_gaps(edit plan)
+  plan
+}
+
+fn percent_of(outline: Outline, plan: Plan) -> Int {
+  wanted = regions.spots_in([outline])
+  (wanted.size - missed(wanted, plan).size) * 100 / wanted.size
+}
+
+test "Left inferior frontal is all but filled in a study, by itself or with its copy" {
+  left = Preset.left_frontal.outline()
+  outlines: List<Outline> = if each(false, true) { [left, left.mirrored()] } else { [left] }
+  plan = filled_anew(lab_study, outlines)
+  for outline in outlines { expect percent_of(outline, plan) >= 90 }
+  expect close_pairs(plan) == 0
+
+  var again = Plan { ..plan.with_size(each(52, 60)), layout: Layout() }
+  fill_gaps(edit again)
+  expect again.layout == plan.layout
+}
+
+test "each common region gets at least its known share, in a study and at 56 cm" {
+  (preset, in_study, alone) = each(
+    (Preset.prefrontal, 83, 100),
+    (Preset.left_motor, 100, 100),
+    (Preset.right_motor, 100, 100),
+    (Preset.left_frontal, 90, 100),
+    (Preset.left_temporal, 87, 100),
+    (Preset.right_temporal, 87, 95),
+    (Preset.parietal, 85, 100),
+    (Preset.visual, 88, 100),
+  )
+
+  outline = preset.outline()
+  expect percent_of(outline, filled_anew(lab_study, [outline])) >= in_study
+  expect percent_of(outline, filled_anew(none, [outline])) >= alone
+}
