@@ -2,6 +2,7 @@
 // around one holder, as a real layout does.
 import random
 import ./drawing/camera { Seen }
+import ./drawing/shapes
 import ./model
 import ./rules/cap { CapSize }
 import ./rules/holders
@@ -78,6 +79,15 @@ pub fn full_cap(seed: Int) -> Plan {
 }
 
 pub fn whole_cap() -> Outline { Outline.around(scalp.hem()) else panic("it has an inside") }
+
+// An uneven loop around a holder, of the size that someone might draw around one area of the brain.
+pub fn blob_from(seed: Int) -> Outline {
+  var rng = random.new(seed)
+  middle = holders.position(holders.all[rng.below(holders.count)])
+  radius = F64(rng.between(14, 22)).to_radians()
+  path = List.filled_by(9, i => shapes.circle(middle, radius * (0.7 + 0.6 * rng.float()))[i * 4])
+  Outline.around(path) else panic("it has an inside")
+}
 
 // A stroke of a few long sides, in the picture's units. It starts on the head, and may cross itself
 // or stray onto the face and the background.

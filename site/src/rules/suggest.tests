@@ -1,3 +1,4 @@
+import ../model
 import ../samples { plan_from, study_from }
 import ./examples { Example }
 import ./layout { Layout }
@@ -227,4 +228,60 @@ test "each common region gets at least its known share, in a study and at 56 cm"
   outline = preset.outline()
   expect percent_of(outline, filled_anew(lab_study, [outline])) >= in_study
   expect percent_of(outline, filled_anew(none, [outline])) >= alone
+}
+
+// A source and a detector that are usable on every cap, and which of some spots they sense.
+data Way { source: Holder, detector: Holder, senses: List<Bool> }
+
+fn model_length(a: Holder, b: Holder, size: CapSize) -> Int {
+  model.length(model.sites[a], model.sites[b], size)
+}
+
+// Whether some of these ways, with no pair too close, miss at most this many of the open spots. It
+// tries every choice. `is_close` is by source and then by detector.
+fn can_miss_at_most(allowed: Int, open: [Size], ways: [Way], is_close: [List<Bool>]) -> Bool {
+  if open.size <= allowed { return true }
+  in_reach = open.filter(spot => ways.any(way => way.senses[spot]))
+  spare = allowed - (open.size - in_reach.size)
+  if spare < 0 { return false }
+
+  hardest = in_reach.min_by(spot => ways.count(way => way.senses[spot])) else return true
+  next = ways.first_where(way => way.senses[hardest]) else panic("it's in reach")
+  beside = ways.filter(
+    way => not is_close[way.source][next.detector] and not is_close[next.source][way.detector]
+  )
+  can_miss_at_most(spare, in_reach.filter(spot => not next.senses[spot]), beside, is_close)
+    or can_miss_at_most(spare, in_reach, ways.filter(way => way != next), is_close)
+}
+
+test "on a drawn region, no layout at all covers 5% more than Fill the gaps does" {
+  set_time_limit(3m)
+  (range, seed) =
+    (each(none, some(lab_study), some(Study { smallest: 48, largest: 56 })), each(0..12))
+  outline = samples.blob_from(seed)
+  plan = filled_anew(range, [outline])
+  wanted = regions.spots_in([outline])
+  sites = wanted.map(spot => model.site_at(spot))
+
+  var ways = List<Way>()
+  for source in holders.all {
+    for detector in holders.all {
+      if not plan.sizes().all(size => 250 <= model_length(source, detector, size) <= 400) {
+        continue
+      }
+
+      senses = sites.map(site => model.senses(model.sites[source], model.sites[detector], site))
+      if senses.has(true) { ways.push(Way { source, detector, senses }) }
+    }
+  }
+
+  is_close =
+    holders.all.map(a => holders.all.map(b => model_length(a, b, plan.smallest_size()) < 250))
+  much_better = missed(wanted, plan).size - wanted.size.ceil_div(20)
+  expect not can_miss_at_most(
+    much_better,
+    List.filled_by(wanted.size, i => Size(i)),
+    ways,
+    is_close,
+  )
 }
