@@ -92,7 +92,8 @@ pub fn Camera.loop_under(self, stroke: [Point]) -> List<Vector> {
   scalp.along_sides(stroke, 6.0).map(point => @cap_spot_at(point))
 }
 
-// The loop on the cap that picked corners stand for. An outline's own sides are straight on the map.
+// The loop on the cap that picked corners stand for. An outline's own sides are straight on the
+// map.
 pub fn Camera.loop_through(self, corners: [Holder]) -> List<Vector> {
   spots = corners.map(holder => holders.position(holder))
   if @projection == :map { spots } else { regions.shortest_loop(spots) }

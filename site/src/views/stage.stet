@@ -65,8 +65,8 @@ view Picture() {
   </svg>
 }
 
-// A browser follows a tap with a click on whatever is under the finger by then, which may be a button
-// on the card that the tap opened. Stopping that also stops the tap from moving the focus.
+// A browser follows a tap with a click on whatever is under the finger by then, which may be a
+// button on the card that the tap opened. Stopping that also stops the tap from moving the focus.
 fn take_touch(event: BasicEvent) {
   event.prevent_default()
   document.get_element_by_id("picture")?.focus(focus_visible: false, prevent_scroll: true)
