@@ -74,7 +74,7 @@ The proofs are about the functions in site/src/rules and site/src/drawing/labels
 | **A plan that's put aside goes first among the earlier plans,** and the nine latest always stay. | That the list holds ten and stays in order of age, that opening a plan puts the one before aside, and that it's stored. |
 | **Reopening a plan loses no other from the list.** It leaves the list, the one that was open goes first, and the rest keep their order. | That the page does this for each reopening, and for Undo and Redo of one, and that it's stored. |
 
-Two things are **checked at run time**. A plan is refused as it's loaded if its size, study, limits or regions are out of bounds, and each holder that Fill the gaps picks has to be free.
+Two things are **checked at run time**. A plan is refused as it's loaded if its size, study, limits or regions are out of bounds, and each holder that Fill the gaps picks has to be free. A sensor that its annealing proposes is checked against the instrument's counts and the shortest length on every call, and the fill stops with no change if one fails.
 
 All the rest is **only tested**:
 
@@ -83,6 +83,7 @@ All the rest is **only tested**:
 - **A plan file that opens has no field that was ignored.** Each name in a saved file is misspelled in turn, and another is added beside it.
 - **A drawn region is what the stroke goes around** in the picture, from any side. Generated strokes are compared with a lasso on the screen, apart from places that are very near the stroke or the head's rim.
 - **A side that's picked on the head takes the shortest way,** or keeps to the rules below where it can't. That's tried for every two holders.
+- **Fill the gaps comes near the best layout.** On 36 plans that have a small drawn region, an exhaustive search finds no layout that covers 5% more of it without a pair that's too close. Each common region has a least share. Its time was measured by hand, in Chromium: of 66 plans, most with regions over the whole cap, the slowest took a second.
 - **What the page draws, lists and downloads,** and that it hands the rules the open plan. site/src/screens.tests opens generated plans at every size, with varied limits, and compares the sidebar, the tables, the CSVs and the diagram with the proved groups and with a plain model, site/src/model.tests. site/src/studies.tests does so for plans that have a study, and site/src/twins.tests for the groups of plans that have twins. Other page tests have answers that were worked out by hand.
 
 ## What the brief left open
@@ -98,7 +99,7 @@ All the rest is **only tested**:
 - **A dashed channel on the diagram has a dashed circle too,** since its number can hide nearly all of its line.
 - **Removing a study** leaves the chosen size where it is. A file with `"study":null` has none.
 - **Sensors are numbered** in the order that they were placed, with no holes, so removing one renumbers the later ones of its kind.
-- **Fill the gaps** only adds sensors, for the chosen size or the study. It never uses more than the instrument has or makes a pair that's too close, and it can leave gaps that a person could close. By hand you can place more than the instrument has, and get a warning.
+- **Fill the gaps** only adds sensors, for the chosen size or the study. It never uses more than the instrument has or makes a pair that's too close, and it can leave gaps that a person could close. It searches greedily, and if gaps remain it also searches by simulated annealing, and takes the better result. That has a fixed seed and a counted effort, so a plan always gets the same sensors. By hand you can place more than the instrument has, and get a warning.
 - A plan has up to eight regions.
 - **Sides between picked corners** take the shortest way along the 3D head, and are straight on the flat map. The view in which the loop is closed decides. Where the shortest way leaves the cap, the side follows the cap's edge until it comes back. Corners on exactly opposite sides of the head, such as T7 and T8 or Fpz and Iz, are joined over the top.
 - **Tabs share one plan,** which outlasts a crash of the browser. A reload clears Undo, and so does a change in another tab.
@@ -112,7 +113,7 @@ All the rest is **only tested**:
 
 | In site/src | |
 |-|-|
-| rules/ | Geometry, layouts, studies, channels, twins, groups, coverage, reports, earlier plans and why a file is refused, with no vars or views. Most of the claims are here. |
+| rules/ | Geometry, layouts, studies, channels, twins, groups, coverage, filling gaps, reports, earlier plans and why a file is refused, with no vars or views. Most of the claims are here. |
 | drawing/ | The camera, SVG paths for things on a sphere, and where the diagram's numbers go. |
 | state/ | The open plan and its history, what follows from it, and the pointer and the keys. |
 | views/ | The screens, each with its styles. |

@@ -1,5 +1,6 @@
-// Proposes sensors that fill the gaps in the regions. It's greedy, so what it finds is good but may
-// not be the best.
+// Proposes sensors that fill the gaps in the regions. It takes the best of two greedy searches and
+// an annealed one, so what it finds is good but may not be the best.
+import ./annealing { Link, Puzzle }
 import ./cap { CapSize }
 import ./channels { Pair }
 import ./coverage { Patch }
@@ -13,9 +14,6 @@ import ./sphere { Vector }
 // smallest, so if it's usable on this cap, it's usable on all that miss the spot. So a gap is
 // closed by one new channel or not at all.
 data Gap { spot: Vector, size: CapSize }
-
-// A holder at a usable distance from another, and the gaps that a channel between them would close.
-data Link { other: Holder, gaps: List<Size> }
 
 // A search has its plan on the smallest cap, where the sensors are closest together. While it
 // `is_coarse`, it leaves the half-step holders empty.
@@ -85,8 +83,15 @@ pub fn fill_gaps(edit plan: Plan) {
   start = Search { plan: smallest, links, is_open: List.filled(gaps.size, true) }
 
   // Keeping to the coarse grid at first often avoids a dead end, and sometimes leads into one.
-  attempts = [true, false].map(is_coarse => start.finished(is_coarse))
-  best = attempts.min_by(search => search.cost()) else panic("there are two attempts")
+  attempts = [true, false].map(is_coarse => start.finished([], is_coarse))
+  var best = attempts.min_by(search => search.cost()) else panic("there are two attempts")
+
+  // Both can end where only several changes at once would close a gap.
+  if best.is_open.has(true) {
+    annealed = start.finished(start.puzzle().solve(), false)
+    if annealed.cost() < best.cost() { best = annealed }
+  }
+
   plan.layout = best.plan.layout
 }
 
@@ -101,10 +106,16 @@ fn gaps_in(plan: Plan) -> List<Gap> {
   })
 }
 
-fn Search.finished(self, begins_coarse: Bool) -> Search {
+fn Search.finished(self, proposed: [Sensor], begins_coarse: Bool) -> Search {
   claim keeps_promises(@plan, result.plan)
 
   var search = Search { ..self, is_coarse: begins_coarse }
+  for sensor in proposed {
+    invariant keeps_promises(@plan, search.plan)
+
+    search.accept(sensor)
+  }
+
   search.fill()
   search.is_coarse = false
 
@@ -122,6 +133,27 @@ fn Search.finished(self, begins_coarse: Bool) -> Search {
     }
 
     if search.cost() == before { return search }
+  }
+}
+
+// Nothing is proved of what annealing proposes, so each of its sensors is checked here.
+fn Search.accept(edit self, sensor: Sensor) {
+  claim keeps_promises(old @plan, @plan)
+
+  if not @room_for(sensor.kind).has(sensor.holder) { panic("a proposed sensor has room") }
+  prove has_room(@plan, sensor)
+  @plan.layout.place(sensor) catch _ { panic("only free holders are proposed") }
+}
+
+fn Search.puzzle(self) -> Puzzle {
+  Puzzle {
+    plan: @plan,
+    choices: Kind.all.flat_map(kind => @room_for(kind).map(holder => Sensor { kind, holder })),
+    links: @links,
+    is_too_close: holders.all.map(
+      holder => holders.all.map(other => @crowds(Sensor { kind: :source, holder }, other))
+    ),
+    gap_count: @is_open.size,
   }
 }
 

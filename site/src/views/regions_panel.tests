@@ -1,5 +1,5 @@
 import test_tabs { BrowserTab, css, open_tab }
-import ../helpers { drawn_gaps, open_layout, open_plan, point_to, set_study, stored_plan }
+import ../helpers { choose, drawn_gaps, open_layout, open_plan, point_to, set_study, stored_plan }
 import ../rules/examples { Example }
 import ../rules/layout { Layout }
 import ../rules/plan { Kit, Plan }
@@ -144,6 +144,15 @@ test "Fill the gaps fills a study in one step, with the same sensors whichever s
   }
 
   expect proposals.all(proposal => proposal == proposals[0])
+}
+
+test "Fill the gaps all but covers Left inferior frontal and its copy, in a study" {
+  tab = open_plan(Plan.empty())
+  set_study(tab, 52, 60)
+  choose(tab, "Add region", "Left inferior frontal")
+  choose(tab, "Options for Left inferior frontal", "Copy to the other side")
+  tab.click("Fill the gaps")
+  expect tab.texts(css(".percent")) == ["98%", "98%"]
 }
 
 test "Fill the gaps says when the instrument has run out of sensors" {
