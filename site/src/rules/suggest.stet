@@ -110,12 +110,7 @@ fn Search.finished(self, proposed: [Sensor], begins_coarse: Bool) -> Search {
   claim keeps_promises(@plan, result.plan)
 
   var search = Search { ..self, is_coarse: begins_coarse }
-  for sensor in proposed {
-    invariant keeps_promises(@plan, search.plan)
-
-    search.accept(sensor)
-  }
-
+  search.accept(proposed)
   search.fill()
   search.is_coarse = false
 
@@ -137,12 +132,15 @@ fn Search.finished(self, proposed: [Sensor], begins_coarse: Bool) -> Search {
 }
 
 // Nothing is proved of what annealing proposes, so each of its sensors is checked here.
-fn Search.accept(edit self, sensor: Sensor) {
+fn Search.accept(edit self, proposed: [Sensor]) {
   claim keeps_promises(old @plan, @plan)
 
-  if not @room_for(sensor.kind).has(sensor.holder) { panic("a proposed sensor has room") }
-  prove has_room(@plan, sensor)
-  @plan.layout.place(sensor) catch _ { panic("only free holders are proposed") }
+  for sensor in proposed {
+    invariant keeps_promises(old @plan, @plan)
+
+    if not @room_for(sensor.kind).has(sensor.holder) { panic("a proposed sensor has room") }
+    @plan.layout.place(sensor) catch _ { panic("only free holders are proposed") }
+  }
 }
 
 fn Search.puzzle(self) -> Puzzle {
