@@ -1,6 +1,6 @@
 // Steps and readings that the page tests share.
 import json
-import test_tabs { BrowserTab, css, open_blank_tab }
+import test_tabs { BrowserTab, TestFile, css, open_blank_tab }
 import ./rules/layout { Layout }
 import ./rules/plan { Plan }
 
@@ -36,11 +36,13 @@ pub fn set_study(tab: BrowserTab, smallest: Int, largest: Int) {
   tab.click("Set study")
 }
 
-// Clicks a button, and gives the name and the text of the file that it downloads.
-pub fn download(tab: BrowserTab, button: Str) -> (Text, Text) {
+// Clicks a button, and gives the one file that it downloads.
+pub fn download(tab: BrowserTab, button: Str) -> TestFile {
+  before = tab.downloads().size
   tab.click(button)
-  file = tab.downloads().last() else panic("a file was downloaded")
-  (file.name, file.text())
+  files = tab.downloads()
+  expect files.size == before + 1
+  files[before]
 }
 
 pub fn find_holder(tab: BrowserTab, name: Str) {

@@ -1,7 +1,7 @@
 // Wherever the flashing groups are given, the page says on which caps they're safe.
 import csv
 import test_tabs { BrowserTab, css }
-import ./helpers { open_layout, open_plan, point_to }
+import ./helpers { download, open_layout, open_plan, point_to }
 import ./model { Cap }
 import ./rules/cap { CapSize }
 import ./rules/examples { Example }
@@ -23,9 +23,7 @@ fn notices(tab: BrowserTab) -> List<Text> {
 
 fn downloaded_rows(tab: BrowserTab) -> List<List<Text>> {
   tab.click("Channels")
-  tab.click("Download CSV")
-  [file] = tab.downloads() else panic("one file was downloaded")
-  csv.rows(file.text(), ',')
+  csv.rows(download(tab, "Download CSV").text(), ',')
 }
 
 test "each example says where its groups are safe" {

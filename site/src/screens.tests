@@ -2,7 +2,7 @@
 // limits, and compare each screen with the model.
 import csv
 import test_tabs { BrowserTab, css }
-import ./helpers { find_holder, open_plan, position_of }
+import ./helpers { download, find_holder, open_plan, position_of }
 import ./model { Cap, Site }
 import ./rules/cap { CapSize }
 import ./rules/flashing
@@ -118,8 +118,7 @@ test "the channel table and its download have the plan's channels and the proved
   expect tab.count(css("tbody tr")) <= rows.size
   if rows.is_empty() { return }
 
-  tab.click("Download CSV")
-  [file] = tab.downloads() else panic("one file was downloaded")
+  file = download(tab, "Download CSV")
   expect file.name == "untitled-plan-channels-{saved.size}cm.csv"
   expect csv.rows(file.text(), ',')[1..].map(cells => cells[..8].join("|"))
     == rows.map(row => "{saved.size}|{row}")
@@ -152,8 +151,7 @@ test "the pairs' table and its download mark what's usable at the plan's own lim
   expect tab.texts(css("#pairs .usable")) == first_page.filter(length => not length.is_empty())
   if rows.is_empty() { return }
 
-  tab.click("Download CSV")
-  [file] = tab.downloads() else panic("one file was downloaded")
+  file = download(tab, "Download CSV")
   expect csv.rows(file.text(), ',')[1..].map(cells => cells[2..].join("|"))
     == rows.map(row => row.join("|"))
 }

@@ -39,8 +39,7 @@ fn group_of(source: Str, groups: [Text]) -> Int {
 
 fn channel_cells(tab: BrowserTab) -> List<List<Text>> {
   tab.click("Channels")
-  (_, text) = download(tab, "Download CSV")
-  csv.rows(text, ',')[1..]
+  csv.rows(download(tab, "Download CSV").text(), ',')[1..]
 }
 
 fn counts_by_size(tab: BrowserTab) -> List<Text> {

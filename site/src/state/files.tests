@@ -1,5 +1,5 @@
 import test_tabs { BrowserTab, css, open_tab, wait }
-import ../helpers { stored_plan }
+import ../helpers { choose, stored_plan }
 import ../rules/examples { Example }
 
 with test_tabs
@@ -78,8 +78,8 @@ test "a file with a misspelled field is refused, and told its name" {
 test "a file opens with all that may be left out missing or null, and so does each saved example" {
   tab = open_tab("/")
   for example in Example.all {
-    helpers.choose(tab, "Plan", "Example: {example.label}")
-    (_, saved) = helpers.download(tab, "Save as a file")
+    choose(tab, "Plan", "Example: {example.label}")
+    saved = helpers.download(tab, "Save as a file").text()
     wait(1m)
     for text in [
       `{"layout":[]}`,

@@ -29,8 +29,7 @@ test "the table has a row for each channel at the chosen size" {
 test "the CSV has the same rows, and a region's name can't run as a formula" {
   tab = open_plan(pilot())
   tab.click("Channels")
-  tab.click("Download CSV")
-  [file] = tab.downloads() else panic("one file was downloaded")
+  file = download(tab, "Download CSV")
   expect file.name == "pilot-no-2-channels-56cm.csv"
   expect csv.rows(file.text(), ',')[1..].map(cells => cells.join("|")) == [
     "56|1|S1|C3|D2|C1|35.0|1|'=Hand, left|44 to 60 cm|44 to 60 cm",
@@ -66,9 +65,9 @@ test "a study has one CSV, with a column of lengths for each of its caps" {
   tab.click("Channels")
   for size in [52, 50, 48] {
     tab.type("Cap size", "{size} cm cap")
-    (name, text) = download(tab, "Download CSV")
-    expect name == "untitled-plan-channels-48-52cm.csv"
-    expect text.replace("\u{feff}", "").lines() == [
+    file = download(tab, "Download CSV")
+    expect file.name == "untitled-plan-channels-48-52cm.csv"
+    expect file.text().replace("\u{feff}", "").lines() == [
       "Cap (cm),Channel,Source,Source holder,Detector,Detector holder,Length at 48 cm (mm),Length at 50 cm (mm),Length at 52 cm (mm),Flashing group,Senses,Usable at,Groups safe at",
       "48 to 52,1,S1,Fpz,D1,Fp1,,25.0,26.0,1,,50 to 60 cm,44 to 60 cm",
       "48 to 52,2,S2,C3,D2,C1,30.0,31.3,32.5,1,,44 to 60 cm,44 to 60 cm",
@@ -100,8 +99,9 @@ test "a study's channels keep their numbers on every cap, and removing it brings
   tab.click("Remove study")
   tab.click("Channels")
   expect listed(tab).size == 20 and not tab.has_text(css("main"), "on every cap")
-  (name, text) = download(tab, "Download CSV")
-  expect name == "working-memory-channels-56cm.csv" and text.ends_with(report.channel_csv(saved))
+  file = download(tab, "Download CSV")
+  expect file.name == "working-memory-channels-56cm.csv"
+  expect file.text().ends_with(report.channel_csv(saved))
 }
 
 test "a study that has no channel on any cap says so" {

@@ -1,6 +1,6 @@
 // Every channel's number can be read. These tests measure what the browser has drawn.
 import test_tabs { BoundingBox, BrowserTab, css }
-import ../helpers { open_plan }
+import ../helpers { download, open_plan }
 import ../model { Cap }
 import ../rules/cap
 import ../rules/examples { Example }
@@ -109,8 +109,7 @@ test "the whole list is inside the diagram and clear of the rest, on screen, on 
   for preset in Preset.all[..7] { saved.add_region(preset.outline()) }
   tab = open_diagram(saved)
   listed = tab.texts(css(".listed-number"))
-  tab.click("Download SVG")
-  [file] = tab.downloads() else panic("one file was downloaded")
+  file = download(tab, "Download SVG")
   lines = file.text().split_text(`class="listed-number"`).list()[1..]
   expect lines.map(line => without_tags(line.cut_text("</text>").0)) == listed
 

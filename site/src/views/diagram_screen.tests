@@ -46,8 +46,7 @@ test "the key gives each sensor's holder and each source's group" {
 
 test "the download is an SVG file that stands by itself" {
   tab = open_diagram()
-  tab.click("Download SVG")
-  [file] = tab.downloads() else panic("one file was downloaded")
+  file = helpers.download(tab, "Download SVG")
   expect file.name == "cats-dogs-diagram-56cm.svg"
   expect file.text().starts_with(`<svg xmlns="http://www.w3.org/2000/svg"`)
   expect file.text().contains("Cats &amp; &lt;dogs&gt;") and not file.text().contains("var(")
@@ -73,7 +72,7 @@ test "a study has one diagram, which dashes the channels that only some caps hav
     helpers.download(tab, "Download SVG")
   })
 
-  expect files[0].0 == "working-memory-diagram-52-60cm.svg" and files[0] == files[1]
+  expect files[0].name == "working-memory-diagram-52-60cm.svg" and files[0] == files[1]
   tab.type("Cap size", "54 cm cap")
   expect helpers.download(tab, "Download SVG") == files[0]
 }
@@ -124,9 +123,7 @@ test "the printed diagram is the same however the one on the screen was moved" {
 
 fn downloaded_svg(tab: BrowserTab) -> Text {
   tab.click("Diagram")
-  tab.click("Download SVG")
-  [file] = tab.downloads() else panic("one file was downloaded")
-  file.text()
+  helpers.download(tab, "Download SVG").text()
 }
 
 test "a line break that's pasted from a slide doesn't spoil the SVG file" {

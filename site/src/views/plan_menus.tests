@@ -1,7 +1,7 @@
 import json
 import test_tabs { BrowserTab, css, open_tab, role }
 import ../helpers {
-  choose, click_holder, drawn_channels, open_layout, open_plan, sensor_in, stored_plan,
+  choose, click_holder, download, drawn_channels, open_layout, open_plan, sensor_in, stored_plan,
 }
 import ../rules/study { Study }
 import ../samples
@@ -36,8 +36,7 @@ test "an example replaces the plan, and Undo brings that back" {
 
 test "a plan that's saved as a file opens again" {
   tab = open_layout("Cz", "C1")
-  tab.click("Save as a file")
-  [file] = tab.downloads() else panic("one file was downloaded")
+  file = download(tab, "Save as a file")
   expect file.name == "untitled-plan-cap.json"
   choose(tab, "Plan", "New, empty plan")
   expect drawn_channels(tab) == 0
@@ -48,8 +47,7 @@ test "a plan that's saved as a file opens again" {
 test "a study is kept by a file, a reload and the earlier plans" {
   saved = Example.working_memory.plan().with_study(Study { smallest: 52, largest: 60 })
   tab = open_plan(saved)
-  tab.click("Save as a file")
-  [file] = tab.downloads() else panic("one file was downloaded")
+  file = download(tab, "Save as a file")
   expect file.text().contains(`"study":{"smallest":52,"largest":60}`)
 
   choose(tab, "Plan", "New, empty plan")
@@ -69,8 +67,7 @@ test "twins stay ticked in a file, after a reload and among the earlier plans" {
   tab = open_tab("/")
   tab.click("Flashing")
   tab.click("Flash twins together")
-  tab.click("Save as a file")
-  [file] = tab.downloads() else panic("one file was downloaded")
+  file = download(tab, "Save as a file")
   expect file.text().contains(`"twins":true`)
 
   choose(tab, "Plan", each("New, empty plan", "Example: Finger tapping"))

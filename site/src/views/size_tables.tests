@@ -1,6 +1,6 @@
 import csv
 import test_tabs { BrowserTab, css }
-import ../helpers { open_layout, open_plan, set_study }
+import ../helpers { download, open_layout, open_plan, set_study }
 import ../rules/layout { Layout }
 import ../rules/limits { Limits }
 import ../rules/plan { Plan }
@@ -38,8 +38,7 @@ test "each pair's length is shown at each size, and marked if it isn't usable" {
   expect tab.texts(css("#pairs .too_close")) == ["22.0", "23.0", "24.0"]
   expect tab.count(css("#pairs .usable")) == 13
 
-  tab.click("Download CSV")
-  expect csv.rows(tab.downloads()[0].text(), ',')[2].join("|")
+  expect csv.rows(download(tab, "Download CSV").text(), ',')[2].join("|")
     == "S3–D2|Fpz–Fp1||||25.0|26.0|27.0|28.0|29.0|30.0"
 }
 
