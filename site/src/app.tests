@@ -1,5 +1,5 @@
 import test_tabs { css, open_tab }
-import ./helpers { drawn_at, open_plan, sensor_in, set_study }
+import ./helpers { drawn_at, open_plan, sensor_in, set_study, total }
 import ./rules/holders
 import ./rules/layout { Layout, Sensor }
 import ./rules/limits { Limits }
@@ -59,7 +59,7 @@ test "the largest plan can be filled, turned and reported" {
 
   tab = open_plan(saved)
   tab.click("Fill the gaps")
-  expect tab.texts(css(".totals dd"))[3] == covered
+  expect total(tab, "Covered") == covered
   expect tab.bounding_box(css("aside [role=tablist]")).height > 25.0
 
   for holder in holders.all {
@@ -67,7 +67,7 @@ test "the largest plan can be filled, turned and reported" {
   }
 
   full = open_plan(saved)
-  expect full.texts(css(".totals dd"))[..2] == ["64 of 64", "64 of 64"]
+  expect total(full, "Sources") == "64 of 64" and total(full, "Detectors") == "64 of 64"
   for button in ["Left", "Back", "Flashing", "Channels", "Cap sizes", "Diagram"] {
     full.click(button)
   }

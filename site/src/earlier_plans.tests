@@ -2,7 +2,7 @@
 import json
 import random
 import test_tabs { BrowserTab, css, open_tab }
-import ./helpers { choose, find_holder, open_plan, stored_plan }
+import ./helpers { choose, find_holder, open_plan, stored_plan, total }
 import ./rules/plan { Plan }
 import ./rules/shelf { Shelf }
 
@@ -21,7 +21,7 @@ fn make_plan(tab: BrowserTab, name: Str) {
 
 fn reopen(tab: BrowserTab, name: Str) { choose(tab, "Plan", css(".earlier", showing: " {name},")) }
 
-fn listed(tab: BrowserTab) -> List<Text> {
+fn reopen_lines(tab: BrowserTab) -> List<Text> {
   tab.click("Plan")
   lines = tab.texts(css(".earlier"))
   tab.press("escape")
@@ -34,7 +34,7 @@ fn lines_for(numbers: [Int]) -> List<Text> { numbers.map(number => "Reopen: P{nu
 fn make_eleven() -> BrowserTab {
   tab = open_tab("/")
   for number in 1..=11 { make_plan(tab, "P{number}") }
-  expect listed(tab) == lines_for([10, 9, 8, 7, 6, 5, 4, 3, 2, 1])
+  expect reopen_lines(tab) == lines_for([10, 9, 8, 7, 6, 5, 4, 3, 2, 1])
   tab
 }
 
@@ -42,7 +42,7 @@ test "a reopened plan leaves a full list as the open one joins it" {
   set_time_limit(2m)
   tab = make_eleven()
   reopen(tab, "P5")
-  expect listed(tab) == lines_for([11, 10, 9, 8, 7, 6, 4, 3, 2, 1])
+  expect reopen_lines(tab) == lines_for([11, 10, 9, 8, 7, 6, 4, 3, 2, 1])
 }
 
 test "Undo of a reopening loses neither plan, even after a reload" {
@@ -52,14 +52,14 @@ test "Undo of a reopening loses neither plan, even after a reload" {
   tab.click("Undo")
   tab.reload()
   expect tab.value("Plan name") == "P11"
-  expect listed(tab) == lines_for([1, 10, 9, 8, 7, 6, 5, 4, 3, 2])
+  expect reopen_lines(tab) == lines_for([1, 10, 9, 8, 7, 6, 5, 4, 3, 2])
 }
 
 test "a twelfth plan drops the oldest, and no other" {
   set_time_limit(2m)
   tab = make_eleven()
   make_plan(tab, "P12")
-  expect listed(tab) == lines_for([11, 10, 9, 8, 7, 6, 5, 4, 3, 2])
+  expect reopen_lines(tab) == lines_for([11, 10, 9, 8, 7, 6, 5, 4, 3, 2])
 }
 
 test "going back and forth between two plans leaves no old copies of them" {
@@ -71,8 +71,8 @@ test "going back and forth between two plans leaves no old copies of them" {
     add_source(tab, ["Fz", "Cz", "Pz", "Oz", "C3"][visit / 2])
   }
 
-  expect tab.value("Plan name") == "Motor" and tab.texts(css(".totals dd"))[0] == "6 of 16"
-  expect listed(tab) == ["Reopen: Visual, 5 sensors", "Reopen: Thesis, 1 sensor"]
+  expect tab.value("Plan name") == "Motor" and total(tab, "Sources") == "6 of 16"
+  expect reopen_lines(tab) == ["Reopen: Visual, 5 sensors", "Reopen: Thesis, 1 sensor"]
 }
 
 fn named(name: Str) -> Plan { Plan { ..Plan.empty(), name } }
@@ -163,7 +163,7 @@ test "reopening with the storage full loses neither plan" {
   before = stored_names(tab)
   tab.set_storage_full(true)
   reopen(tab, "P10")
-  expect tab.value("Plan name") == "P10" and listed(tab).size == 10
+  expect tab.value("Plan name") == "P10" and reopen_lines(tab).size == 10
   tab.reload()
   expect stored_names(tab) == before
 }

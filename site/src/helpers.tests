@@ -24,6 +24,16 @@ pub fn open_layout(sources: Str, detectors: Str) -> BrowserTab {
   tab
 }
 
+// Opens such a cap with the Flashing panel showing.
+pub fn open_flashing(sources: Str, detectors: Str) -> BrowserTab {
+  tab = open_layout(sources, detectors)
+  tab.click("Flashing")
+  tab
+}
+
+// The tab's label ends with the number of warnings, if there are any.
+pub fn show_checks(tab: BrowserTab) { tab.click(css("aside [role=tab]", showing: "Checks")) }
+
 pub fn choose(tab: BrowserTab, menu: Str, item: Str) {
   tab.click(menu)
   tab.click(item)
@@ -53,6 +63,12 @@ pub fn find_holder(tab: BrowserTab, name: Str) {
 // The label of the sensor that's drawn in a holder, or "" if there's none.
 pub fn sensor_in(tab: BrowserTab, holder: Str) -> Text {
   tab.texts(css("#picture .sensor[data-at={holder}] text")).join(" ")
+}
+
+// The figure under a title at the top of the sidebar, such as "9 of 16" under "Sources".
+pub fn total(tab: BrowserTab, title: Str) -> Text {
+  place = tab.texts(css(".totals dt")).find(title) else panic("no total has this title")
+  tab.texts(css(".totals dd"))[place]
 }
 
 pub fn drawn_channels(tab: BrowserTab) -> Int { tab.count(css("#picture .channel")) }

@@ -2,7 +2,7 @@
 // limits, and compare each screen with the model.
 import csv
 import test_tabs { BrowserTab, css }
-import ./helpers { download, find_holder, open_plan, position_of }
+import ./helpers { download, find_holder, open_plan, position_of, show_checks, total }
 import ./model { Cap, Site }
 import ./rules/cap { CapSize }
 import ./rules/flashing
@@ -39,12 +39,11 @@ test "the sidebar and the head show the plan's channels, gaps and warnings" {
   expected = Cap.of(saved, saved.size)
   tab = open_plan(saved)
   tab.click("Flat map")
-  expect tab.texts(css(".totals dd")) == [
-    "{expected.sources.size} of {saved.kit.sources}",
-    "{expected.detectors.size} of {saved.kit.detectors}",
-    "{expected.channels().size}",
-    expected.covered(spots_of(saved)),
-  ]
+  expect tab.texts(css(".totals dt")) == ["Sources", "Detectors", "Channels", "Covered"]
+  expect total(tab, "Sources") == "{expected.sources.size} of {saved.kit.sources}"
+  expect total(tab, "Detectors") == "{expected.detectors.size} of {saved.kit.detectors}"
+  expect total(tab, "Channels") == "{expected.channels().size}"
+  expect total(tab, "Covered") == expected.covered(spots_of(saved))
 
   expect tab.texts(css(".bars .count"))
     == cap.sizes.map(size => "{Cap.of(saved, size).channels().size}")
@@ -55,7 +54,7 @@ test "the sidebar and the head show the plan's channels, gaps and warnings" {
     expect tab.count(css("#picture [data-pair='{link.label()}']")) == 1
   }
 
-  tab.click(css("aside [role=tab]:nth-child(3)"))
+  show_checks(tab)
   crowded = expected.too_close().map(
     link => "{link.label()} is only {link.millimeters()} mm long, which may dazzle the detector."
   )

@@ -1,6 +1,6 @@
 // These tests open generated plans that have a study, and compare each screen with the model.
 import test_tabs { BrowserTab, css }
-import ./helpers { drawn_gaps, find_holder, open_plan }
+import ./helpers { drawn_gaps, find_holder, open_plan, show_checks, total }
 import ./model { Montage }
 import ./rules/plan { Plan }
 import ./rules/regions
@@ -36,7 +36,7 @@ test "the sidebar, the head and the cards have every cap's channels, under one s
   numbered = expected.channels()
   tab = open_plan(saved)
   tab.click("Flat map")
-  expect tab.texts(css(".totals dd"))[2] == "{numbered.size} {expected.on_every_cap()} on every cap"
+  expect total(tab, "Channels") == "{numbered.size} {expected.on_every_cap()} on every cap"
   expect tab.count(css("#picture .channel")) == numbered.size
   for link in numbered {
     look = if expected.fault(link) is none { ":not(.unusable)" } else { ".unusable" }
@@ -90,7 +90,7 @@ test "the shares and the amber dots count a spot as covered just if every cap se
     == saved.regions.map(region => expected.covered(regions.spots_in([region.outline])))
 
   wanted = regions.spots_in(saved.regions.map(region => region.outline))
-  expect tab.texts(css(".totals dd"))[3] == expected.covered(wanted)
+  expect total(tab, "Covered") == expected.covered(wanted)
   expect drawn_gaps(tab) == expected.gaps(wanted)
 }
 
@@ -112,7 +112,7 @@ test "the checks list each close pair and each idle sensor of any cap, once" {
   }
 
   tab = open_plan(saved)
-  tab.click(css("aside [role=tab]:nth-child(3)"))
+  show_checks(tab)
   expect tab.texts(css(".warnings span")).filter(line => not line.contains("instrument")).sorted()
     == lines.sorted()
 }

@@ -1,7 +1,7 @@
 // What a finger does on the head.
 import json
 import test_tabs { BrowserTab, css, open_blank_tab }
-import ./helpers { click_holder, drawn_at, point_to, sensor_in }
+import ./helpers { click_holder, drawn_at, point_to, sensor_in, total }
 import ./rules/holders
 import ./rules/layout { Layout, Sensor }
 import ./rules/plan { Plan }
@@ -30,7 +30,8 @@ test "a tap only selects a sensor, though its card opens under the finger" {
   tab = open_touch_screen(1024, 768)
   tap_holder(tab, "FC1")
   expect tab.texts(css(".holder-card h2")) == ["S2 in FC1"] and tab.is_disabled("Undo")
-  expect tab.texts(css(".totals dd"))[..3] == ["9 of 16", "7 of 16", "20"]
+  expect total(tab, "Sources") == "9 of 16" and total(tab, "Detectors") == "7 of 16"
+  expect total(tab, "Channels") == "20"
   tab.tap("Make detector")
   expect sensor_in(tab, "FC1") == "D8"
 }

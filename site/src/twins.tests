@@ -1,7 +1,9 @@
 // What "Flash twins together" does to each screen. With it ticked, the groups may be in any order.
 import csv
 import test_tabs { BrowserTab, css, open_tab, wait }
-import ./helpers { download, drawn_gaps, open_layout, open_plan, point_to, set_study, stored_plan }
+import ./helpers {
+  download, drawn_gaps, open_flashing, open_plan, point_to, set_study, stored_plan,
+}
 import ./model { Cap }
 import ./rules/examples { Example }
 import ./rules/plan { Plan }
@@ -14,12 +16,6 @@ with test_tabs
 const checkbox = "Flash twins together"
 const tapping_twins: List<Text> = ["S1 S4 S8 S9", "S2 S3 S7", "S5 S6"]
 
-fn open_panel(sources: Str, detectors: Str) -> BrowserTab {
-  tab = open_layout(sources, detectors)
-  tab.click("Flashing")
-  tab
-}
-
 fn open_example(example: Example) -> BrowserTab {
   tab = open_plan(example.plan())
   tab.click("Flat map")
@@ -28,7 +24,7 @@ fn open_example(example: Example) -> BrowserTab {
 }
 
 // The members of each group, in the panel's order.
-fn listed(tab: BrowserTab) -> List<Text> { tab.texts(css(".groups .members")) }
+fn group_members(tab: BrowserTab) -> List<Text> { tab.texts(css(".groups .members")) }
 
 // All that the panel says of how many twins flash together.
 fn said(tab: BrowserTab) -> Text { tab.texts(css(".twins")).join(" ") }
@@ -52,19 +48,19 @@ fn counts_by_size(tab: BrowserTab) -> List<Text> {
 test "ticking regroups Finger tapping, and one Undo brings back the first groups" {
   tab = open_example(:finger_tapping)
   first: List<Text> = ["S3 S5", "S1 S6 S8", "S2 S4 S7 S9"]
-  expect not tab.is_checked(checkbox) and listed(tab) == first
+  expect not tab.is_checked(checkbox) and group_members(tab) == first
   expect said(tab) == "No twins flash together."
 
   tab.click(checkbox)
-  expect tab.is_checked(checkbox) and listed(tab).sorted() == tapping_twins
+  expect tab.is_checked(checkbox) and group_members(tab).sorted() == tapping_twins
   expect said(tab) == "4 pairs of twins flash together."
   expect tab.screen().contains("No fewer groups would do")
   expect tab.is_visible("Groups safe at 48 to 60 cm")
 
   if each(true, false) { tab.click("Undo") } else { tab.press("ctrl+z") }
-  expect not tab.is_checked(checkbox) and listed(tab) == first and tab.is_disabled("Undo")
+  expect not tab.is_checked(checkbox) and group_members(tab) == first and tab.is_disabled("Undo")
   tab.click("Redo")
-  expect tab.is_checked(checkbox) and listed(tab).sorted() == tapping_twins
+  expect tab.is_checked(checkbox) and group_members(tab).sorted() == tapping_twins
 
   tab.click(checkbox)
   tab.click("Undo")
@@ -76,7 +72,7 @@ test "the table, the CSV and the diagram give the panel's groups, and channels k
   before = channel_cells(tab)
   tab.click("Design")
   tab.click(checkbox)
-  groups = listed(tab)
+  groups = group_members(tab)
 
   after = channel_cells(tab)
   expect after.size == 20
@@ -96,7 +92,7 @@ test "Play lights the twins together" {
   tab.click(checkbox)
   tab.click("Play")
   wait(100ms)
-  for group in listed(tab) {
+  for group in group_members(tab) {
     expect tab.texts(css("#picture .source:not(.dimmed) text")).join(" ") == group
     wait(1s)
   }
@@ -109,7 +105,7 @@ test "a study with twins has the same groups and files on its smallest and its l
   [smallest, largest] = [52, 60].map(size => {
     tab.click("Design")
     tab.click(css("[data-size='{size}']"))
-    groups = listed(tab)
+    groups = group_members(tab)
     tab.click("Channels")
     table_file = download(tab, "Download CSV")
     tab.click("Diagram")
@@ -120,45 +116,45 @@ test "a study with twins has the same groups and files on its smallest and its l
 }
 
 test "twins can take one more group, on every size, and then the groups aren't called the fewest" {
-  tab = open_panel("C3 C4 F1 FC2", "FC3 FC4 Fz")
-  expect listed(tab) == ["S2 S3", "S1 S4"]
+  tab = open_flashing("C3 C4 F1 FC2", "FC3 FC4 Fz")
+  expect group_members(tab) == ["S2 S3", "S1 S4"]
   expect counts_by_size(tab) == List.filled(9, "2")
 
   tab.click(checkbox)
-  expect listed(tab).sorted() == ["S1 S2", "S3", "S4"]
+  expect group_members(tab).sorted() == ["S1 S2", "S3", "S4"]
   expect said(tab) == "1 pair of twins flashes together."
   expect not tab.screen().contains("No fewer groups would do")
   expect counts_by_size(tab) == List.filled(9, "3")
 }
 
 test "the groups follow a move that makes new twins" {
-  tab = open_panel("C3 FC5 FC6 CP6", "C5 C6")
+  tab = open_flashing("C3 FC5 FC6 CP6", "C5 C6")
   tab.click(checkbox)
-  expect listed(tab).sorted() == ["S1 S4", "S2 S3"]
+  expect group_members(tab).sorted() == ["S1 S4", "S2 S3"]
   expect said(tab) == "1 pair of twins flashes together."
 
   point_to(tab, "CP6")
   tab.pointer_down()
   point_to(tab, "C4")
   tab.pointer_up()
-  expect listed(tab).sorted() == ["S1 S4", "S2 S3"]
+  expect group_members(tab).sorted() == ["S1 S4", "S2 S3"]
   expect said(tab) == "2 pairs of twins flash together."
 
   tab.click(checkbox)
-  expect listed(tab) == ["S1 S3", "S2 S4"] and said(tab) == "No twins flash together."
+  expect group_members(tab) == ["S1 S3", "S2 S4"] and said(tab) == "No twins flash together."
 }
 
 test "a source on the midline or opposite a detector has no twin, so the panel gives no count" {
-  tab = open_panel("C3 Cz", "C5 FCz C4")
+  tab = open_flashing("C3 Cz", "C5 FCz C4")
   if each(false, true) { tab.click(checkbox) }
   expect said(tab) == "" and not tab.screen().contains("twins flash")
 }
 
 test "twins that reach one detector take turns though it's ticked, and the panel names them" {
-  tab = open_panel("C1 C2 O1 O2", "Cz")
+  tab = open_flashing("C1 C2 O1 O2", "Cz")
   expect not said(tab).contains("Kept apart")
   tab.click(checkbox)
-  groups = listed(tab)
+  groups = group_members(tab)
   expect group_of("S1", groups) != group_of("S2", groups)
   expect group_of("S3", groups) == group_of("S4", groups)
   expect said(tab)
@@ -167,25 +163,25 @@ test "twins that reach one detector take turns though it's ticked, and the panel
 
 test "twins take turns on all of a study's caps if they reach one detector on the smallest" {
   // Both are 60.0 mm from Cz at 48 cm, and 62.5 mm at 50 cm.
-  tab = open_panel("C3 C4", "Cz")
+  tab = open_flashing("C3 C4", "Cz")
   tab.click(checkbox)
   set_study(tab, 50, 60)
-  expect listed(tab) == ["S1 S2"] and tab.is_visible("Groups safe at 50 to 60 cm")
+  expect group_members(tab) == ["S1 S2"] and tab.is_visible("Groups safe at 50 to 60 cm")
 
   set_study(tab, 48, 60)
-  expect listed(tab).sorted() == ["S1", "S2"] and tab.is_visible("No twins flash together.")
+  expect group_members(tab).sorted() == ["S1", "S2"] and tab.is_visible("No twins flash together.")
   expect counts_by_size(tab) == ["2", "2", "2", "1", "1", "1", "1", "1", "1"]
 }
 
 test "Infant speech perception has its twins together, ticked or not" {
   tab = open_example(:infant_hearing)
   if each(false, true) { tab.click(checkbox) }
-  expect listed(tab).sorted() == ["S1 S2", "S3 S4", "S5 S6"]
+  expect group_members(tab).sorted() == ["S1 S2", "S3 S4", "S5 S6"]
   expect said(tab) == "3 pairs of twins flash together."
 }
 
 test "the checkbox can be ticked before there are sources, and another tab follows it" {
-  tab = open_panel("", "")
+  tab = open_flashing("", "")
   other = open_tab("/")
   other.click("Flashing")
   tab.click(checkbox)
@@ -205,7 +201,7 @@ test "the panel counts the model's twins, and every screen has its groups, ticke
   expected = Cap.of(saved, saved.smallest_size())
   tab = open_plan(saved)
   tab.click("Flashing")
-  groups = listed(tab)
+  groups = group_members(tab)
   turns = expected.sources.map(source => group_of(source.label, groups))
   expect groups.sum(group => group.split(' ').list().size) == turns.size
   expect saved.sizes().all(size => Cap.of(saved, size).is_safe(turns))

@@ -1,6 +1,6 @@
 import test_tabs { css }
 import ../helpers {
-  click_holder, drawn_channels, find_holder, open_layout, open_plan, sensor_in, set_study,
+  click_holder, drawn_channels, find_holder, open_layout, open_plan, sensor_in, set_study, total,
 }
 import ../rules/layout { Layout }
 import ../rules/limits { Limits }
@@ -51,7 +51,7 @@ test "a study's channel keeps its number on a cap where it's too close" {
   tab = open_layout("Fpz C3", "Fp1 C1")
   set_study(tab, 48, 52)
   tab.click("48 cm, 1 channel")
-  expect tab.texts(css(".totals dd"))[2] == "2 1 on every cap"
+  expect total(tab, "Channels") == "2 1 on every cap"
   expect tab.is_visible("Channel, not usable at 48 cm")
   find_holder(tab, "S1")
   expect tab.texts(css(".holder-card li")) == ["D1 24.0 mm channel 1, too close"]

@@ -1,6 +1,6 @@
 import csv
 import test_tabs { BrowserTab, css }
-import ../helpers { download, open_layout, open_plan, set_study }
+import ../helpers { download, open_layout, open_plan, set_study, total }
 import ../rules/examples { Example }
 import ../rules/layout { Layout }
 import ../rules/plan { Plan }
@@ -54,7 +54,7 @@ test "a cap with no channels says so, and has nothing to download" {
 }
 
 // Each row's number, source, detector and length.
-fn listed(tab: BrowserTab) -> List<Text> {
+fn table_rows(tab: BrowserTab) -> List<Text> {
   cells = css("tbody td:is(:nth-child(1), :nth-child(2), :nth-child(4), :nth-child(6))")
   tab.texts(cells).chunks(4).map(row => row.join(" "))
 }
@@ -74,7 +74,7 @@ test "a study has one CSV, with a column of lengths for each of its caps" {
     ]
   }
 
-  expect listed(tab) == ["1 S1 D1 24.0 too close", "2 S2 D2 30.0"]
+  expect table_rows(tab) == ["1 S1 D1 24.0 too close", "2 S2 D2 30.0"]
   expect tab.is_visible(
     "2 channels of 25 to 40 mm, measured along the head's curve. They're for caps of 48 to 52 cm, with 1 on every cap. The lengths are at 48 cm."
   )
@@ -84,21 +84,21 @@ test "a study's channels keep their numbers on every cap, and removing it brings
   saved = Example.working_memory.plan()
   tab = open_plan(saved)
   set_study(tab, 52, 60)
-  expect tab.texts(css(".totals dd"))[2] == "22 10 on every cap"
+  expect total(tab, "Channels") == "22 10 on every cap"
   expect tab.texts(css(".bars .in-study .count")) == ["14", "20", "20", "20", "18"]
   tab.click("Channels")
   for size in [52, 54, 58, 60, 56] {
     tab.type("Cap size", "{size} cm cap")
-    rows = listed(tab)
+    rows = table_rows(tab)
     expect rows.size == 22 and rows[5].starts_with("6 S3 D1 ") and rows[7].starts_with("8 S3 D4 ")
     expect rows[21].starts_with("22 S8 D7 ")
   }
 
-  expect listed(tab)[7] == "8 S3 D4 40.3 too long"
+  expect table_rows(tab)[7] == "8 S3 D4 40.3 too long"
   tab.click("Design")
   tab.click("Remove study")
   tab.click("Channels")
-  expect listed(tab).size == 20 and not tab.has_text(css("main"), "on every cap")
+  expect table_rows(tab).size == 20 and not tab.has_text(css("main"), "on every cap")
   file = download(tab, "Download CSV")
   expect file.name == "working-memory-channels-56cm.csv"
   expect file.text().ends_with(report.channel_csv(saved))

@@ -1,5 +1,5 @@
 import test_tabs { css }
-import ../helpers { open_layout, open_plan, set_study }
+import ../helpers { open_layout, open_plan, set_study, total }
 import ../rules/examples { Example }
 import ../rules/layout { Layout }
 import ../rules/limits { Limits }
@@ -44,7 +44,7 @@ test "a sensor that's idle at both ends of a study is listed once, with those si
   limits = Limits { shortest: 33, longest: 35 }
   tab = open_plan(Plan { limits, layout: Layout.of("C3", "C1") })
   set_study(tab, 52, 60)
-  expect tab.texts(css(".totals dd"))[2] == "1 0 on every cap"
+  expect total(tab, "Channels") == "1 0 on every cap"
   tab.click("Checks 3")
   expect tab.texts(css(".warnings span")) == [
     "S1–D1 is only 32.5 mm long at 52 cm, which may dazzle the detector.",
@@ -66,7 +66,7 @@ test "Working memory has eight pairs too close from 52 to 60 cm, and two sources
 test "a sound study is said to be so on all its caps" {
   tab = open_plan(Example.finger_tapping.plan())
   set_study(tab, 52, 60)
-  expect tab.texts(css(".totals dd"))[2..] == ["20 20 on every cap", "88%"]
+  expect total(tab, "Channels") == "20 20 on every cap" and total(tab, "Covered") == "88%"
   tab.click("Checks")
   expect tab.is_visible(
     "On caps of 52 to 60 cm, every sensor is in a channel and no pair is too close."

@@ -1,5 +1,7 @@
 import test_tabs { BrowserTab, css, open_tab }
-import ../helpers { choose, drawn_gaps, open_layout, open_plan, point_to, set_study, stored_plan }
+import ../helpers {
+  choose, drawn_gaps, open_layout, open_plan, point_to, set_study, show_checks, stored_plan, total,
+}
 import ../rules/examples { Example }
 import ../rules/layout { Layout }
 import ../rules/plan { Kit, Plan }
@@ -27,7 +29,7 @@ test "a region shows the share that's covered, the area that's missed, and a dot
   saved.add_region(circle_around_top(24.0))
   tab = open_plan(saved)
   tab.click("Flat map")
-  expect tab.texts(css(".percent")) == ["22%"] and tab.texts(css(".totals dd"))[3] == "22%"
+  expect tab.texts(css(".percent")) == ["22%"] and total(tab, "Covered") == "22%"
   expect tab.texts(css(".regions .gap"))[0].starts_with("34.0 cm² missed")
   expect drawn_gaps(tab) == 156
 
@@ -44,7 +46,7 @@ test "a study's shares and dots are the same on every cap, and its areas are the
   dots = drawn_gaps(tab)
   for size in [52, 54, 56, 58, 60] {
     tab.click(css("[data-size='{size}']"))
-    expect tab.texts(css(".percent")) == ["77%"] and tab.texts(css(".totals dd"))[3] == "77%"
+    expect tab.texts(css(".percent")) == ["77%"] and total(tab, "Covered") == "77%"
     expect drawn_gaps(tab) == dots
 
     // A spot is 3 degrees square.
@@ -53,7 +55,7 @@ test "a study's shares and dots are the same on every cap, and its areas are the
   }
 
   set_study(tab, 54, 58)
-  expect tab.texts(css(".totals dd"))[2..] == ["22 18 on every cap", "90%"]
+  expect total(tab, "Channels") == "22 18 on every cap" and total(tab, "Covered") == "90%"
 }
 
 test "where regions overlap, the total counts the overlap once" {
@@ -63,7 +65,7 @@ test "where regions overlap, the total counts the overlap once" {
   tab = open_plan(saved)
   [inner, outer] = tab.texts(css(".percent")) else panic("there are two regions")
   expect inner == "100%" and tab.texts(css(".regions .gap"))[0] == "No gaps"
-  expect outer == tab.texts(css(".totals dd"))[3] and outer == "20%"
+  expect outer == total(tab, "Covered") and outer == "20%"
 }
 
 test "an outline that's drawn around a square of channels is fully covered" {
@@ -73,7 +75,7 @@ test "an outline that's drawn around a square of channels is fully covered" {
     tab.click("Top")
   }
 
-  expect tab.texts(css(".totals dd"))[3] == "–"
+  expect total(tab, "Covered") == "–"
   draw_through(tab, ["Cz", "FCz", "FC2", "C2"])
   expect tab.value("Name of region 1") == "Region 1" and tab.texts(css(".percent")) == ["100%"]
 
@@ -119,7 +121,7 @@ test "Fill the gaps completes the first example in one step" {
   expect tab.texts(css(".percent")) == ["100%", "100%"] and drawn_gaps(tab) == 0
   expect tab.is_visible("Added 2 sensors.") and tab.is_disabled("Fill the gaps")
   tab.click("Undo")
-  expect tab.texts(css(".totals dd"))[..2] == ["9 of 16", "7 of 16"]
+  expect total(tab, "Sources") == "9 of 16" and total(tab, "Detectors") == "7 of 16"
 }
 
 test "Fill the gaps fills a study in one step, with the same sensors whichever size is chosen" {
@@ -136,7 +138,7 @@ test "Fill the gaps fills a study in one step, with the same sensors whichever s
     proposals.push(filled.layout)
     expect (tab.texts(css(".percent"))[0].strip_suffix("%")?.to_int() else 0) >= 80
     expect filled.spare(:source) >= 0 and filled.spare(:detector) >= 0
-    tab.click(css("aside [role=tab]:nth-child(3)"))
+    show_checks(tab)
     expect not tab.screen().contains("may dazzle")
     tab.click("Regions")
     tab.click("Undo")
@@ -168,7 +170,7 @@ test "a region that has no spot to measure isn't given a share" {
   saved.add_region(Outline.through("FCC3h FCC3h FCC3h"), name: "Speck")
   tab = open_plan(saved)
   expect tab.texts(css(".regions .gap")) == ["Too small to measure"]
-  expect tab.texts(css(".percent")) == ["–"] and tab.texts(css(".totals dd"))[3] == "–"
+  expect tab.texts(css(".percent")) == ["–"] and total(tab, "Covered") == "–"
   tab.click("Diagram")
   expect tab.texts(css(".region-key")) == ["Speck, too small to measure"]
 }

@@ -1,5 +1,5 @@
 import test_tabs { css }
-import ../helpers { drawn_channels, open_layout }
+import ../helpers { drawn_channels, open_layout, total }
 
 with test_tabs
 
@@ -10,9 +10,10 @@ const detectors = "C1 Fp1 Fp2"
 test "the chart counts the channels at each size, and choosing one redraws the cap" {
   tab = open_layout(sources, detectors)
   expect tab.texts(css(".bars .count")) == ["1", "1", "1", "3", "3", "3", "3", "3", "3"]
-  expect tab.texts(css(".totals dd"))[..3] == ["2 of 16", "3 of 16", "3"]
+  expect total(tab, "Sources") == "2 of 16" and total(tab, "Detectors") == "3 of 16"
+  expect total(tab, "Channels") == "3"
   tab.click("48 cm, 1 channel")
-  expect tab.texts(css(".totals dd"))[2] == "1" and drawn_channels(tab) == 1
+  expect total(tab, "Channels") == "1" and drawn_channels(tab) == 1
   expect tab.count(css("#picture .too-close")) == 2
 }
 
@@ -42,7 +43,7 @@ test "the number of sensors is kept from 1 to 64, and the field shows what was k
   for (typed, kept) in [("2", "2"), ("", "2"), ("900", "64"), ("99", "64"), ("-3", "1")] {
     tab.type("Detectors available", typed)
     tab.press("tab")
-    expect tab.texts(css(".totals dd"))[..2] == ["2 of 16", "3 of {kept}"]
+    expect total(tab, "Sources") == "2 of 16" and total(tab, "Detectors") == "3 of {kept}"
     expect tab.value("Detectors available") == kept
   }
 }
