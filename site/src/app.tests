@@ -4,9 +4,8 @@ import ./rules/holders
 import ./rules/layout { Layout, Sensor }
 import ./rules/limits { Limits }
 import ./rules/plan { Kit, Plan }
-import ./rules/regions { Outline }
-import ./rules/sphere { place }
 import ./rules/study { Study }
+import ./samples { circle, drawn }
 
 with test_tabs
 
@@ -41,7 +40,7 @@ test "no run of clicks and keys breaks the page" {
 
 test "the largest plan can be filled, turned and reported" {
   set_time_limit(3m)
-  whole_cap = List.filled_by(399, i => place(130.0, F64(i) * 360.0 / 399.0))
+  whole_cap = drawn(circle(130.0, points: 399))
 
   // On a 60 cm cap, no pair of holders senses six of the spots.
   (range, covered) = each((none, "100%"), (some(Study { smallest: 44, largest: 60 }), "99%"))
@@ -53,9 +52,7 @@ test "the largest plan can be filled, turned and reported" {
   }
 
   saved.kit = Kit { sources: 64, detectors: 64 }
-  for _ in 0..8 {
-    saved.add_region(Outline.around(whole_cap) else panic("it has an inside"))
-  }
+  for _ in 0..8 { saved.add_region(whole_cap) }
 
   tab = open_plan(saved)
   tab.click("Fill the gaps")

@@ -11,6 +11,7 @@ import ./rules/limits { ChannelMm, Limits, ReachMm }
 import ./rules/plan { Kit, Plan, Sockets }
 import ./rules/regions { Outline }
 import ./rules/scalp { Point }
+import ./rules/sphere { Vector }
 import ./rules/study { Study }
 
 // It has up to 14 sensors and two regions, and any limits that the sliders allow.
@@ -78,7 +79,14 @@ pub fn full_cap(seed: Int) -> Plan {
   plan
 }
 
-pub fn whole_cap() -> Outline { Outline.around(scalp.hem()) else panic("it has an inside") }
+pub fn drawn(path: [Vector]) -> Outline { Outline.around(path) else panic("it has an inside") }
+
+pub fn whole_cap() -> Outline { drawn(scalp.hem()) }
+
+// A path that keeps this many degrees down from the top of the head, and goes around it this often.
+pub fn circle(down: F64, points: Int = 60, turns: F64 = 1.0) -> List<Vector> {
+  List.filled_by(points, i => sphere.place(down, F64(i) * 360.0 * turns / F64(points)))
+}
 
 // An uneven loop around a holder, of the size that someone might draw around one area of the brain.
 pub fn blob_from(seed: Int) -> Outline {
@@ -86,7 +94,7 @@ pub fn blob_from(seed: Int) -> Outline {
   middle = holders.position(holders.all[rng.below(holders.count)])
   radius = F64(rng.between(14, 22)).to_radians()
   path = List.filled_by(9, i => shapes.circle(middle, radius * (0.7 + 0.6 * rng.float()))[i * 4])
-  Outline.around(path) else panic("it has an inside")
+  drawn(path)
 }
 
 // A stroke of a few long sides, in the picture's units. It starts on the head, and may cross itself

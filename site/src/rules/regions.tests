@@ -1,19 +1,13 @@
 import random
 import ../model
+import ../samples { circle, drawn }
 import ./holders { Holder }
 import ./sphere { place }
 
 fn at(name: Str) -> Vector { holders.position(holders.called(name)) }
 
-// A circle around the top of the head, drawn in this many points and going round this many times.
-fn circle(down: F64, points: Int = 90, turns: F64 = 1.0) -> List<Vector> {
-  List.filled_by(points, i => place(down, F64(i) * 360.0 * turns / F64(points)))
-}
-
-fn drawn(path: [Vector]) -> Outline { Outline.around(path) else panic("this has an inside") }
-
 test "an outline holds what it goes around, whichever way and however often it goes" {
-  outline = drawn(circle(30.0, turns: each(1.0, -1.0, 1.3, 2.0)))
+  outline = drawn(circle(30.0, points: 90, turns: each(1.0, -1.0, 1.3, 2.0)))
   expect outline.contains(at("Cz")) and outline.contains(at("C1"))
   expect not outline.contains(at("C3")) and not outline.contains(at("Oz"))
 }
@@ -22,7 +16,7 @@ test "a dot, a line and a speck are no outline" {
   expect Outline.around([]) is none
   expect Outline.around([at("C3"), at("C4")]) is none
   expect Outline.around([at("C3"), at("Cz"), at("C4")]) is none
-  expect Outline.around(circle(1.0)) is none
+  expect Outline.around(circle(1.0, points: 90)) is none
 }
 
 test "a very long stroke is thinned, and keeps its shape" {
@@ -31,7 +25,7 @@ test "a very long stroke is thinned, and keeps its shape" {
 }
 
 test "a stroke that leaves the cap follows its edge" {
-  outline = drawn(circle(160.0))
+  outline = drawn(circle(160.0, points: 90))
   expect holders.all.all(holder => outline.contains(holders.position(holder)))
   expect not outline.contains(place(110.0, 0.0))
 }

@@ -7,9 +7,19 @@ import ./plan { Kit }
 import ./regions { Corner, Outline, Preset }
 import ./study { Study }
 
-fn percent_covered(plan: Plan) -> Int {
-  wanted = regions.spots_in(plan.regions.map(region => region.outline))
-  coverage.measure(wanted, channels.find(plan.layout, plan.limits, plan.size)).percent() else 0
+fn missed(spots: [Vector], plan: Plan) -> List<Vector> {
+  caps = plan.sizes().map(size => channels.find(plan.layout, plan.limits, size))
+  coverage.measure_on_all(spots, caps).gaps
+}
+
+// The share of one of a plan's regions that all its caps sense.
+fn percent_covered(plan: Plan, region: Int = 0) -> Int {
+  wanted = regions.spots_in([plan.regions[region].outline])
+  (wanted.size - missed(wanted, plan).size) * 100 / wanted.size
+}
+
+fn close_pairs(plan: Plan) -> Int {
+  plan.sizes().sum(size => channels.too_close(plan.layout, plan.limits, size).size)
 }
 
 test "any common region is all but filled from nothing, with no pair too close and no sensor idle" {
@@ -26,7 +36,8 @@ test "the sensors that were there keep their holders and their numbers" {
   var plan = copy before
   fill_gaps(edit plan)
   expect plan.layout.sensors[..16] == before.layout.sensors
-  expect percent_covered(plan) == 100 and plan.layout.sensors.size <= 18
+  expect percent_covered(plan, region: 0) == 100 and percent_covered(plan, region: 1) == 100
+  expect plan.layout.sensors.size <= 18
 }
 
 test "no more sensors are used than the instrument has" {
@@ -130,15 +141,6 @@ test "every sensor that's added is needed, so taking it out opens a gap" {
   }
 }
 
-fn missed(spots: [Vector], plan: Plan) -> List<Vector> {
-  caps = plan.sizes().map(size => channels.find(plan.layout, plan.limits, size))
-  coverage.measure_on_all(spots, caps).gaps
-}
-
-fn close_pairs(plan: Plan) -> Int {
-  plan.sizes().sum(size => channels.too_close(plan.layout, plan.limits, size).size)
-}
-
 test "a gap that only the smallest cap has is closed by a channel that the largest can't use" {
   // Fpz–Fp1 is too close at 48 cm, and Fp1–AFz is too long at 56 cm.
   var plan = Plan {
@@ -196,16 +198,11 @@ fn filled_anew(range: Study?, outlines: [Outline]) -> Plan {
   plan
 }
 
-fn percent_of(outline: Outline, plan: Plan) -> Int {
-  wanted = regions.spots_in([outline])
-  (wanted.size - missed(wanted, plan).size) * 100 / wanted.size
-}
-
 test "Left inferior frontal is all but filled in a study, by itself or with its copy" {
   left = Preset.left_frontal.outline()
   outlines: List<Outline> = if each(false, true) { [left, left.mirrored()] } else { [left] }
   plan = filled_anew(lab_study, outlines)
-  for outline in outlines { expect percent_of(outline, plan) >= 90 }
+  for i in 0..outlines.size { expect percent_covered(plan, region: i) >= 90 }
   expect close_pairs(plan) == 0
 
   var again = Plan { ..plan.with_size(each(52, 60)), layout: Layout() }
@@ -226,8 +223,8 @@ test "each common region gets at least its known share, in a study and at 56 cm"
   )
 
   outline = preset.outline()
-  expect percent_of(outline, filled_anew(lab_study, [outline])) >= in_study
-  expect percent_of(outline, filled_anew(none, [outline])) >= alone
+  expect percent_covered(filled_anew(lab_study, [outline])) >= in_study
+  expect percent_covered(filled_anew(none, [outline])) >= alone
 }
 
 // A source and a detector that are usable on every cap, and which of some spots they sense.

@@ -6,7 +6,7 @@ import ../rules/examples { Example }
 import ../rules/layout { Layout }
 import ../rules/plan { Kit, Plan }
 import ../rules/regions { Outline, Preset }
-import ../rules/sphere { place }
+import ../samples { circle, drawn }
 
 with test_tabs
 
@@ -18,15 +18,11 @@ fn draw_through(tab: BrowserTab, names: [Str]) {
   tab.pointer_up()
 }
 
-fn circle_around_top(down: F64) -> Outline {
-  Outline.around(List.filled_by(60, i => place(down, F64(i) * 6.0))) else panic("it has an inside")
-}
-
 test "a region shows the share that's covered, the area that's missed, and a dot for each gap" {
   // The region's radius is 24 degrees and the channel's is 11.25, so it covers 22% of 43.2 cm².
   // Its eight rings have 200 spots of 0.218 cm² each, and 78% of those are 156.
   var saved = Plan { layout: Layout.of("Cz", "C2") }
-  saved.add_region(circle_around_top(24.0))
+  saved.add_region(drawn(circle(24.0)))
   tab = open_plan(saved)
   tab.click("Flat map")
   expect tab.texts(css(".percent")) == ["22%"] and total(tab, "Covered") == "22%"
@@ -60,8 +56,8 @@ test "a study's shares and dots are the same on every cap, and its areas are the
 
 test "where regions overlap, the total counts the overlap once" {
   var saved = Plan { layout: Layout.of("Cz", "C1 C2 FCz CPz") }
-  saved.add_region(circle_around_top(12.0))
-  saved.add_region(circle_around_top(45.0))
+  saved.add_region(drawn(circle(12.0)))
+  saved.add_region(drawn(circle(45.0)))
   tab = open_plan(saved)
   [inner, outer] = tab.texts(css(".percent")) else panic("there are two regions")
   expect inner == "100%" and tab.texts(css(".regions .gap"))[0] == "No gaps"
@@ -107,7 +103,7 @@ test "a common region is added, renamed and deleted" {
 
 test "a ninth region is refused" {
   var saved = Plan.empty()
-  for _ in 0..8 { saved.add_region(circle_around_top(10.0)) }
+  for _ in 0..8 { saved.add_region(drawn(circle(10.0))) }
   tab = open_plan(saved)
   tab.click("Flat map")
   draw_through(tab, ["Fz", "F4", "C4"])
@@ -159,7 +155,7 @@ test "Fill the gaps all but covers Left inferior frontal and its copy, in a stud
 
 test "Fill the gaps says when the instrument has run out of sensors" {
   var saved = Plan { kit: Kit { sources: 1, detectors: 1 }, layout: Layout.of("Cz", "C2") }
-  saved.add_region(circle_around_top(45.0))
+  saved.add_region(drawn(circle(45.0)))
   tab = open_plan(saved)
   tab.click("Fill the gaps")
   expect tab.is_visible("Too few sensors are left. Free some, or allow more under Instrument.")

@@ -1,9 +1,9 @@
 import test_tabs { BrowserTab, css }
 import ../helpers { drawn_at, find_holder, open_layout, open_plan, position_of }
 import ../rules/plan { Plan }
-import ../rules/regions { Outline }
 import ../rules/scalp { Point }
-import ../rules/sphere { place }
+import ../rules/sphere { Vector, place }
+import ../samples { circle, drawn }
 
 with test_tabs
 
@@ -51,12 +51,10 @@ test "a region is drawn over the holders that it holds" {
   expect (across.max() else 0.0).is_near(holder_point(tab, "C1").x, 4.0)
 }
 
-// A plan whose one region goes around the top of the head, this far down and this many times.
-fn circled(down: F64, turns: Int) -> Plan {
-  path = List.filled_by(120, step => place(down, F64(step * turns) * 3.0))
+fn open_with_region(path: [Vector]) -> BrowserTab {
   var saved = Plan.empty()
-  saved.add_region(Outline.around(path) else panic("it has an inside"))
-  saved
+  saved.add_region(drawn(path))
+  open_plan(saved)
 }
 
 // Whether a region's tint is painted at a point of the picture where nothing else is drawn.
@@ -67,15 +65,15 @@ fn is_tinted(tab: BrowserTab, point: Point) -> Bool {
 }
 
 test "a region that was circled twice is tinted inside" {
-  tab = open_plan(circled(30.0, 2))
+  tab = open_with_region(circle(30.0, points: 120, turns: 2.0))
   tab.click("Top")
   expect is_tinted(tab, Point { x: 0.0, y: -73.5 })
 }
 
 test "a place is tinted just if it's in the region, however that was circled and is seen" {
   set_time_limit(3m)
-  (edge, turns) = (each(45.0, 95.0), each(1, -1, 2, -2))
-  tab = open_plan(circled(edge, turns))
+  (edge, turns) = (each(45.0, 95.0), each(1.0, -1.0, 2.0, -2.0))
+  tab = open_with_region(circle(edge, points: 120, turns: turns))
 
   // From below Iz, the middle of the far side is inside the larger region.
   views = [
