@@ -1,10 +1,14 @@
 // The earlier plans in the Plan menu, as they're put aside and reopened.
 import json
 import random
-import test_tabs { BrowserTab, css, open_tab }
-import ./helpers { choose, find_holder, open_plan, stored_plan, total }
+import test_tabs { BrowserTab, css, open_tab, role }
+import ./helpers {
+  choose, click_holder, find_holder, open_file, open_layout, open_plan, sensor_in, stored_plan,
+  total,
+}
 import ./rules/plan { Plan }
 import ./rules/shelf { Shelf }
+import ./samples
 
 with test_tabs
 
@@ -29,6 +33,42 @@ fn reopen_lines(tab: BrowserTab) -> List<Text> {
 }
 
 fn lines_for(numbers: [Int]) -> List<Text> { numbers.map(number => "Reopen: P{number}, 1 sensor") }
+
+test "a plan that an example replaced can still be had after a reload" {
+  tab = open_layout("Cz", "C1")
+  tab.type("Plan name", "Pilot")
+  choose(tab, "Plan", "Example: Working memory")
+  tab.reload()
+  choose(tab, "Plan", "Reopen: Pilot, 2 sensors")
+  expect tab.value("Plan name") == "Pilot" and sensor_in(tab, "Cz") == "S1"
+}
+
+test "looking through the examples puts only one's own plan aside" {
+  tab = open_layout("Cz", "")
+  for item in ["Example: Finger tapping", "New, empty plan", "Example: Working memory"] {
+    choose(tab, "Plan", item)
+  }
+
+  tab.click("Plan")
+  expect tab.texts(role(:menuitem))[4..] == ["Reopen: Untitled plan, 1 sensor"]
+}
+
+test "the menu says how many earlier plans are kept, above them, once there are any" {
+  sentence = "The ten latest are kept. Save a file to keep one for good."
+  tab = open_layout("", "")
+  click_holder(tab, "Cz")
+  tab.click("Plan")
+  expect not tab.is_visible(sentence)
+  tab.click("Example: Working memory")
+  tab.click("Plan")
+  expect tab.texts(css("[role=menu] > :not(hr)"))[4..]
+    == [sentence, "Reopen: Untitled plan, 1 sensor"]
+
+  // The keys pass over it.
+  tab.press("end")
+  tab.press("up")
+  expect tab.is_focused("Example: Infant speech perception")
+}
 
 // P11 is open, and the list is full.
 fn make_eleven() -> BrowserTab {
@@ -166,4 +206,36 @@ test "reopening with the storage full loses neither plan" {
   expect tab.value("Plan name") == "P10" and reopen_lines(tab).size == 10
   tab.reload()
   expect stored_names(tab) == before
+}
+
+type Opening = empty | example | file
+type Mishap = reload | edit_elsewhere | undo_and_redo
+
+test "however plans are replaced, and whatever happens to Undo, each one can be had again" {
+  set_time_limit(3m)
+  (opening, mishap) = (each(Opening.all), each(Mishap.all))
+  tab = open_plan(samples.plan_from(Int(mishap), 52))
+  other = open_tab("/")
+  var made = List<Plan>()
+  for i, opener in [tab, other, tab] {
+    opener.type("Plan name", "#{i}")
+    made.push(stored_plan(tab))
+    match opening {
+      :empty => choose(opener, "Plan", "New, empty plan")
+      :example => choose(opener, "Plan", "Example: Working memory")
+      :file => _ = open_file(opener, json.encode(samples.plan_from(i, 56)), how: :dropped)
+    }
+
+    match mishap {
+      :reload => opener.reload()
+      :edit_elsewhere => (if opener == tab { other } else { tab }).type("Plan name", "x")
+      :undo_and_redo => for button in ["Undo", "Redo"] { opener.click(button) }
+    }
+  }
+
+  for wanted in made {
+    tab.click("Plan")
+    tab.click(css("[role=menuitem]", showing: wanted.name))
+    expect stored_plan(tab) == wanted
+  }
 }

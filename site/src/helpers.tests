@@ -1,6 +1,6 @@
 // Steps and readings that the page tests share.
 import json
-import test_tabs { BrowserTab, TestFile, css, open_blank_tab }
+import test_tabs { BrowserTab, TestFile, css, open_blank_tab, wait }
 import ./rules/layout { Layout }
 import ./rules/plan { Plan }
 
@@ -44,6 +44,21 @@ pub fn set_study(tab: BrowserTab, smallest: Int, largest: Int) {
   tab.type("Smallest cap", "{smallest} cm")
   tab.type("Largest cap", "{largest} cm")
   tab.click("Set study")
+}
+
+pub type Delivery = chosen | dropped
+
+// Hands the page a file called plan.json, and gives the one message that follows.
+pub fn open_file(tab: BrowserTab, text: Str, how: Delivery = :chosen) -> Text {
+  wait(1m)  // Any earlier message has gone by then.
+  tab.add_file("plan.json", "application/json", text.bytes)
+  match how {
+    :chosen => tab.type(css("input[type=file]"), "plan.json")
+    :dropped => tab.drop_files(css("#picture"), ["plan.json"])
+  }
+
+  [message] = tab.texts(css(".toast")) else panic("there's one message")
+  message.replace(" ×", "")
 }
 
 // Clicks a button, and gives the one file that it downloads.

@@ -1,4 +1,4 @@
-import test_tabs { open_blank_tab, open_tab }
+import test_tabs { css, open_blank_tab, open_tab }
 import ../helpers { find_holder, open_layout, sensor_in }
 
 with test_tabs
@@ -61,4 +61,26 @@ test "a plan that an earlier version of the page stored is taken over" {
   tab.type("Plan name", "New")
   tab.reload()
   expect tab.value("Plan name") == "New" and sensor_in(tab, "C4") == "S1"
+}
+
+test "a saved plan that can't be read is reported" {
+  tab = open_tab("/")
+  expect tab.count(css(".alert")) == 0
+  tab.store(each(:unsent, :local), "plan", "\{\"layout\": 7}")
+  tab.reload()
+  expect tab.is_visible(
+    "The plan that was saved in this browser can't be read, so this is an example."
+  )
+
+  tab.type("Plan name", "Afresh")
+  expect tab.count(css(".alert")) == 0
+}
+
+test "a plan that's stored in the browser is read in spite of an unknown field" {
+  tab = open_tab("/")
+  tab.store(:unsent, "plan", `{"name":"Kept","layout":[],"Twins":true}`)
+  tab.store(:unsent, "shelf", `{"plans":[{"name":"Earlier","layout":[],"Twins":true}]}`)
+  tab.reload()
+  tab.click("Plan")
+  expect tab.value("Plan name") == "Kept" and tab.is_visible("Reopen: Earlier, 0 sensors")
 }
