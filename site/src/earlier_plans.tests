@@ -95,6 +95,31 @@ test "Undo of a reopening loses neither plan, even after a reload" {
   expect reopen_lines(tab) == lines_for([1, 10, 9, 8, 7, 6, 5, 4, 3, 2])
 }
 
+fn file_of(name: Str) -> Text {
+  json.fill(`{"name":?,"layout":[{"kind":"source","holder":"C4"}]}`, name)
+}
+
+test "a file that's just the same as an earlier plan reopens it, and Undo swaps the two again" {
+  set_time_limit(2m)
+  tab = open_tab("/")
+  for number in 1..=11 { _ = open_file(tab, file_of("P{number}")) }
+  _ = open_file(tab, file_of("P5"))
+  expect reopen_lines(tab) == lines_for([11, 10, 9, 8, 7, 6, 4, 3, 2, 1])
+  tab.click("Undo")
+  expect tab.value("Plan name") == "P11"
+  expect reopen_lines(tab) == lines_for([5, 10, 9, 8, 7, 6, 4, 3, 2, 1])
+}
+
+test "a plan that Undo of New brings back isn't listed until it's edited" {
+  tab = open_tab("/")
+  make_plan(tab, "Pilot")
+  choose(tab, "Plan", "New, empty plan")
+  tab.click("Undo")
+  expect reopen_lines(tab).is_empty()
+  add_source(tab, "Cz")
+  expect reopen_lines(tab) == ["Reopen: Pilot, 1 sensor"]
+}
+
 test "a twelfth plan drops the oldest, and no other" {
   set_time_limit(2m)
   tab = make_eleven()

@@ -46,19 +46,27 @@ pub fn set_study(tab: BrowserTab, smallest: Int, largest: Int) {
   tab.click("Set study")
 }
 
+// The one message that's showing.
+pub fn message(tab: BrowserTab) -> Text {
+  [toast] = tab.texts(css(".toast")) else panic("there's one message")
+  toast.replace(" ×", "")
+}
+
+// Waits for as long as any message lasts.
+pub fn let_messages_go() { wait(1m) }
+
 pub type Delivery = chosen | dropped
 
-// Hands the page a file called plan.json, and gives the one message that follows.
+// Hands the page a file called plan.json, and gives the message that follows.
 pub fn open_file(tab: BrowserTab, text: Str, how: Delivery = :chosen) -> Text {
-  wait(1m)  // Any earlier message has gone by then.
+  let_messages_go()
   tab.add_file("plan.json", "application/json", text.bytes)
   match how {
     :chosen => tab.type(css("input[type=file]"), "plan.json")
     :dropped => tab.drop_files(css("#picture"), ["plan.json"])
   }
 
-  [message] = tab.texts(css(".toast")) else panic("there's one message")
-  message.replace(" ×", "")
+  message(tab)
 }
 
 // Clicks a button, and gives the one file that it downloads.

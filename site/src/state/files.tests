@@ -185,6 +185,28 @@ test "a file with a misspelled field is refused, and told its name" {
   expect open_file(tab, `{"Layout":[]}`) == refused
 }
 
+test "an unknown field is told before a size that's wrong" {
+  expect open_file(open_tab("/"), `{"size":55,"layout":[],"Twins":true}`)
+    == "{refused} Its field “Twins” is unknown, and has to be one of: "
+      + "name, size, study, twins, limits, kit, layout, regions."
+}
+
+test "a file of 2,000,000 bytes opens, and a larger one is refused with no reason" {
+  tab = open_tab("/")
+  expect open_file(tab, `{"layout":[]}`.pad_end(2_000_001)) == refused and tab.is_disabled("Undo")
+  expect open_file(tab, `{"layout":[]}`.pad_end(2_000_000)).starts_with("Opened")
+  expect stored_plan(tab) == Plan.empty()
+}
+
+test "a file may begin with a byte order mark, and one that isn't UTF-8 is refused with no reason" {
+  tab = open_tab("/")
+  tab.add_file("plan.json", "application/json", [0xff, 0xfe, '{', 0, '}', 0])
+  tab.type(css("input[type=file]"), "plan.json")
+  expect helpers.message(tab) == refused
+  expect open_file(tab, "\u{feff}\u{feff}" + `{"layout":[]}`) == refused
+  expect open_file(tab, "\u{feff}" + `{"layout":[]}`).starts_with("Opened")
+}
+
 test "a file opens with all that may be left out missing or null, and so does each saved example" {
   tab = open_tab("/")
   for example in Example.all {

@@ -1,5 +1,5 @@
-import test_tabs { css }
-import ../helpers { choose, open_layout, sensor_in }
+import test_tabs { css, open_tab }
+import ../helpers { choose, let_messages_go, message, open_layout, sensor_in }
 
 with test_tabs
 
@@ -10,4 +10,13 @@ test "an example replaces the plan, and Undo brings that back" {
   expect tab.attribute(css("[data-size='46']"), "aria-pressed") == "true"
   tab.click("Undo")
   expect sensor_in(tab, "Cz") == "S1"
+}
+
+test "choosing the example that's already open leaves nothing to undo, and doesn't offer to" {
+  tab = open_tab("/")
+  choose(tab, "Plan", "Example: Finger tapping")
+  expect message(tab) == "Opened “Finger tapping”." and tab.is_disabled("Undo")
+  let_messages_go()
+  choose(tab, "Plan", "Example: Working memory")
+  expect message(tab) == "Opened “Working memory”. Undo brings back the plan before it."
 }

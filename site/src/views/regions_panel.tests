@@ -1,6 +1,7 @@
 import test_tabs { BrowserTab, css, open_tab }
 import ../helpers {
-  choose, drawn_gaps, open_layout, open_plan, point_to, set_study, show_checks, stored_plan, total,
+  choose, drawn_gaps, let_messages_go, message, open_file, open_layout, open_plan, point_to,
+  set_study, show_checks, stored_plan, total,
 }
 import ../rules/examples { Example }
 import ../rules/layout { Layout }
@@ -153,6 +154,44 @@ test "Fill the gaps all but covers Left inferior frontal and its copy, in a stud
   expect tab.texts(css(".percent")) == ["98%", "98%"]
 }
 
+// Whether the plan has just these, each kind in the order of its numbers.
+fn has_sensors(tab: BrowserTab, sources: Str, detectors: Str) -> Bool {
+  layout = stored_plan(tab).layout
+  layout.holders_of(:source) == holders.listed(sources)
+    and layout.holders_of(:detector) == holders.listed(detectors)
+}
+
+test "Fill the gaps picks its known sensors for Left inferior frontal, and then no more" {
+  tab = open_tab("/")
+  choose(tab, "Plan", "New, empty plan")
+  set_study(tab, 52, 60)
+  choose(tab, "Add region", "Left inferior frontal")
+  let_messages_go()
+  tab.click("Fill the gaps")
+  expect has_sensors(tab, "FFC3h FFT7h FCC5h AFF5h", "FTT7h FFC5h FFT9h")
+  expect total(tab, "Channels") == "7 7 on every cap" and total(tab, "Covered") == "98%"
+  expect message(tab) == "Added 7 sensors. Some gaps remain."
+
+  filled = stored_plan(tab)
+  let_messages_go()
+  tab.click("Fill the gaps")
+  expect stored_plan(tab) == filled
+  expect message(tab)
+    == "No free holder would close a gap. Try moving a sensor, or allow other channel lengths."
+}
+
+test "Fill the gaps picks its known sensors around one that's there, with few to spare" {
+  text = `{"layout":[{"kind":"source","holder":"Oz"}],"kit":{"sources":3,"detectors":3},`
+    + `"study":{"smallest":52,"largest":60}}`
+
+  tab = open_tab("/")
+  _ = open_file(tab, text)
+  choose(tab, "Add region", "Visual")
+  tab.click("Fill the gaps")
+  expect has_sensors(tab, "Oz PO7 PO8", "POz O2 O1")
+  expect total(tab, "Channels") == "5 5 on every cap" and total(tab, "Covered") == "73%"
+}
+
 test "Fill the gaps says when the instrument has run out of sensors" {
   var saved = Plan { kit: Kit { sources: 1, detectors: 1 }, layout: Layout.of("Cz", "C2") }
   saved.add_region(drawn(circle(45.0)))
@@ -169,4 +208,14 @@ test "a region that has no spot to measure isn't given a share" {
   expect tab.texts(css(".percent")) == ["–"] and total(tab, "Covered") == "–"
   tab.click("Diagram")
   expect tab.texts(css(".region-key")) == ["Speck, too small to measure"]
+}
+
+test "a region whose name is blank is called unnamed in the table and on the diagram" {
+  tab = open_tab("/")
+  tab.type("Name of region 1", "  ")
+  tab.click("Channels")
+  expect tab.texts(css("tbody tr:first-child td")).has("Unnamed region")
+  tab.click("Diagram")
+  expect tab.texts(css(".region-key"))
+    == ["Unnamed region, 100% covered", "Right motor, 77% covered"]
 }
