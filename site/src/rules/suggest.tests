@@ -1,10 +1,13 @@
 import ../model
 import ../samples { plan_from, study_from }
+import ./channels { Pair }
+import ./coverage
 import ./examples { Example }
-import ./layout { Layout }
+import ./layout { Kind, Layout, Sensor }
 import ./limits { Limits }
 import ./plan { Kit }
 import ./regions { Corner, Outline, Preset }
+import ./sphere { Vector }
 import ./study { Study }
 
 fn missed(spots: [Vector], plan: Plan) -> List<Vector> {
