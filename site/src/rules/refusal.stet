@@ -1,67 +1,56 @@
 // Which plan files are refused, and why. A file may have no unknown field. For the rest, the types
 // of a Plan decide what's refused, its reader says where the fault is, and this puts that into
 // words.
+import format { Shape }
 import json { Node }
 import ./cap
-import ./examples { Example }
 import ./holders { Holder }
 import ./layout { Layout, SavedSensor }
 import ./limits { Limits }
 import ./plan { Plan }
 import ./regions
-import ./study { Study }
 
-// It's none for a file that's refused. `json.decode_strict` won't do, since it also refuses a null
-// for an empty name, and 56.0 for a size.
-pub fn read(text: Str) -> Plan? {
-  if unknown_field((try parse(text)).root()) is not none { return none }
-  json.try_decode<Plan>(text)
-}
+// A faulty plan gets a sentence on one thing that's wrong. A file is no plan at all unless it's a
+// JSON object that has a list as its layout.
+pub type Verdict = sound(Plan) | faulty(reason: Text) | no_plan
 
-// A sentence on one thing that's wrong. It's none for a sound plan, and for a file that's no plan
-// at all, which is any but a JSON object that has a list as its layout.
-pub fn reason(text: Str) -> Text? {
-  file = try parse(text)
-  if file.at("layout").as_list() is none { return none }
+pub fn judge(text: Str) -> Verdict {
+  options = json.Options { allow_duplicates: true, keep_deeper_raw: true }
+  file = json.parse_with(text, options) catch _ { return :no_plan }
+  if file.at("layout").as_list() is none { return :no_plan }
 
-  // This goes first, since a misspelled field may be why another is missing.
-  if unknown_field(file.root()) is some(sentence) { return sentence }
-  fault = try json.find_read_error<Plan>(text)
+  // This goes first, since a misspelled field may be why another is missing. `json.decode_strict`
+  // won't do, since it also refuses a null for an empty name, and 56.0 for a size.
+  if unknown_field(file.root(), plan_shape, "") is some(reason) { return :faulty(reason) }
+  if json.try_decode<Plan>(text) is some(opened) { return :sound(opened) }
+
+  // No fault is found if all that's wrong is a byte order mark, which only `try_decode` minds.
+  fault = json.find_read_error<Plan>(text) else return :no_plan
   explained = if fault.cause == :invalid { explain(file.root(), fault.path) } else { none }
-  explained else "Its “{fault.path}” {fault.reason}."
+  :faulty(explained else "Its “{fault.path}” {fault.reason}.")
 }
 
-fn parse(text: Str) -> json.Doc? {
-  json.parse_with(text, json.Options { allow_duplicates: true, keep_deeper_raw: true }) catch _ {
-    none
-  }
-}
+// The fields that a Plan's reader knows, at every depth.
+const plan_shape: Shape = format.layout<Plan, json.Format>.shape()
 
-// A saved plan that has every field, with an item in each of its lists.
-const fullest_plan: Text =
-  json.encode(Example.finger_tapping.plan().with_study(Study { smallest: 52, largest: 60 }))
-
-// A sentence that names a field which the reader would skip.
-fn unknown_field(file: Node) -> Text? {
-  known = parse(fullest_plan) else panic("a saved plan is JSON")
-  unknown_within(file, known.root(), "")
-}
-
-fn unknown_within(given: Node, known: Node, path: Str) -> Text? {
-  if known.as_list() is not none {
-    for i, item in (try given.as_list()).list() {
-      if unknown_within(item, known.item(0), "{path}[{i}]") is some(found) { return found }
+// A sentence that names a field which the reader would skip. A value of the wrong form is left for
+// the reader to refuse.
+fn unknown_field(given: Node, shape: Shape, path: Str) -> Text? {
+  match shape {
+    :optional(inner) | :checked(inner, _) => return unknown_field(given, inner, path)
+    :list(item_shape) => for i, item in (try given.as_list()).list() {
+      if unknown_field(item, item_shape, "{path}[{i}]") is some(found) { return found }
     }
-  }
+    :record(known) => for member in try given.as_object() {
+      inner = "{path}{if path.is_empty() { "" } else { "." }}{shortened(member.name)}"
+      field = known.first_where(field => field.name == member.name) else {
+        names = known.map(field => field.name).join(", ")
+        return "Its field “{inner}” is unknown, and has to be one of: {names}."
+      }
 
-  names = (try known.as_object()).map(member => member.name)
-  for member in try given.as_object() {
-    inner = "{path}{if path.is_empty() { "" } else { "." }}{shortened(member.name)}"
-    if not names.has(member.name) {
-      return "Its field “{inner}” is unknown, and has to be one of: {names.join(", ")}."
+      if unknown_field(member.value, field.shape, inner) is some(found) { return found }
     }
-
-    if unknown_within(member.value, known.at(member.name), inner) is some(found) { return found }
+    else => {}
   }
 
   none

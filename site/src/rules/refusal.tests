@@ -1,6 +1,12 @@
 import json { Sample }
 import ../samples { plan_from, twins_from }
 import ./cap { CapSize }
+import ./study { Study }
+
+fn reason(text: Str) -> Text {
+  :faulty(sentence) = judge(text) else panic("the file is refused with a reason")
+  sentence
+}
 
 fn with_setting(setting: Str) -> Text { "\{\"layout\": [], {setting}}" }
 
@@ -93,18 +99,18 @@ test "an unknown field is refused, however odd its name or its value" {
   (name, value) =
     each(("", "1"), (`\ud800`, "1"), ("x".repeat(9000), "1"), ("limits.reach", "90"), ("x", deep))
   text = with_setting("\"{name}\": {value}")
-  sentence = reason(text) else ""
-  expect read(text) is none and sentence.contains("is unknown") and sentence.size < 200
+  sentence = reason(text)
+  expect sentence.contains("is unknown") and sentence.size < 200
 }
 
 test "any plan that's saved opens as it was" (seed: Int, size: CapSize, range: Study?, name: Text) {
   saved = Plan { ..twins_from(seed, size).with_study(range), name }
-  expect read(json.encode(saved)) == saved
+  expect judge(json.encode(saved)) == :sound(saved)
 }
 
 test "a file that's no plan at all gets no reason" {
-  expect reason(each("", "hello", "[1, 2]", `{"size": 55}`, `{"layout": "wide"}`, `{"layout": [`))
-    is none
+  expect judge(each("", "hello", "[1, 2]", `{"size": 55}`, `{"layout": "wide"}`, `{"layout": [`))
+    == :no_plan
 }
 
 // Every place in a plan's file but the layout itself, as a path.
@@ -121,7 +127,7 @@ fn paths_in(value: Node, path: List<Text> = []) -> List<List<Text>> {
   found
 }
 
-test "however a plan is damaged, it gets a reason just when it's refused" (
+test "however a plan is damaged, it either opens or gets a reason" (
   seed: Int,
   size: CapSize,
   range: Study?,
@@ -131,7 +137,6 @@ test "however a plan is damaged, it gets a reason just when it's refused" (
   for path in paths_in(sound.root()) {
     var damaged = sound.tree()
     expect damaged.put_at(path.map(step => step[..]), damage.tree())
-    text = damaged.json()
-    expect (reason(text) is none) == (read(text) is not none)
+    expect judge(damaged.json()) is :sound(_) | :faulty(_)
   }
 }

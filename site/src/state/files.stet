@@ -14,16 +14,18 @@ const most_plan_bytes = 2_000_000
 pub action open_plan(file: File) {
   restart if running
 
-  text = if Files.size(file) <= most_plan_bytes { await Files.read_text(file) } else { none }
-  match refusal.read(text else "") {
-    some(opened) => editor.open(opened.within_study())
-    none => say_refused(Files.name(file), refusal.reason(text else ""))
+  if Files.size(file) > most_plan_bytes { return say_refused(file) }
+  text = await Files.read_text(file) else return say_refused(file)
+  match refusal.judge(text) {
+    :sound(opened) => editor.open(opened.within_study())
+    :faulty(reason) => say_refused(file, reason: reason)
+    :no_plan => say_refused(file)
   }
 }
 
 // A reason stays for longer, since it has to be read with the file in hand.
-fn say_refused(name: Str, reason: Text?) {
-  refused = "{name} isn't a cap plan that this page can open."
+fn say_refused(file: File, reason: Str? = none) {
+  refused = "{Files.name(file)} isn't a cap plan that this page can open."
   match reason {
     some(sentence) => toasts.show("{refused} {sentence}", kind: :error, duration: 20s)
     none => toasts.show(refused, kind: :error)
