@@ -5,9 +5,18 @@ import ../rules/examples { Example }
 import ../rules/plan { Plan }
 import ../rules/shelf { Shelf }
 
-// The kind of step that led to a version of the plan. Undo and Redo go by it to move plans on and
-// off the shelf.
-type Step = editing | opening | reopening
+// What happens on the shelf as the open plan gives way to another version.
+type Shelving = nothing | keep | exchange
+
+// The kind of step that led to a version, and its shelving when it's done or redone, and undone.
+// Undoing an opening shelves nothing, since what it opened was a new plan, an example or a file,
+// which can be had again. A reopened plan has left the shelf, so undoing that has to put it back.
+table Step  | when_done: Shelving | when_undone: Shelving {
+  editing   | :nothing            | :nothing
+  opening   | :keep               | :nothing
+  reopening | :exchange           | :exchange
+}
+
 data Version { plan: Plan, step: Step }
 
 var history = undo.History<Version>.new(max_steps: 200)
@@ -24,10 +33,14 @@ live old_store = storage.slot("plan", Example.finger_tapping.plan())
 live store =
   storage.slot("plan", @old_store.value, area: :unsent, on.outside_change: forget_history())
 
-live put_aside = storage.slot("shelf", Shelf {}, area: :unsent)
+live shelf = storage.slot("shelf", Shelf {}, area: :unsent)
 
 pub live plan: Plan = @store.value.within_study()
-pub live earlier_plans = @put_aside.value.plans.filter(earlier => earlier != @plan)
+
+// Undoing an opening brings back a plan that's still on the shelf. There's no use in offering it
+// while it's open, but once it's edited, the shelf's copy is another plan and shows again.
+pub live reopenable = @shelf.value.plans.filter(kept => kept != @plan)
+
 pub live is_unreadable = @store.is_unreadable or (@store.found is none and @old_store.is_unreadable)
 pub live can_undo = @history.can_undo()
 pub live can_redo = @history.can_redo()
@@ -48,17 +61,16 @@ pub fn change(make_change: fn(edit Plan), topic: Str? = none) {
 
   new_topic = topic.map(it => Text(it))
   if new_topic is none or new_topic != @last_topic { @history.record(open_version()) }
-  switch_to(Version { plan: changed, step: :editing })
-  @last_topic = new_topic
+  switch_to(Version { plan: changed, step: :editing }, topic: new_topic)
 }
 
 pub fn open(opened: Plan) {
   @store.read_again()
-  @put_aside.read_again()
+  @shelf.read_again()
   if opened == @plan { return }
 
-  step: Step = if @earlier_plans.has(opened) { :reopening } else { :opening }
-  make_way_for(opened, step)
+  step: Step = if @reopenable.has(opened) { :reopening } else { :opening }
+  shelve(step.when_done, opened)
   @history.record(open_version())
   switch_to(Version { plan: opened, step })
 }
@@ -67,7 +79,7 @@ pub fn undo() {
   @store.read_again()
   var earlier = open_version()
   if not @history.undo(edit earlier) { return }
-  if @last_step == :reopening { make_way_for(earlier.plan, :reopening) }
+  shelve(@last_step.when_undone, earlier.plan)
   switch_to(earlier)
 }
 
@@ -75,24 +87,30 @@ pub fn redo() {
   @store.read_again()
   var later = open_version()
   if not @history.redo(edit later) { return }
-  make_way_for(later.plan, later.step)
+  shelve(later.step.when_done, later.plan)
   switch_to(later)
 }
 
-// The open plan goes on the shelf, unless it's one that the menu offers anyway.
-fn make_way_for(next: Plan, step: Step) {
-  current = copy @plan
-  is_stock = current == Plan.empty() or Example.all.any(example => example.plan() == current)
-  own: Plan? = if is_stock { none } else { current }
-  match step {
-    :editing => {}
-    :opening => if own is some(latest) { @put_aside.change(it => it.keep(latest)) }
-    :reopening => @put_aside.change(it => it.exchange(next, own))
+fn shelve(shelving: Shelving, next: Plan) {
+  match shelving {
+    :nothing => {}
+    :keep => if plan_worth_keeping() is some(latest) { @shelf.change(it => it.keep(latest)) }
+    :exchange => {
+      latest = plan_worth_keeping()
+      @shelf.change(it => it.exchange(next, latest))
+    }
   }
 }
 
-fn switch_to(version: Version) {
+// The open plan, unless it's one that the menu offers anyway.
+fn plan_worth_keeping() -> Plan? {
+  is_stock = @plan == Plan.empty() or Example.all.any(example => example.plan() == @plan)
+  if is_stock { none } else { @plan }
+}
+
+// Only a change has a topic, so none joins a step that was undone, redone or opened.
+fn switch_to(version: Version, topic: Text? = none) {
   @last_step = version.step
-  @last_topic = none
+  @last_topic = topic
   @store.set(version.plan)
 }

@@ -19,11 +19,11 @@ pub view PlanMenu() {
         "Example: {example.label}"
       </menus.MenuItem>
     }
-    if not workspace.earlier_plans.is_empty() {
+    if not workspace.reopenable.is_empty() {
       <hr/>
       <p class="kept muted">"The ten latest are kept. Save a file to keep one for good."</p>
     }
-    for i, earlier in workspace.earlier_plans key i {
+    for i, earlier in workspace.reopenable key i {
       <menus.MenuItem class="earlier" on.click={editor.open(earlier)}>
         "Reopen: {earlier.title()}, {earlier.layout.sensors.size.with_noun("sensor", "sensors")}"
       </menus.MenuItem>
