@@ -23,11 +23,11 @@ pub fn size_rows(plan: Plan) -> List<SizeRow> {
       and result[i].idle == channels.idle(plan.layout, usable).size
       and result[i].groups == flashing.groups(plan.layout, plan.limits, size, plan.twins).size
       and result[i].covered
-        == coverage.measure(regions.spots_in(plan.regions.map(region => region.outline)), usable)
+        == coverage.measure(regions.spots_in(plan.regions.map(region => region.outline)), [usable])
           .percent()
   }
 
-  wanted = regions.spots_in(plan.regions.map(region => region.outline))
+  wanted = plan.wanted_spots()
   cap.sizes.map(size => {
     usable = channels.find(plan.layout, plan.limits, size)
     SizeRow {
@@ -35,7 +35,7 @@ pub fn size_rows(plan: Plan) -> List<SizeRow> {
       channels: usable.size,
       too_close: channels.too_close(plan.layout, plan.limits, size).size,
       idle: channels.idle(plan.layout, usable).size,
-      covered: coverage.measure(wanted, usable).percent(),
+      covered: coverage.measure(wanted, [usable]).percent(),
       groups: flashing.groups(plan.layout, plan.limits, size, plan.twins).size,
     }
   })

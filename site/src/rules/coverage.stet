@@ -27,29 +27,16 @@ pub spec fn is_sensed(spot: Vector, channels: [Pair]) -> Bool {
   any channel in channels { Patch.of(channel).covers(spot) }
 }
 
-pub fn measure(spots: [Vector], channels: [Pair]) -> Coverage {
-  // Every spot counts, and the gaps are exactly those that no channel senses.
-  claim result.spot_count == spots.size
-  claim identical(result.gaps, spots.filter(spot => not is_sensed(spot, channels)))
-
-  // So nothing is called fully covered while a spot of it is missed, or the other way round.
-  claim (result.percent() == 100)
-    == (not spots.is_empty() and every spot in spots { is_sensed(spot, channels) })
-
-  patches = channels.map(channel => Patch.of(channel))
-  gaps = spots.filter(spot => not patches.any(patch => patch.covers(spot)))
-  Coverage { spot_count: spots.size, gaps }
-}
-
-// `caps` has the channels that are usable on each cap. A spot needn't be sensed by the same one on
-// all of them.
-pub fn measure_on_all(spots: [Vector], caps: [List<Pair>]) -> Coverage {
-  // A spot counts as covered exactly when every cap senses it.
+// `caps` has the channels that are usable on each cap, of which there may be just one. A spot
+// needn't be sensed by the same channel on all of them.
+pub fn measure(spots: [Vector], caps: [List<Pair>]) -> Coverage {
+  // Every spot counts, and is covered exactly when every cap senses it.
   claim result.spot_count == spots.size
   claim identical(result.gaps, spots.filter(spot => not every usable in caps {
     is_sensed(spot, usable)
   }))
 
+  // So nothing is called fully covered while a spot of it is missed, or the other way round.
   claim (result.percent() == 100)
     == (not spots.is_empty() and every spot in spots {
       every usable in caps { is_sensed(spot, usable) }

@@ -2,9 +2,13 @@
 // never stored.
 import json { Json }
 import ./cap { CapSize }
+import ./channels { Pair }
+import ./flashing
+import ./holders { Holder }
 import ./layout { Kind, Layout }
 import ./limits { Limits }
 import ./regions { Outline }
+import ./sphere { Vector }
 import ./study { Study }
 import ./twins { Pairing }
 
@@ -106,6 +110,18 @@ pub fn Plan.smallest_size(self) -> CapSize {
 
   @study?.smallest else @size
 }
+
+// A channel's number is its place in this list, from 1.
+pub fn Plan.numbered_channels(self) -> List<Pair> { channels.numbered(@layout, @limits, @sizes()) }
+
+pub fn Plan.groups(self) -> List<List<Holder>> {
+  flashing.groups(@layout, @limits, @smallest_size(), @twins)
+}
+
+pub fn Plan.outlines(self) -> List<Outline> { @regions.map(region => region.outline) }
+
+// The spots of all the regions, each once.
+pub fn Plan.wanted_spots(self) -> List<Vector> { regions.spots_in(@outlines()) }
 
 // A size that's outside the study moves to the nearer end of it.
 pub fn Plan.with_size(take self, wanted: CapSize) -> Plan {

@@ -32,6 +32,7 @@ pub data ChannelRow {
 
 pub ChannelRow is fields.Fields
 
+// The claims spell out which groups are a plan's own, so that they check `Plan.groups` too.
 spec fn is_in_group(source: Holder, number: Int, plan: Plan) -> Bool {
   groups = flashing.groups(plan.layout, plan.limits, plan.smallest_size(), plan.twins)
   1 <= number <= groups.size and groups[number - 1].has(source)
@@ -90,11 +91,11 @@ pub fn channel_rows(plan: Plan) -> List<ChannelRow> {
   }
 
   proof groups_can_flash_together(plan)
-  groups = flashing.groups(plan.layout, plan.limits, plan.smallest_size(), plan.twins)
+  groups = plan.groups()
   areas = plan.regions.map(region => (Text(region.title()), regions.spots_in([region.outline])))
   sizes = plan.sizes()
   var rows = List<ChannelRow>()
-  for i, channel in channels.numbered(plan.layout, plan.limits, sizes) {
+  for i, channel in plan.numbered_channels() {
     patch = Patch.of(channel)
     sensed = areas.filter(((_, spots)) => spots.any(spot => patch.covers(spot)))
     rows.push(ChannelRow {
@@ -193,8 +194,7 @@ fn channel_sheet(plan: Plan) -> List<List<Text>> {
     cell(result, i, "Groups safe at") == safe_range(together, plan.layout, plan.limits)
   }
 
-  groups = flashing.groups(plan.layout, plan.limits, plan.smallest_size(), plan.twins)
-  safe_at = safe_range(groups, plan.layout, plan.limits)
+  safe_at = safe_range(plan.groups(), plan.layout, plan.limits)
   top: List<List<Text>> = [titles(plan)]
   top + channel_rows(plan).map(row => cells(row, plan.size_text(), safe_at))
 }
@@ -263,7 +263,7 @@ pub fn key_lines(plan: Plan) -> List<KeyLine> {
   }
 
   proof groups_can_flash_together(plan)
-  groups = flashing.groups(plan.layout, plan.limits, plan.smallest_size(), plan.twins)
+  groups = plan.groups()
   sources = plan.layout.holders_of(:source)
     .map(holder => key_line(plan, :source, holder, flashing.number_of(holder, groups)))
 

@@ -12,7 +12,7 @@ import ./study { Study }
 
 fn missed(spots: [Vector], plan: Plan) -> List<Vector> {
   caps = plan.sizes().map(size => channels.find(plan.layout, plan.limits, size))
-  coverage.measure_on_all(spots, caps).gaps
+  coverage.measure(spots, caps).gaps
 }
 
 // The share of one of a plan's regions that all its caps sense.
@@ -103,9 +103,9 @@ test "on any plan, it closes gaps if it adds anything, and stops only when no on
   var plan = Plan { size, limits, kit, layout }
   plan.add_region(preset.outline())
   wanted = regions.spots_in([preset.outline()])
-  before = coverage.measure(wanted, channels.find(layout, limits, size)).gaps
+  before = coverage.measure(wanted, [channels.find(layout, limits, size)]).gaps
   fill_gaps(edit plan)
-  left = coverage.measure(wanted, channels.find(plan.layout, limits, size)).gaps
+  left = coverage.measure(wanted, [channels.find(plan.layout, limits, size)]).gaps
   expect (left.size < before.size) == (plan.layout != layout)
 
   for kind in Kind.all.filter(kind => plan.spare(kind) > 0) {
@@ -114,7 +114,7 @@ test "on any plan, it closes gaps if it adds anything, and stops only when no on
       pairs = others.map(other => Pair.joining(Sensor { kind, holder }, other))
       if pairs.any(pair => pair.length(size) < limits.shortest * 10) { continue }
       usable = pairs.filter(pair => pair.length(size) <= limits.longest * 10)
-      expect coverage.measure(left, usable).gaps.size == left.size
+      expect coverage.measure(left, [usable]).gaps.size == left.size
     }
   }
 }
@@ -137,10 +137,10 @@ test "every sensor that's added is needed, so taking it out opens a gap" {
   fill_gaps(edit filled)
   wanted = regions.spots_in(filled.regions.map(region => region.outline))
   usable = channels.find(filled.layout, filled.limits, filled.size)
-  left = coverage.measure(wanted, usable).gaps.size
+  left = coverage.measure(wanted, [usable]).gaps.size
   for added in filled.layout.sensors[plan.layout.sensors.size..] {
     without = usable.filter(channel => not channel.has(added.holder))
-    expect coverage.measure(wanted, without).gaps.size > left
+    expect coverage.measure(wanted, [without]).gaps.size > left
   }
 }
 

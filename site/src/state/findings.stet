@@ -1,10 +1,14 @@
 // What follows from the plan, for its study if it has one, and else at the cap size that's chosen.
+// Each value reads just the parts of the plan that it needs, where a method such as `Plan.groups`
+// or `Plan.wanted_spots` would read it all. So an edit that leaves those parts alone doesn't redo
+// it.
 import ../rules/channels { Pair }
 import ../rules/coverage
 import ../rules/flashing
 import ../rules/holders { Holder }
 import ../rules/layout { Layout, Sensor }
 import ../rules/limits { Fit }
+import ../rules/plan { Plan }
 import ../rules/regions
 import ../rules/report
 import ./pointer
@@ -18,6 +22,7 @@ live carried: (Holder, Holder)? = if pointer.gesture is :carrying(from, to) {
 
 // A sensor that's being dragged counts where it would land, so every figure follows the drag.
 pub live layout = as_if_dropped(workspace.plan.layout, @carried)
+pub live plan = Plan { ..workspace.plan, layout: @layout }
 pub live limits = workspace.plan.limits
 pub live size = workspace.plan.size
 pub live study = workspace.plan.study
@@ -55,16 +60,15 @@ pub live safe_notice: Text? = if @groups.is_empty() {
   "Groups safe at {report.safe_range(@groups, @layout, @limits)}"
 }
 
-live outlines = workspace.plan.regions.map(region => region.outline)
+live outlines = workspace.plan.outlines()
 live region_spots = @outlines.map(outline => regions.spots_in([outline]))
 pub live wanted_spots = regions.spots_in(@outlines)
 
 live usable_on_each = @sizes.map(cap_size => channels.find(@layout, @limits, cap_size))
 
-pub live region_coverages =
-  @region_spots.map(spots => coverage.measure_on_all(spots, @usable_on_each))
+pub live region_coverages = @region_spots.map(spots => coverage.measure(spots, @usable_on_each))
 
-pub live total_coverage = coverage.measure_on_all(@wanted_spots, @usable_on_each)
+pub live total_coverage = coverage.measure(@wanted_spots, @usable_on_each)
 
 pub fn fit(pair: Pair) -> Fit { @limits.fit(pair.length(@size)) }
 

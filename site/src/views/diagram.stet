@@ -6,7 +6,6 @@ import ../drawing/shapes
 import ../rules/channels { Pair }
 import ../rules/holders { Holder }
 import ../rules/layout { Kind }
-import ../rules/plan { Plan }
 import ../rules/report
 import ../rules/scalp
 import ../state/findings
@@ -32,12 +31,12 @@ const list_line_height = 16
 // number, which hides nearly all of a short one.
 const dashes: Literal = "3.5 2.5"
 
-pub view Diagram(plan: Plan) {
-  live keyed = report.key_lines(plan)
+pub view Diagram() {
+  live keyed = report.key_lines(findings.plan)
   live width = 800 + max(1, @keyed.size.ceil_div(lines_per_column)) * column_width
   live numbers = labels.place(flat, findings.numbered, findings.layout.sensors)
   live has_dashes = findings.on_every_cap.size < findings.numbered.size
-  live region_lines = plan.regions.size.ceil_div(2)
+  live region_lines = findings.plan.regions.size.ceil_div(2)
   live list_top = 824 + (@region_lines + Int(@has_dashes)) * 22
   live list_lines = @numbers.listed.size.ceil_div((@width - 64) / list_column_width)
   live height = @list_top + if @list_lines == 0 { 0 } else { 44 + @list_lines * list_line_height }
@@ -51,9 +50,9 @@ pub view Diagram(plan: Plan) {
     fill={ink}
   >
     <rect width={@width} height={@height} fill="white"/>
-    <Heading plan={plan}/>
+    <Heading/>
     <g transform="translate(400 430)" text-anchor="middle">
-      <Cap plan={plan}/>
+      <Cap/>
       <Channels numbers={@numbers.on_cap}/>
       <Sensors/>
     </g>
@@ -69,7 +68,7 @@ pub view Diagram(plan: Plan) {
         if line.group is some(group) { " · group {group}" }
       </text>
     }
-    <RegionKey plan={plan}/>
+    <RegionKey/>
     if @has_dashes { <DashKey y={820 + @region_lines * 22}/> }
     if @list_lines > 0 {
       <NumberList numbers={@numbers.listed} top={@list_top} lines={@list_lines}/>
@@ -77,24 +76,24 @@ pub view Diagram(plan: Plan) {
   </svg>
 }
 
-view Heading(plan: Plan) {
-  live caps = if plan.study is none { "cap" } else { "caps" }
+view Heading() {
+  live caps = if findings.study is none { "cap" } else { "caps" }
   live channel_count = findings.numbered.size.with_noun("channel", "channels")
   live group_count = findings.groups.size.with_noun("flashing group", "flashing groups")
 
-  <text x="32" y="44" font-size="22" font-weight="700">{plan.title()}</text>
+  <text x="32" y="44" font-size="22" font-weight="700">{findings.plan.title()}</text>
   <text class="subtitle" x="32" y="68" font-size="14" fill={faint_ink}>
-    "{plan.size_text()} cm {@caps} · {@channel_count} of {plan.limits.shortest} to {plan.limits.longest} mm"
+    "{findings.plan.size_text()} cm {@caps} · {@channel_count} of {findings.limits.shortest} to {findings.limits.longest} mm"
     if findings.every_cap_notice is some(notice) { ", {notice}" }
-    " · {@group_count} at a reach of {plan.limits.reach} mm"
+    " · {@group_count} at a reach of {findings.limits.reach} mm"
   </text>
   if findings.safe_notice is some(notice) {
     <text class="safe-sizes" x="32" y="90" font-size="14" font-weight="700">{notice}</text>
   }
 }
 
-view RegionKey(plan: Plan) {
-  for i, region in plan.regions key i {
+view RegionKey() {
+  for i, region in findings.plan.regions key i {
     <g transform="translate({32 + i % 2 * 420} {820 + i / 2 * 22})">
       <rect y="-11" width="20" height="12" rx="6" fill={region.color()}/>
       <text class="region-key" x="28" font-size="13">
@@ -132,15 +131,15 @@ view NumberList(numbers: [Int], top: Int, lines: Int) {
   </g>
 }
 
-view Cap(plan: Plan) {
+view Cap() {
   <path d={mannequin.map_features(flat)} fill="white" stroke={faint_ink} stroke-width="1.5"/>
   <path d={shapes.area(flat, scalp.hem())} fill="#f7f8fc" stroke={faint_ink} stroke-width="2"/>
   <text x="-344" font-size="15" font-weight="700" fill={faint_ink}>"L"</text>
   <text x="344" font-size="15" font-weight="700" fill={faint_ink}>"R"</text>
-  for i, region in plan.regions key i {
+  for i, region in findings.plan.regions key i {
     <path d={shapes.area(flat, region.outline.path())} fill={region.color()} fill-opacity="0.25"/>
   }
-  for holder in holders.all if plan.layout.is_free(holder) { <EmptyHolder holder={holder}/> }
+  for holder in holders.all if findings.layout.is_free(holder) { <EmptyHolder holder={holder}/> }
 }
 
 view EmptyHolder(holder: Holder) {

@@ -5,6 +5,7 @@ import ../model { Cap }
 import ../rules/cap
 import ../rules/examples { Example }
 import ../rules/layout { Layout }
+import ../rules/plan { Plan }
 import ../rules/regions { Preset }
 import ../rules/study { Study }
 import ../samples { full_cap, plan_from }

@@ -3,7 +3,6 @@ import browser
 import icons { Icon }
 import extra/zoomable { Zoomable }
 import ../state/files
-import ../state/workspace
 import ./diagram { Diagram }
 import ./size_chart { SizeSelect }
 
@@ -22,7 +21,7 @@ pub view DiagramScreen() {
         </button>
       </div>
     </header>
-    <Zoomable class="sheet" label="Cap diagram"><Diagram plan={workspace.plan}/></Zoomable>
+    <Zoomable class="sheet" label="Cap diagram"><Diagram/></Zoomable>
   </main>
 }
 

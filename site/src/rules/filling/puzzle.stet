@@ -5,7 +5,6 @@ import ../coverage { Patch }
 import ../holders { Holder }
 import ../layout { Kind, Layout, Sensor }
 import ../plan { Plan }
-import ../regions
 import ../sphere { Vector }
 import ./promises { has_room, is_far_enough }
 
@@ -44,7 +43,7 @@ fn gaps_in(plan: Plan) -> List<Gap> {
   sensing = sizes.map(
     size => channels.find(plan.layout, plan.limits, size).map(channel => Patch.of(channel))
   )
-  regions.spots_in(plan.regions.map(region => region.outline)).filter_map(spot => {
+  plan.wanted_spots().filter_map(spot => {
     missing = try sensing.find_last_where(patches => not patches.any(patch => patch.covers(spot)))
     Gap { spot, size: sizes[missing] }
   })
