@@ -43,10 +43,10 @@ test "the largest plan can be filled, turned and reported" {
   whole_cap = drawn(circle(130.0, points: 399))
 
   // On a 60 cm cap, no pair of holders senses six of the spots.
-  (range, covered) = each((none, "100%"), (some(Study { smallest: 44, largest: 60 }), "99%"))
+  (study, covered) = each((none, "100%"), (some(Study { smallest: 44, largest: 60 }), "99%"))
   var saved = Plan {
     size: 44,
-    study: range,
+    study,
     limits: Limits { shortest: 10, longest: 60, reach: 100 },
     layout: Layout(),
   }

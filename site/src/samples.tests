@@ -39,17 +39,17 @@ pub fn plan_from(seed: Int, size: CapSize) -> Plan {
 }
 
 // The chosen size is anywhere in the study.
-pub fn study_from(seed: Int, range: Study) -> Plan {
-  size = CapSize(random.new(seed).between(range.smallest / 2, range.largest / 2) * 2)
-  plan_from(seed, size).with_study(range)
+pub fn study_from(seed: Int, study: Study) -> Plan {
+  size = CapSize(random.new(seed).between(study.smallest / 2, study.largest / 2) * 2)
+  plan_from(seed, size).with_study(study)
 }
 
 // A page is slow to open, so its tests try just these, which go from the narrowest to the widest.
 pub fn some_studies() -> List<Plan> {
-  ranges = [(44, 46), (58, 60), (48, 54), (52, 60), (44, 56), (46, 60), (44, 60), (44, 60)]
-  List.filled_by(ranges.size, i => study_from(i, Study {
-    smallest: CapSize(ranges[i].0),
-    largest: CapSize(ranges[i].1),
+  ends = [(44, 46), (58, 60), (48, 54), (52, 60), (44, 56), (46, 60), (44, 60), (44, 60)]
+  List.filled_by(ends.size, i => study_from(i, Study {
+    smallest: CapSize(ends[i].0),
+    largest: CapSize(ends[i].1),
   }))
 }
 

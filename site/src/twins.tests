@@ -190,9 +190,9 @@ test "the checkbox can be ticked before there are sources, and another tab follo
 
 // Every size by itself, and some studies.
 fn some_plans() -> List<Plan> {
-  ranges = [Study { smallest: 44, largest: 60 }, Study { smallest: 52, largest: 58 }]
+  studies = [Study { smallest: 44, largest: 60 }, Study { smallest: 52, largest: 58 }]
   cap.sizes.map(size => twins_from(size, size))
-    + ranges.map(range => twins_from(range.largest + 1, 56).with_study(range))
+    + studies.map(study => twins_from(study.largest + 1, 56).with_study(study))
 }
 
 test "the panel counts the model's twins, and every screen has its groups, ticked or not" {

@@ -61,32 +61,32 @@ fn spots_on(camera: Camera, channel: Pair) -> List<Point> {
 
 // Each number in turn goes as near the middle of its channel as there's room. None is moved to make
 // room for a later one.
-pub fn place(camera: Camera, usable: [Pair], sensors: [Sensor]) -> Numbers {
+pub fn place(camera: Camera, numbered: [Pair], sensors: [Sensor]) -> Numbers {
   // Each channel's number is on the cap or in the list, just once, and there are no others.
   claim every number: Int {
     result.on_cap.count(placed => placed.number == number) + result.listed.count(it => it == number)
-      == Int(1 <= number <= usable.size)
+      == Int(1 <= number <= numbered.size)
   }
 
   claim every i in 1..result.listed.size { result.listed[i - 1] < result.listed[i] }
 
   // One on the cap is on its own channel, and clear of every sensor and of every other number.
   claim every i, placed in result.on_cap {
-    1 <= placed.number <= usable.size
-      and (any spot in spots_on(camera, usable[placed.number - 1]) { identical(spot, placed.at) })
+    1 <= placed.number <= numbered.size
+      and (any spot in spots_on(camera, numbered[placed.number - 1]) { identical(spot, placed.at) })
       and has_room(placed.at, markers_of(camera, sensors), result.on_cap[..i])
   }
 
   // One is only listed if something is in the way at each of its channel's stops.
   claim every number in result.listed {
-    1 <= number <= usable.size and every spot in spots_on(camera, usable[number - 1]) {
+    1 <= number <= numbered.size and every spot in spots_on(camera, numbered[number - 1]) {
       not has_room(spot, markers_of(camera, sensors), result.on_cap)
     }
   }
 
   markers = markers_of(camera, sensors)
   var numbers = Numbers {}
-  for i, channel in usable {
+  for i, channel in numbered {
     free = spots_on(camera, channel).first_where(spot => has_room(spot, markers, numbers.on_cap))
     match free {
       some(at) => numbers.on_cap.push(Placed { number: i + 1, at })

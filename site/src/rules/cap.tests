@@ -59,8 +59,8 @@ test "a distance agrees with a tape laid over the scalp" (a: Holder, b: Holder, 
 test "a pair is as long as its mirror image, even where its length is a tie to round" {
   size = each(sizes)
   expect between("C3 C1", 58) == "36.3"
-  twins = holders.all.map(holder => holders.opposite(holder))
+  opposites = holders.all.map(holder => holders.opposite(holder))
   for a in holders.all {
-    expect holders.all.all(b => distance(a, b, size) == distance(twins[a], twins[b], size))
+    expect holders.all.all(b => distance(a, b, size) == distance(opposites[a], opposites[b], size))
   }
 }

@@ -181,7 +181,7 @@ pub fn idle_on_any(layout: Layout, limits: Limits, sizes: [CapSize]) -> List<Idl
 // The pairs that a sensor's light would pass through on the chosen cap, and those that are channels
 // on any of `sizes`, from the shortest. It needn't be in the layout yet, so this can show what
 // placing it would do.
-pub fn partners(
+pub fn nearby_pairs(
   sensor: Sensor,
   layout: Layout,
   limits: Limits,

@@ -157,34 +157,34 @@ fn color_twins_alike(lit: [Beam]) -> List<Size> {
     }
   }
 
-  partners = partners_in(lit)
+  twin_index = twin_indexes(lit)
 
-  // The earlier of two partners stands for both.
-  leaders = List.filled_by(lit.size, i => Size(i)).filter(i => i <= partners[i])
-  joined = leaders.map(i => lit[i].joined_with(lit[partners[i]]))
+  // The earlier of two twins stands for both.
+  leaders = List.filled_by(lit.size, i => Size(i)).filter(i => i <= twin_index[i])
+  joined = leaders.map(i => lit[i].joined_with(lit[twin_index[i]]))
   colors = color_beams(joined)
   places = List.filled_by(lit.size, i => {
-    leaders.find(min(Size(i), partners[i])) else panic("one of two partners is the earlier")
+    leaders.find(min(Size(i), twin_index[i])) else panic("one of two twins is the earlier")
   })
 
-  // A source's place has all of its light, and is shared with nobody but its partner.
+  // A source's place has all of its light, and is shared with nobody but its twin.
   prove every i, beam in lit {
     every detector in beam.detectors { joined[places[i]].detectors.has(detector) }
   }
 
   prove every i in 0..lit.size {
-    every j in 0..lit.size { (places[i] == places[j]) == (i == j or partners[i] == j) }
+    every j in 0..lit.size { (places[i] == places[j]) == (i == j or twin_index[i] == j) }
   }
 
   places.map(place => colors[place])
 }
 
-// The place of each source's twin, or its own place if it has no twin that it can flash with. Twins
+// The index of each source's twin, or its own index if it has no twin that it can flash with. Twins
 // that reach one detector have to take turns, like any other sources.
-fn partners_in(lit: [Beam]) -> List<Size> {
+fn twin_indexes(lit: [Beam]) -> List<Size> {
   proved require has_distinct_sources(lit)
   claim result.size == lit.size
-    and every i, partner in result { partner < lit.size and result[partner] == i }
+    and every i, twin in result { twin < lit.size and result[twin] == i }
 
   claim every i, a in lit {
     every j, b in lit {

@@ -141,28 +141,28 @@ pub fn Layout.exchange(edit self, holder: Holder) {
   @sensors.push(Sensor { kind: kind.other(), holder })
 }
 
-spec fn twin_of(sensor: Sensor) -> Sensor {
+spec fn mirror_image(sensor: Sensor) -> Sensor {
   Sensor { kind: sensor.kind, holder: holders.opposite(sensor.holder) }
 }
 
-// Gives each sensor a twin on the other side of the head, wherever that holder is free.
+// Copies each sensor to the other side of the head, wherever that holder is free.
 pub fn Layout.mirror(edit self) {
   // The sensors that were there keep their holders and their numbers.
   claim @sensors.starts_with(old @sensors)
 
-  // Each one gets its twin if there's room, and nothing else is added.
+  // Each one gets its mirror image if there's room, and nothing else is added.
   claim every sensor in old @sensors {
-    if (old self).is_free(twin_of(sensor).holder) { @sensors.has(twin_of(sensor)) }
+    if (old self).is_free(mirror_image(sensor).holder) { @sensors.has(mirror_image(sensor)) }
   }
 
   claim every added in @sensors[(old @sensors).size..] {
-    any sensor in old @sensors { added == twin_of(sensor) }
+    any sensor in old @sensors { added == mirror_image(sensor) }
   }
 
   proof holders.sides_are_paired()
   for sensor in copy @sensors {
-    twin = Sensor { ..sensor, holder: holders.opposite(sensor.holder) }
-    if @is_free(twin.holder) { @sensors.push(twin) }
+    image = Sensor { ..sensor, holder: holders.opposite(sensor.holder) }
+    if @is_free(image.holder) { @sensors.push(image) }
   }
 }
 

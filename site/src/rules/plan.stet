@@ -73,14 +73,14 @@ pub fn Plan.file_stem(self) -> Text {
   if words.is_empty() { "plan" } else { words.join("-") }
 }
 
-pub fn Plan.is_in_study(self, size: CapSize) -> Bool { @study is some(range) and range.has(size) }
+pub fn Plan.is_in_study(self, size: CapSize) -> Bool { @study is some(study) and study.has(size) }
 
 pub fn Plan.allows_size(self, size: CapSize) -> Bool { @study is none or @is_in_study(size) }
 
 // A plan is for every cap of its study, or else for the chosen one.
 pub spec fn Plan.is_for(self, size: CapSize) -> Bool {
   match @study {
-    some(range) => range.smallest <= size <= range.largest
+    some(study) => study.smallest <= size <= study.largest
     none => size == @size
   }
 }
@@ -90,18 +90,18 @@ pub fn Plan.sizes(self) -> List<CapSize> {
   claim every size: CapSize { result.has(size) == @is_for(size) }
   claim every i in 1..result.size { result[i - 1] < result[i] }
 
-  range = @study else return [@size]
-  cap.sizes.filter(size => range.has(size))
+  study = @study else return [@size]
+  cap.sizes.filter(size => study.has(size))
 }
 
 // As in "52 to 60", or "56" without a study.
 pub fn Plan.size_text(self) -> Text {
   claim result == match @study {
-    some(range) => "{range.smallest} to {range.largest}"
+    some(study) => "{study.smallest} to {study.largest}"
     none => "{@size}"
   }
 
-  @study?.range() else "{@size}"
+  @study?.size_text() else "{@size}"
 }
 
 // Its sensors are closest together on this one, so its light reaches the most detectors.
@@ -128,13 +128,13 @@ pub fn Plan.with_size(take self, wanted: CapSize) -> Plan {
   claim identical(result, Plan { ..self, size: result.size })
   claim match @study {
     none => result.size == wanted
-    some(range) => range.smallest <= result.size <= range.largest and every size: CapSize {
-      if range.has(size) { (result.size - wanted).abs() <= (size - wanted).abs() }
+    some(study) => study.smallest <= result.size <= study.largest and every size: CapSize {
+      if study.has(size) { (result.size - wanted).abs() <= (size - wanted).abs() }
     }
   }
 
-  range = @study else return Plan { ..self, size: wanted }
-  Plan { ..self, size: min(max(wanted, range.smallest), range.largest) }
+  study = @study else return Plan { ..self, size: wanted }
+  Plan { ..self, size: min(max(wanted, study.smallest), study.largest) }
 }
 
 // A study's numbers, groups and gaps are worked out from these, so they're the same on all its
@@ -148,9 +148,7 @@ pub proof fn choosing_keeps_the_caps(plan: Plan, wanted: CapSize) {
 // A plan that was written by hand may have a size that's outside its study.
 pub fn Plan.within_study(take self) -> Plan { @with_size(@size) }
 
-pub fn Plan.with_study(take self, range: Study?) -> Plan {
-  Plan { ..self, study: range }.within_study()
-}
+pub fn Plan.with_study(take self, study: Study?) -> Plan { Plan { ..self, study }.within_study() }
 
 pub fn Plan.has_room_for_region(self) -> Bool { @regions.size < most_regions }
 

@@ -11,14 +11,14 @@ test "a plan reads back as it was saved" {
 test "any plan reads back as it was saved" (
   name: Text,
   size: CapSize,
-  range: Study?,
+  study: Study?,
   pairing: Pairing,
   limits: Limits,
   kit: Kit,
   layout: Layout,
   presets: List<Preset>,
 ) {
-  var plan = Plan { name, size, study: range, twins: pairing, limits, kit, layout }
+  var plan = Plan { name, size, study, twins: pairing, limits, kit, layout }
   for preset in presets { plan.add_region(preset.outline(), name: name) }
   expect json.try_decode<Plan>(json.encode(plan)) == plan
 }

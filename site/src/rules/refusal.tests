@@ -103,8 +103,8 @@ test "an unknown field is refused, however odd its name or its value" {
   expect sentence.contains("is unknown") and sentence.size < 200
 }
 
-test "any plan that's saved opens as it was" (seed: Int, size: CapSize, range: Study?, name: Text) {
-  saved = Plan { ..twins_from(seed, size).with_study(range), name }
+test "any plan that's saved opens as it was" (seed: Int, size: CapSize, study: Study?, name: Text) {
+  saved = Plan { ..twins_from(seed, size).with_study(study), name }
   expect judge(json.encode(saved)) == :sound(saved)
 }
 
@@ -130,10 +130,10 @@ fn paths_in(value: Node, path: List<Text> = []) -> List<List<Text>> {
 test "however a plan is damaged, it either opens or gets a reason" (
   seed: Int,
   size: CapSize,
-  range: Study?,
+  study: Study?,
   damage: Sample,
 ) {
-  sound = json.parse(json.encode(plan_from(seed, size).with_study(range)))
+  sound = json.parse(json.encode(plan_from(seed, size).with_study(study)))
   for path in paths_in(sound.root()) {
     var damaged = sound.tree()
     expect damaged.put_at(path.map(step => step[..]), damage.tree())

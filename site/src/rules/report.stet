@@ -69,18 +69,18 @@ proof fn groups_can_flash_together(plan: Plan) {
 
 pub fn channel_rows(plan: Plan) -> List<ChannelRow> {
   // The rows are the plan's channels, in order, at its own sizes and limits.
-  spec usable = channels.numbered(plan.layout, plan.limits, plan.sizes())
-  claim result.size == usable.size and every i, row in result {
+  spec numbered = channels.numbered(plan.layout, plan.limits, plan.sizes())
+  claim result.size == numbered.size and every i, row in result {
     row.number == i + 1
-      and row.source == plan.layout.label_at(usable[i].source)
-      and row.source_holder == holders.name(usable[i].source)
-      and row.detector == plan.layout.label_at(usable[i].detector)
-      and row.detector_holder == holders.name(usable[i].detector)
-      and row.length.units == cap.distance(usable[i].source, usable[i].detector, plan.size)
-      and row.fit == plan.limits.fit(usable[i].length(plan.size))
+      and row.source == plan.layout.label_at(numbered[i].source)
+      and row.source_holder == holders.name(numbered[i].source)
+      and row.detector == plan.layout.label_at(numbered[i].detector)
+      and row.detector_holder == holders.name(numbered[i].detector)
+      and row.length.units == cap.distance(numbered[i].source, numbered[i].detector, plan.size)
+      and row.fit == plan.limits.fit(numbered[i].length(plan.size))
       and row.usable_lengths
-        == plan.sizes().map(size => usable_length(usable[i], plan.limits, size))
-      and is_in_group(usable[i].source, row.group, plan)
+        == plan.sizes().map(size => usable_length(numbered[i], plan.limits, size))
+      and is_in_group(numbered[i].source, row.group, plan)
   }
 
   // A lab that flashes the table's groups never lights one detector from two sources.

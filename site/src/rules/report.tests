@@ -59,9 +59,9 @@ test "the table's groups follow the plan's size and its reach" {
 
 test "a study's CSV agrees with the model in every cell, whichever size is chosen" (
   seed: Int,
-  range: Study,
+  study: Study,
 ) {
-  plan = study_from(seed, range)
+  plan = study_from(seed, study)
   expected = Montage.of(plan)
   turns = key_lines(plan).filter_map(line => line.group)
   expect turns.size == expected.chosen.sources.size
@@ -80,7 +80,7 @@ test "a study's CSV agrees with the model in every cell, whichever size is chose
     )
     expect rows[i + 1].join("|")
       == [
-        "{range.smallest} to {range.largest}|{i + 1}",
+        "{study.smallest} to {study.largest}|{i + 1}",
         "{link.source.label}|{link.source.site.name}|{link.detector.label}|{link.detector.site.name}",
         expected.caps.map(sized => sized.usable_length(sized.fitted(link))).join("|"),
         "{turns[expected.chosen.sources.find(link.source) else panic("it's one of the sources")]}",
@@ -94,9 +94,9 @@ test "a study's CSV agrees with the model in every cell, whichever size is chose
 test "flashing twins together changes only the groups in the CSV and the key" (
   seed: Int,
   size: CapSize,
-  range: Study?,
+  study: Study?,
 ) {
-  ticked = twins_from(seed, size).with_study(range)
+  ticked = twins_from(seed, size).with_study(study)
   clear = Plan { ..ticked, twins: :ignored }
   expect channel_rows(ticked).map(row => ChannelRow { ..row, group: 0 })
     == channel_rows(clear).map(row => ChannelRow { ..row, group: 0 })

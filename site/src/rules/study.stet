@@ -6,4 +6,4 @@ pub data Study { smallest: CapSize, largest: CapSize } where smallest < largest
 pub fn Study.has(self, size: CapSize) -> Bool { @smallest <= size <= @largest }
 
 // As in "52 to 60".
-pub fn Study.range(self) -> Text { "{@smallest} to {@largest}" }
+pub fn Study.size_text(self) -> Text { "{@smallest} to {@largest}" }

@@ -163,10 +163,10 @@ test "a gap that only the smallest cap has is closed by a channel that the large
 
 test "in a study, it adds just what's needed, whichever size is chosen, until no one sensor would help" (
   seed: Int,
-  range: Study,
+  study: Study,
 ) {
   set_time_limit(3m)
-  before = study_from(seed, range)
+  before = study_from(seed, study)
   var plan = before.with_size(44), on_largest = before.with_size(60)
   fill_gaps(edit plan)
   fill_gaps(edit on_largest)
@@ -194,8 +194,8 @@ test "in a study, it adds just what's needed, whichever size is chosen, until no
 
 const lab_study = Study { smallest: 52, largest: 60 }
 
-fn filled_anew(range: Study?, outlines: [Outline]) -> Plan {
-  var plan = Plan.empty().with_study(range)
+fn filled_anew(study: Study?, outlines: [Outline]) -> Plan {
+  var plan = Plan.empty().with_study(study)
   for outline in outlines { plan.add_region(outline) }
   fill_gaps(edit plan)
   plan
@@ -256,10 +256,10 @@ fn can_miss_at_most(allowed: Int, open: [Size], ways: [Way], is_close: [List<Boo
 
 test "on a drawn region, no layout at all covers 5% more than Fill the gaps does" {
   set_time_limit(3m)
-  (range, seed) =
+  (study, seed) =
     (each(none, some(lab_study), some(Study { smallest: 48, largest: 56 })), each(0..12))
   outline = samples.blob_from(seed)
-  plan = filled_anew(range, [outline])
+  plan = filled_anew(study, [outline])
   wanted = regions.spots_in([outline])
   sites = wanted.map(spot => model.site_at(spot))
 

@@ -49,7 +49,7 @@ pub live groups = flashing.groups(@layout, @limits, @smallest, @pairing)
 
 // The caps that the plan is for, as a sentence names them.
 pub live caps_named = match @study {
-  some(range) => "caps of {range.range()} cm"
+  some(study) => "caps of {study.size_text()} cm"
   none => "the {@size} cm cap"
 }
 
@@ -72,8 +72,8 @@ pub live total_coverage = coverage.measure(@wanted_spots, @usable_on_each)
 
 pub fn fit(pair: Pair) -> Fit { @limits.fit(pair.length(@size)) }
 
-pub fn partners(sensor: Sensor) -> List<Pair> {
-  channels.partners(sensor, @layout, @limits, @size, @sizes)
+pub fn nearby_pairs(sensor: Sensor) -> List<Pair> {
+  channels.nearby_pairs(sensor, @layout, @limits, @size, @sizes)
 }
 
 fn as_if_dropped(take moved: Layout, move: (Holder, Holder)?) -> Layout {

@@ -26,7 +26,7 @@ pub view HolderCard(holder: Holder) {
       </button>
     </header>
     if @kind is some(kind) {
-      <Partners sensor={Sensor { kind, holder }}/>
+      <NearbyPairs sensor={Sensor { kind, holder }}/>
       <footer>
         <button class="small" on.click={editor.exchange(holder)}>"Make {kind.other().name}"</button>
         <button class="small" on.click={editor.remove(holder)}>"Remove"</button>
@@ -41,8 +41,8 @@ pub view HolderCard(holder: Holder) {
   </section>
 }
 
-view Partners(sensor: Sensor) {
-  live pairs = findings.partners(sensor)
+view NearbyPairs(sensor: Sensor) {
+  live pairs = findings.nearby_pairs(sensor)
 
   if @pairs.is_empty() {
     <p class="muted">"No {sensor.kind.other().name} is within reach."</p>

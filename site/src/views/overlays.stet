@@ -19,7 +19,7 @@ live ghost: Sensor? = match (pointer.hovered, editor.tool.places) {
 }
 
 live ghost_pairs: List<Pair> = match @ghost {
-  some(sensor) => findings.partners(sensor)
+  some(sensor) => findings.nearby_pairs(sensor)
     .filter(pair => is_too_close(pair) or pair.is_channel(findings.limits, findings.sizes))
   none => []
 }

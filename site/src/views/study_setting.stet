@@ -10,9 +10,9 @@ pub view StudySetting() {
 
   <div class="study">
     <p>
-      if @current is some(range) {
+      if @current is some(study) {
         <span class="study-mark"></span>
-        <span>"Study of " <b>"{range.range()} cm"</b></span>
+        <span>"Study of " <b>"{study.size_text()} cm"</b></span>
       } else {
         <span class="muted">"One montage for several sizes?"</span>
       }
@@ -77,7 +77,7 @@ view End(label: Str, edit size: CapSize) {
   </label>
 }
 
-fn set(range: Study?) { workspace.change(it => it = it.with_study(range)) }
+fn set(study: Study?) { workspace.change(it => it = it.with_study(study)) }
 
 fn remove() {
   set(none)
