@@ -92,9 +92,10 @@ pub fn Camera.loop_under(self, stroke: [Point]) -> List<Vector> {
   scalp.along_sides(stroke, 6.0).map(point => @cap_spot_at(point))
 }
 
-// The loop on the cap that picked corners stand for. An outline's own sides are straight on the
-// map.
-pub fn Camera.loop_through(self, corners: [Holder]) -> List<Vector> {
+// The loop on the cap that picked corners stand for, whose sides depend on the view. On the head
+// they take the shortest way. On the map they're straight, as an outline's own are, so the corners
+// will do.
+pub fn Camera.loop_for_picked(self, corners: [Holder]) -> List<Vector> {
   spots = corners.map(holder => holders.position(holder))
   if @projection == :map { spots } else { regions.shortest_loop(spots) }
 }

@@ -66,7 +66,7 @@ fn shortest_way(from: Vector, to: Vector, spacing: F64) -> List<Vector> {
 }
 
 // A rounded outline inside the polygon that has these holders at its corners.
-pub fn Outline.through(names: Str) -> Outline {
+pub fn Outline.rounded_inside(names: Str) -> Outline {
   var path = holders.listed(names).map(holder => holders.position(holder))
   for _ in 0..3 { path = with_corners_cut(path) }
   Outline { corners: path.map(spot => corner_at(spot)) }
@@ -103,9 +103,12 @@ pub fn Outline.turns_around(self, spot: Vector) -> Int {
 }
 
 // The outline on the scalp, in steps that are short enough to draw as straight lines.
-pub fn Outline.path(self) -> List<Vector> { path_through(@corners.map(corner => corner.point())) }
+pub fn Outline.path(self) -> List<Vector> {
+  loop_straight_on_map(@corners.map(corner => corner.point()))
+}
 
-pub fn path_through(corners: [Point]) -> List<Vector> {
+// The loop on the scalp that joins these corners by sides that are straight on the flat map.
+pub fn loop_straight_on_map(corners: [Point]) -> List<Vector> {
   scalp.along_sides(corners, 3.0).map(point => scalp.unflatten(point))
 }
 
@@ -137,4 +140,4 @@ pub table Preset | label: Str              | corners: Str {
   visual         | "Visual"                | "PO7 PO3 POz PO4 PO8 POO10h OI2h OI1h POO9h"
 }
 
-pub fn Preset.outline(self) -> Outline { Outline.through(@corners) }
+pub fn Preset.outline(self) -> Outline { Outline.rounded_inside(@corners) }

@@ -152,7 +152,7 @@ test "a gap that only the smallest cap has is closed by a channel that the large
     layout: Layout.of("Fpz", "Fp1"),
   }
 
-  plan.add_region(Outline.through("Fp1 AFp3h Fpz"))
+  plan.add_region(Outline.rounded_inside("Fp1 AFp3h Fpz"))
   wanted = regions.spots_in([plan.regions[0].outline])
   expect missed(wanted, plan).size == wanted.size
   fill_gaps(edit plan)

@@ -57,7 +57,7 @@ pub fn use_tool(holder: Holder) {
 fn pick_corner(holder: Holder) {
   if @corners.last() == holder { return }
   if @corners.first() != holder { return @corners.push(holder) }
-  close_outline(viewpoint.camera.loop_through(@corners))
+  close_outline(viewpoint.camera.loop_for_picked(@corners))
 }
 
 pub fn place(kind: Kind, holder: Holder) {

@@ -12,7 +12,7 @@ with test_tabs
 fn open_diagram() -> BrowserTab {
   var saved = Plan { name: "Cats & <dogs>", layout: Layout.of("C4 Cz", "C2 CPz") }
   saved.add_region(Preset.visual.outline(), name: "Visual")
-  saved.add_region(Outline.through("C2 FCC4h C4 CCP4h"), name: "Hand")
+  saved.add_region(Outline.rounded_inside("C2 FCC4h C4 CCP4h"), name: "Hand")
   tab = open_plan(saved)
   tab.click("Diagram")
   tab

@@ -4,7 +4,7 @@ import widgets/tabs
 import ../state/panels { Screen }
 import ../state/workspace
 import ./help { HelpButton }
-import ./plan_menus { PlanMenu }
+import ./plan_menu { PlanMenu }
 
 pub view Header() {
   <header class="top">

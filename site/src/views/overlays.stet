@@ -67,8 +67,9 @@ pub view OverSensors(camera: Camera) {
   }
   if not editor.corners.is_empty() {
     corners = editor.corners.map(holder => holders.position(holder))
-    sides =
-      regions.path_through(camera.loop_through(editor.corners).map(spot => scalp.flatten(spot)))
+    sides = regions.loop_straight_on_map(
+      camera.loop_for_picked(editor.corners).map(spot => scalp.flatten(spot))
+    )
     <path class="stroke" d={shapes.closed_line(camera, sides)}/>
     <path class="corners" d={shapes.dots(camera, corners)}/>
   }

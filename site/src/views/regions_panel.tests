@@ -202,7 +202,7 @@ test "Fill the gaps says when the instrument has run out of sensors" {
 
 test "a region that has no spot to measure isn't given a share" {
   var saved = Plan { layout: Layout.of("C3", "C1") }
-  saved.add_region(Outline.through("FCC3h FCC3h FCC3h"), name: "Speck")
+  saved.add_region(Outline.rounded_inside("FCC3h FCC3h FCC3h"), name: "Speck")
   tab = open_plan(saved)
   expect tab.texts(css(".regions .gap")) == ["Too small to measure"]
   expect tab.texts(css(".percent")) == ["–"] and total(tab, "Covered") == "–"

@@ -12,7 +12,7 @@ with test_tabs
 // Fp1.
 fn open_sizes() -> BrowserTab {
   var saved = Plan { limits: Limits { longest: 35 }, layout: Layout.of("C3 C2 Fpz", "C1 Fp1") }
-  saved.add_region(Outline.through("C3 FCC3h C1 CCP3h"))
+  saved.add_region(Outline.rounded_inside("C3 FCC3h C1 CCP3h"))
   tab = open_plan(saved)
   tab.click("Cap sizes")
   tab

@@ -1,11 +1,12 @@
-// The tools, and a field for finding a holder by its name.
+// The tools, the Arrange menu, and a field for finding a holder by its name.
 import icons { Icon }
 import widgets/combobox
+import widgets/menus
 import ../rules/holders { Holder }
 import ../rules/layout { Layout }
 import ../state/editor { Tool }
 import ../state/findings
-import ./plan_menus { SensorMenu }
+import ../state/workspace
 
 pub view Toolbar() {
   <div class="toolbar">
@@ -26,9 +27,24 @@ pub view Toolbar() {
         </button>
       }
     </div>
-    <SensorMenu/>
+    <ArrangeMenu/>
     <HolderFinder/>
   </div>
+}
+
+view ArrangeMenu() {
+  <menus.Menu disabled={workspace.plan.layout.sensors.is_empty()}>
+    view label() { "Arrange" <Icon name={icons.chevron_down}/> }
+    <menus.MenuItem on.click={workspace.change(it => it.layout.mirror())}>
+      "Mirror to the other side"
+    </menus.MenuItem>
+    <menus.MenuItem on.click={workspace.change(it => it.layout.renumber())}>
+      "Renumber from the front"
+    </menus.MenuItem>
+    <menus.MenuItem on.click={workspace.change(it => it.layout = Layout())}>
+      "Remove all sensors"
+    </menus.MenuItem>
+  </menus.Menu>
 }
 
 // Holders whose name or sensor begins with what was typed. The closest match comes first.

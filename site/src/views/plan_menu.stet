@@ -1,9 +1,8 @@
-// The menus in the top bar.
+// The top bar's Plan menu, and the buttons beside it that open and save a plan file.
 import icons { Icon }
 import uploads
 import widgets/menus
 import ../rules/examples { Example }
-import ../rules/layout { Layout }
 import ../rules/plan { Plan }
 import ../state/editor
 import ../state/files
@@ -47,19 +46,4 @@ pub view PlanMenu() {
   >
     <Icon name={icons.save}/>
   </button>
-}
-
-pub view SensorMenu() {
-  <menus.Menu disabled={workspace.plan.layout.sensors.is_empty()}>
-    view label() { "Arrange" <Icon name={icons.chevron_down}/> }
-    <menus.MenuItem on.click={workspace.change(it => it.layout.mirror())}>
-      "Mirror to the other side"
-    </menus.MenuItem>
-    <menus.MenuItem on.click={workspace.change(it => it.layout.renumber())}>
-      "Renumber from the front"
-    </menus.MenuItem>
-    <menus.MenuItem on.click={workspace.change(it => it.layout = Layout())}>
-      "Remove all sensors"
-    </menus.MenuItem>
-  </menus.Menu>
 }
