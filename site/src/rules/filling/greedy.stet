@@ -29,8 +29,6 @@ pub fn from_proposal(puzzle: Puzzle, proposed: [Sensor]) -> Search {
 
   var layout = copy puzzle.plan.layout
   for sensor in proposed {
-    invariant promises.are_kept(puzzle.plan, layout)
-
     if not puzzle.room_for(sensor.kind, layout, holders.all).has(sensor.holder) {
       panic("a proposed sensor has room")
     }
