@@ -1,6 +1,6 @@
 // The greedy search, which keeps adding whatever closes the most gaps for the sensors that it uses.
 import ../holders { Holder }
-import ../layout { Kind, Layout, Sensor }
+import ../layout { Layout, Sensor }
 import ../plan { Plan }
 import ./promises { has_room, is_far_enough }
 import ./puzzle { Puzzle }
